@@ -1,0 +1,71 @@
+// Reads the gauger's paired measurements from CSV.
+import csv
+import ./fit { Point }
+
+// `line` is where it is in the file, and `point` is the same pair on the logarithmic scales.
+pub data Gauging { line: Size, level: F64, flow: F64, point: Point }
+
+pub table Problem | message: Str {
+  no_columns      | "the header needs one column named level or stage, and one named flow or discharge"
+  cell_count      | "the row has the wrong number of cells"
+  bad_level       | "the level isn't a number"
+  bad_flow        | "the flow isn't a number"
+  no_flow         | "the flow has to be above zero"
+  too_low         | "the level has to be above the level at which flow stops"
+  too_high        | "the level is too large to work with"
+}
+
+pub data BadLine { line: Size, problem: Problem }
+
+type Columns { level: Size, flow: Size, count: Size }
+
+pub fn Gauging.new(line: Size, level: F64, flow: F64, zero_level: F64) -> Gauging {
+  depth = level - zero_level
+  if not (flow > 0.0) { fail BadLine { line, problem: :no_flow } }
+  if not (depth > 0.0) { fail BadLine { line, problem: :too_low } }
+  if not depth.is_finite() { fail BadLine { line, problem: :too_high } }
+  Gauging { line, level, flow, point: Point { x: depth.ln(), y: flow.ln() } }
+}
+
+// Returns the gaugings in the file's order. Without a header, each row is a level and a flow.
+pub fn parse(text: Str, zero_level: F64) -> List<Gauging> {
+  var reader = csv.reader(text, ','), gaugings = List<Gauging>()
+  var columns = Columns { level: 0, flow: 1, count: 2 }, is_first = true
+  while reader.next() {
+    line = reader.line
+    cells = reader.row.map(cell => cell.trim().lower_ascii())
+    if cells.all(cell => cell.is_empty()) { continue }
+    if replace(edit is_first, false) and cells.all(cell => cell.to_float() is none) {
+      columns = find_columns(cells) else fail BadLine { line, problem: :no_columns }
+      continue
+    }
+
+    if cells.size != columns.count { fail BadLine { line, problem: :cell_count } }
+    level = cells[columns.level].to_float() else fail BadLine { line, problem: :bad_level }
+    flow = cells[columns.flow].to_float() else fail BadLine { line, problem: :bad_flow }
+    gaugings.push(Gauging(line, level, flow, zero_level))
+  }
+
+  gaugings
+}
+
+fn find_columns(header: [Text]) -> Columns? {
+  level = try only_column(header, ["level", "stage"])
+  flow = try only_column(header, ["flow", "discharge"])
+  Columns { level, flow, count: header.size }
+}
+
+// A unit may follow the name, as in "level (m)" or "flow_m3s".
+fn only_column(header: [Text], names: [Str]) -> Size? {
+  var found: Size? = none
+  for column, title in header {
+    name = title[..title.skip(0, letters)]
+    if not names.has(name) { continue }
+    if found is not none { return none }
+    found = column
+  }
+
+  found
+}
+
+const letters = ascii_set_where(c => c is 'a'..='z')
