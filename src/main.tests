@@ -1,0 +1,51 @@
+// These tests run the real main, and the real Python, on a simulated machine.
+import server/scenarios { CommandResult, run_command }
+import ./regression { Line, Regression }
+
+// Flow is 3 (level - 1)^2.
+const square = "level,flow\n2,3\n3,12\n5,48\n"
+
+fn with_tool(scene: fn()) {
+  scenarios.run(main, autostart: false, files: [("square.csv", square)], scene)
+}
+
+fn refused(exit_code: Int, message: Str) -> CommandResult {
+  CommandResult { exit_code, stderr: "rating: {message}\n" }
+}
+
+test "a file or standard input is rated" with scenarios {
+  with_tool(() => {
+    result = run_command("square.csv --zero 1")
+    expect result.exit_code == 0 and result.stderr == ""
+    expect result.stdout.contains("Measured range: 2 to 5.")
+    expect result.stdout.contains("flow = 3.00000 * (level - 1)^2.00000\n")
+    expect run_command("- --zero 1", input: square) == result
+  })
+}
+
+test "gaugings that can't be rated are refused, with the reason" with scenarios {
+  with_tool(() => {
+    expect run_command("square.csv --zero 2")
+      == refused(1, "line 2: the level has to be above the level at which flow stops")
+    expect run_command("- --zero -1", input: "1,3\n2,2\n3,1")
+      == refused(1, "flow doesn't rise with the level in these gaugings")
+    expect run_command("- --zero 0", input: "1,\"3").exit_code == 1
+  })
+}
+
+test "a wrong command line or a missing file exits with 2" with scenarios {
+  with_tool(() => {
+    expect run_command("x --zero 0") == refused(2, "\"x\": no such file or folder")
+    for arguments in ["square.csv", "square.csv --zero nan", "square.csv --zero -inf"] {
+      expect run_command(arguments).exit_code == 2
+    }
+  })
+}
+
+test "nothing is printed if Python's line is wrong" with scenarios {
+  Regression.least_squares.answer_next(Line { slope: 2.0, intercept: 1.0 })
+  with_tool(() => {
+    expect run_command("square.csv --zero 1")
+      == refused(1, "Python's line was refused, because its residuals don't sum to zero")
+  })
+}

@@ -1,0 +1,23 @@
+// Writes numbers for people to read.
+import printf
+
+// Writes at least this many significant digits, with an exponent only for an extreme number.
+pub fn significant(number: F64, digits: Int) -> Text {
+  require 1 <= digits <= 17
+
+  if number == 0.0 { return "0" }
+  if number.abs().log10().floor().to_int(-6, 14) is some(power) {
+    return number.to_fixed(max(digits - 1 - power, 0))
+  }
+
+  printf.format_double(number, 'e', digits - 1)
+}
+
+test significant {
+  0.0, 4       => "0"
+  1.5, 4       => "1.500"
+  0.012_346, 4 => "0.01235"
+  123_456.7, 4 => "123457"
+  -2.0, 2      => "-2.0"
+  1.5e-20, 3   => "1.50e-20"
+}

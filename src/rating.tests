@@ -1,0 +1,26 @@
+import ./gaugings
+
+fn rate(text: Str, zero_level: F64 = 0.0) -> Rating {
+  Rating.of(gaugings.parse(text, zero_level), zero_level)
+}
+
+test "an exact power law is recovered, from gaugings in any order" {
+  curve = rate("5,48\n2,3\n3,12\n", 1.0).curve
+  expect curve.lowest() == 2.0 and curve.highest() == 5.0
+  expect curve.line(0).slope.is_near(2.0, 1e-12)
+  expect curve.line(0).intercept.exp().is_near(3.0, 1e-12)
+}
+
+test "fewer than three levels are refused" {
+  expect rate(each("", "level,flow", "1,1", "1,1\n1,2\n2,3\n2,4")) fails RatingError.too_few
+}
+
+test "flow that falls or stays the same is refused" {
+  expect rate(
+    each("1,3\n2,2\n3,1", "1,7\n2,7\n3,7", "1,7\n2,7\n3,7.001")
+  ) fails RatingError.not_rising
+}
+
+test "a zero level on the wrong datum is refused if the coefficient can't be written" {
+  expect rate("1000.1,1\n1000.2,4\n1000.3,9") fails RatingError.out_of_range
+}

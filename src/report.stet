@@ -1,0 +1,47 @@
+// Writes a rating as text.
+import unicode
+import ./curve { Curve }
+import ./numbers { significant }
+import ./rating { Rating }
+
+pub fn report(rating: Rating) -> Text { [summary(rating), equations(rating.curve)].join("\n") }
+
+fn summary(rating: Rating) -> Text {
+  curve = rating.curve
+  """
+    Rating from {rating.used.size} gaugings, with no flow at level {curve.zero_level}
+    Measured range: {curve.lowest()} to {curve.highest()}. Any flow outside it is extrapolated.
+
+    """
+}
+
+// With this many digits, the equations as printed agree at a join to about 1 part in 100,000.
+const equation_digits = 6
+
+fn equations(curve: Curve) -> Text {
+  var rows: List<List<Text>> = [["segment", "from", "to", "equation"]]
+  for segment in 0..curve.segment_count() {
+    line = curve.line(segment)
+    coefficient = significant(line.intercept.exp(), equation_digits)
+    exponent = significant(line.slope, equation_digits)
+    rows.push([
+      "{segment + 1}",
+      "{curve.nodes[segment].level}",
+      "{curve.nodes[segment + 1].level}",
+      "flow = {coefficient} * {depth_formula(curve.zero_level)}^{exponent}",
+    ])
+  }
+
+  "Equations\n" + unicode.format_table(rows, [])
+}
+
+fn depth_formula(zero_level: F64) -> Text {
+  if zero_level == 0.0 { return "level" }
+  if zero_level < 0.0 { "(level + {-zero_level})" } else { "(level - {zero_level})" }
+}
+
+test depth_formula {
+  0.0  => "level"
+  0.2  => "(level - 0.2)"
+  -1.5 => "(level + 1.5)"
+}
