@@ -1,0 +1,66 @@
+// Invented rivers, whose breaks are known, for the other tests to gauge.
+import random
+import ./fit { Point }
+import ./gaugings { Gauging }
+
+// Above `level`, flow follows the new exponent.
+pub data Change { level: F64, exponent: F64 }
+
+// Below its first change, flow is 8 (level - zero)^exponent.
+pub data River { zero: F64, low: F64, high: F64, exponent: F64, changes: List<Change> = [] }
+
+pub const plain = River { zero: 0.2, low: 0.35, high: 3.5, exponent: 1.8 }
+
+// A weir drowns, and passes less water for each rise.
+pub const weir = River { ..plain, changes: [Change { level: 1.0, exponent: 1.1 }] }
+
+// The river tops its banks.
+pub const flood = River { ..plain, changes: [Change { level: 1.8, exponent: 3.2 }] }
+
+pub const weir_and_flood = River {
+  ..plain,
+  changes: [Change { level: 0.7, exponent: 1.1 }, Change { level: 1.8, exponent: 3.0 }],
+}
+
+// A notch fills, the weir drowns, and the river tops its banks, below the gauge's datum at first.
+pub const compound = River {
+  zero: -0.5,
+  low: -0.42,
+  high: 4.0,
+  exponent: 1.5,
+  changes: [
+    Change { level: -0.25, exponent: 2.6 },
+    Change { level: 0.2, exponent: 1.2 },
+    Change { level: 1.4, exponent: 2.8 },
+  ],
+}
+
+pub fn River.flow(self, level: F64) -> F64 {
+  var flow = 8.0 * (level - @zero).pow(@exponent), exponent = @exponent
+  for change in @changes {
+    if level <= change.level { break }
+    flow *= ((level - @zero) / (change.level - @zero)).pow(change.exponent - exponent)
+    exponent = change.exponent
+  }
+
+  flow
+}
+
+pub fn River.knots(self) -> List<F64> { @changes.map(change => (change.level - @zero).ln()) }
+
+pub fn River.gauging(self, line: Size, level: F64, flow: F64) -> Gauging {
+  Gauging(line, level, flow, @zero) catch _ { panic("the river is flowing") }
+}
+
+// Returns gaugings in order of level, read to the millimeter, and mostly at low water as real ones
+// are. `scatter` is the standard deviation of ln(flow), so 0.03 is about 3%.
+pub fn River.gauge(self, count: Size, scatter: F64, seed: Int) -> List<Gauging> {
+  var rng = random.new(seed)
+  List.filled_by(count, i => {
+    share = (F64(i) + rng.float()) / F64(count)
+    level = (@zero + (@low - @zero) * ((@high - @zero) / (@low - @zero)).pow(share)).round_to(3)
+    @gauging(i + 1, level, @flow(level) * (scatter * rng.normal()).exp())
+  })
+}
+
+pub fn points_of(gaugings: [Gauging]) -> List<Point> { gaugings.map(gauging => gauging.point) }

@@ -1,0 +1,91 @@
+// Proposes knots. It tries every place, so it works from running sums and doesn't call Python.
+// What it proposes still has to be judged. Points are always in order of x.
+import ./chance { chance_of_gain }
+import ./fit { Point }
+import ./join { between, pulls_from_above }
+import ./sums { Sums }
+
+// A segment needs two levels for its line, one to test the line, and one that may be a stray.
+pub const least_segment_levels = 4
+
+// The bar is low on purpose. Until every break is found, the missing ones look like scatter and
+// hide the others.
+const worth_trying = 0.05
+
+pub data Candidate { knot: F64, error: F64 }
+
+// Splits the points where one bend fits them best, and then does the same to each side.
+pub fn split_recursively(points: [Point]) -> List<F64> {
+  best = best_knot(points, Sums {}) else return []
+  if chance_of_gain(Sums.of(points).error(), best.error, points.size - 4) > worth_trying {
+    return []
+  }
+
+  knots = [best.knot]
+  split_recursively(between(points, knots, 0, 0))
+    + knots
+    + split_recursively(between(points, knots, 1, 1))
+}
+
+// Each round lowers the error, so stopping at this limit only leaves the knots a little less exact.
+const most_rounds = 50
+
+// Moves each knot in turn to its best place between its neighbors, until none of them moves.
+pub fn settle(points: [Point], take knots: List<F64>) -> List<F64> {
+  for _ in 0..most_rounds {
+    from_above = pulls_from_above(segment_sums(points, knots), knots)
+    var from_below = Sums {}, has_moved = false
+    for i in 0..knots.size {
+      best = best_knot(between(points, knots, i, i + 1), from_below, from_above[i + 1])
+        else panic("two segments have room for a knot")
+      if not best.knot.is_near(knots[i], 1e-5) { has_moved = true }
+      knots[i] = best.knot
+      from_below = from_below.plus(Sums.of(between(points, knots, i, i))).pull_at(best.knot)
+    }
+
+    if not has_moved { break }
+  }
+
+  knots
+}
+
+fn segment_sums(points: [Point], knots: [F64]) -> List<Sums> {
+  List.filled_by(knots.size + 1, segment => Sums.of(between(points, knots, segment, segment)))
+}
+
+fn best_knot(points: [Point], from_below: Sums, from_above: Sums = Sums {}) -> Candidate? {
+  candidates(points, from_below, from_above, least_segment_levels)
+    .min_by(candidate => candidate.error)
+}
+
+// Lists the places where one knot could be best, with `least_levels` on each side. Between two
+// neighboring levels, that's where the two sides' lines cross, or else at a level (Hudson, 1966).
+fn candidates(
+  points: [Point],
+  from_below: Sums,
+  from_above: Sums,
+  least_levels: Size,
+) -> List<Candidate> {
+  levels = points.chunks_by(point => point.x.bits()).map(same => Sums.of(same))
+  var above = List.filled(levels.size + 1, from_above)
+  for i, level in reverse levels { above[i] = above[i + 1].plus(level) }
+
+  var found = List<Candidate>(), below = from_below
+  for i, level in levels {
+    below = below.plus(level)
+    if i + 1 < least_levels or levels.size - (i + 1) < least_levels { continue }
+    found.push(Candidate.at(level.mean_x, below, above[i + 1]))
+    low = below.line()
+    high = above[i + 1].line()
+    crossing = (high.intercept - low.intercept) / (low.slope - high.slope)
+    if level.mean_x < crossing < levels[i + 1].mean_x {
+      found.push(Candidate.at(crossing, below, above[i + 1]))
+    }
+  }
+
+  found
+}
+
+fn Candidate.at(knot: F64, below: Sums, above: Sums) -> Candidate {
+  Candidate { knot, error: below.error() + above.plus(below.pull_at(knot)).error() }
+}
