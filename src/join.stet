@@ -55,13 +55,27 @@ pub fn Joined.segment_at(self, x: F64) -> Sums {
 
 pub fn Joined.at(self, x: F64) -> F64 { @segment_at(x).line().at(x) }
 
+// The first line has two parameters, and each knot adds a place and a change of slope.
+pub fn Joined.parameter_count(self) -> Int { 2 * @segments.size }
+
 // Closer than this to a leverage of 1, the division below is mostly rounding.
 const least_slack = 1e-9
 
-// What the error would be if one of the points were left out, and the lines were fitted and joined
-// again. It's none if the other points can't settle the curve there by themselves.
-pub fn Joined.error_without(self, point: Point) -> F64? {
+// How far above the curve one of the points would be if it were left out, and the lines were fitted
+// and joined again. It's none if the other points can't settle the curve there by themselves.
+pub fn Joined.miss(self, point: Point) -> F64? {
   slack = 1.0 - @segment_at(point.x).leverage(point.x)
   if not (slack >= least_slack) { return none }
-  @error - (point.y - @at(point.x)).powi(2) / slack
+  (point.y - @at(point.x)) / slack
+}
+
+// What the error would be with that point left out.
+pub fn Joined.error_without(self, point: Point) -> F64? {
+  @error - (try @miss(point)) * (point.y - @at(point.x))
+}
+
+// Returns the points' indexes, starting with the one whose absence would cut the error most.
+pub fn Joined.worst_fitted(self, points: [Point]) -> List<Int> {
+  errors = points.map(point => @error_without(point) else @error)
+  List.filled_by(points.size, i => i).sorted_by(i => errors[i])
 }

@@ -1,11 +1,12 @@
 // Turns gaugings into a rating curve.
+import ./breaks { Break, least_exponent }
 import ./curve { Curve, Node }
 import ./fit { Point }
 import ./gaugings { Gauging }
 import ./join { Joined }
 
-// `used` is in order of level.
-pub data Rating { curve: Curve, used: List<Gauging> }
+// `used` is in order of level, and `breaks` has the evidence for each of the curve's breakpoints.
+pub data Rating { curve: Curve, breaks: List<Break>, used: List<Gauging> }
 
 pub table RatingError | message: Str {
   too_few             | "a rating needs gaugings at three or more different levels"
@@ -16,20 +17,30 @@ pub table RatingError | message: Str {
 // Two levels give a line, and it takes a third to say how good the line is.
 const least_levels = 3
 
-// Below this, flow is as good as flat: it gains less than 1% when the depth doubles.
-const least_exponent = 0.01
-
 pub fn Rating.of(gaugings: [Gauging], zero_level: F64) -> Rating {
   used = gaugings.sorted_by(gauging => (gauging.level, gauging.flow))
   points = used.map(gauging => gauging.point)
   if level_count(points) < least_levels { fail RatingError.too_few }
-  Rating { curve: curve_through(used, Joined.fit(points, []), zero_level), used }
+  found = breaks.find(points)
+  Rating {
+    curve: curve_through(used, found.map(each => each.knot), zero_level),
+    breaks: found,
+    used,
+  }
 }
 
 fn level_count(points: [Point]) -> Size { points.chunks_by(point => point.x.bits()).size }
 
-fn curve_through(used: [Gauging], joined: Joined, zero_level: F64) -> Curve {
-  levels = [used[0].level, used[used.size - 1].level]
+fn curve_through(used: [Gauging], knots: [F64], zero_level: F64) -> Curve {
+  points = used.map(gauging => gauging.point)
+  joined = Joined.fit(points, knots)
+  edges = [points[0].x] + knots + [points[points.size - 1].x]
+  var levels: List<F64> = [used[0].level]
+  for i, knot in knots {
+    levels.push(tidy_level(knot, min(knot - edges[i], edges[i + 2] - knot) / 1000.0, zero_level))
+  }
+
+  levels.push(used[used.size - 1].level)
   nodes = levels.map(level => Node { level, log_flow: joined.at((level - zero_level).ln()) })
   curve = Curve.through(nodes, zero_level) else fail RatingError.not_rising
   for segment in 0..curve.segment_count() {
@@ -41,4 +52,15 @@ fn curve_through(used: [Gauging], joined: Joined, zero_level: F64) -> Curve {
   }
 
   curve
+}
+
+// The curve bends at the very level that's printed, so this picks a short one that's near the knot.
+fn tidy_level(knot: F64, tolerance: F64, zero_level: F64) -> F64 {
+  level = zero_level + knot.exp()
+  for places in 0..=15 {
+    rounded = level.round_to(places)
+    if (rounded - zero_level).ln().is_near(knot, tolerance) { return rounded }
+  }
+
+  level
 }

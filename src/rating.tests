@@ -1,4 +1,5 @@
 import ./gaugings
+import ./rivers
 
 fn rate(text: Str, zero_level: F64 = 0.0) -> Rating {
   Rating.of(gaugings.parse(text, zero_level), zero_level)
@@ -23,4 +24,14 @@ test "flow that falls or stays the same is refused" {
 
 test "a zero level on the wrong datum is refused if the coefficient can't be written" {
   expect rate("1000.1,1\n1000.2,4\n1000.3,9") fails RatingError.out_of_range
+}
+
+test "a river with breaks gets its own equations back" {
+  river = rivers.compound
+  curve = Rating.of(river.gauge(60, 0.0, 1), river.zero).curve
+  expect curve.breakpoints() == [-0.25, 0.2, 1.4]
+  for i, exponent in [1.5, 2.6, 1.2, 2.8] { expect curve.line(i).slope.is_near(exponent, 1e-4) }
+  for level in [-0.4, -0.25, 0.0, 1.0, 3.0] {
+    expect (curve.read(level).flow / river.flow(level)).is_near(1.0, 1e-4)
+  }
 }

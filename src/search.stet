@@ -1,6 +1,6 @@
 // Proposes knots. It tries every place, so it works from running sums and doesn't call Python.
 // What it proposes still has to be judged. Points are always in order of x.
-import ./chance { chance_of_gain }
+import ./chance { chance_of_gain, variance }
 import ./fit { Point }
 import ./join { between, pulls_from_above }
 import ./sums { Sums }
@@ -8,39 +8,44 @@ import ./sums { Sums }
 // A segment needs two levels for its line, one to test the line, and one that may be a stray.
 pub const least_segment_levels = 4
 
-// The bar is low on purpose. Until every break is found, the missing ones look like scatter and
-// hide the others.
+// The bar is low on purpose, and a split below it is still followed this many levels further. Until
+// every break is found, the missing ones look like scatter, and no single bend helps a zigzag much.
 const worth_trying = 0.05
+const look_ahead = 2
 
 pub data Candidate { knot: F64, error: F64 }
 
 // Splits the points where one bend fits them best, and then does the same to each side.
-pub fn split_recursively(points: [Point]) -> List<F64> {
+pub fn split_recursively(points: [Point], patience: Int = look_ahead) -> List<F64> {
   best = best_knot(points, Sums {}) else return []
-  if chance_of_gain(Sums.of(points).error(), best.error, points.size - 4) > worth_trying {
-    return []
-  }
+  freedom = points.size - 4
+  gain = Sums.of(points).error() - best.error
+  is_promising = chance_of_gain(gain, variance(best.error, freedom), freedom) <= worth_trying
+  if not is_promising and patience == 0 { return [] }
 
   knots = [best.knot]
-  split_recursively(between(points, knots, 0, 0))
-    + knots
-    + split_recursively(between(points, knots, 1, 1))
+  patience_left = if is_promising { patience } else { patience - 1 }
+  below = split_recursively(between(points, knots, 0, 0), patience_left)
+  above = split_recursively(between(points, knots, 1, 1), patience_left)
+  if is_promising or below.size + above.size > 0 { below + knots + above } else { [] }
 }
 
 // Each round lowers the error, so stopping at this limit only leaves the knots a little less exact.
 const most_rounds = 50
 
 // Moves each knot in turn to its best place between its neighbors, until none of them moves.
-pub fn settle(points: [Point], take knots: List<F64>) -> List<F64> {
+pub fn settle(points: [Point], start: [F64]) -> List<F64> {
+  var knots = copy start
   for _ in 0..most_rounds {
     from_above = pulls_from_above(segment_sums(points, knots), knots)
     var from_below = Sums {}, has_moved = false
     for i in 0..knots.size {
-      best = best_knot(between(points, knots, i, i + 1), from_below, from_above[i + 1])
-        else panic("two segments have room for a knot")
-      if not best.knot.is_near(knots[i], 1e-5) { has_moved = true }
-      knots[i] = best.knot
-      from_below = from_below.plus(Sums.of(between(points, knots, i, i))).pull_at(best.knot)
+      if best_knot(between(points, knots, i, i + 1), from_below, from_above[i + 1]) is some(best) {
+        if not best.knot.is_near(knots[i], 1e-5) { has_moved = true }
+        knots[i] = best.knot
+      }
+
+      from_below = from_below.plus(Sums.of(between(points, knots, i, i))).pull_at(knots[i])
     }
 
     if not has_moved { break }

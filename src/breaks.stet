@@ -1,0 +1,109 @@
+// Judges which of the proposed knots earn their place. Points are always in order of x.
+import ./chance { Chance, chance_of_gain, in_any_of, significance, variance }
+import ./fit { Point }
+import ./join { Joined, between }
+import ./search { least_segment_levels, settle, split_recursively }
+
+// `chance` is how likely scatter alone is to give such a bend, once the gauging that does most for
+// it has been left out.
+pub type Break { pub readonly knot: F64, pub readonly chance: Chance }
+  claim @chance <= significance
+
+// Below this, flow is as good as flat: it gains less than 1% when the depth doubles.
+pub const least_exponent = 0.01
+
+// `gain` is how much the knot cuts the error, and `knots_without` is where the others go without
+// it.
+type Verdict { chance: Chance, gain: F64, knots_without: List<F64> }
+
+// Of the knots that don't earn their place, drops the one that will be missed least, until there
+// are none. They go one at a time because a real break fails too while a spare knot could replace
+// it.
+pub fn find(points: [Point]) -> List<Break> {
+  var knots = split_recursively(points)
+  loop {
+    knots = settle(points, knots)
+    joined = Joined.fit(points, knots)
+    var found = List<Break>(), rejected = List<Verdict>()
+    for i, knot in knots {
+      verdict = judge(points, knots, i)
+      if verdict.chance <= significance and rises(joined, i) and rises(joined, i + 1) {
+        found.push(Break { knot, chance: verdict.chance })
+      } else {
+        rejected.push(verdict)
+      }
+    }
+
+    weakest = rejected.min_by(verdict => verdict.gain) else return found
+    knots = weakest.knots_without
+  }
+}
+
+fn rises(joined: Joined, segment: Size) -> Bool {
+  joined.segments[segment].line().slope >= least_exponent
+}
+
+// Compares the curve with ones that lack this knot. The knot's neighbors may move to take over its
+// work, so that two knots can't both get credit for one bend. Only the segments that those
+// neighbors touch are compared.
+fn judge(points: [Point], knots: [F64], index: Size) -> Verdict {
+  first = max(index - 1, 0)
+  last = min(index + 2, knots.size)
+  nearby = between(points, knots, first, last)
+  bent = Joined.fit(nearby, knots[first..last])
+  neighbors = knots[first..index] + knots[index + 1..last]
+  rival = Joined.fit(nearby, settle(nearby, neighbors))
+  var chance = Contest.of(nearby, bent, rival).worst_chance(nearby)
+
+  // A stray can drag the neighbors off a real break, and any curve would beat that rival. So
+  // they're also placed without each likely stray.
+  for suspect in bent.worst_fitted(nearby).first_items(suspect_count) {
+    if chance > significance { break }
+    undragged = Joined.fit(nearby, settle(nearby[..suspect] + nearby[suspect + 1..], neighbors))
+    chance = max(chance, Contest.of(nearby, bent, undragged).worst_chance(nearby))
+  }
+
+  knots_without = knots[..first] + rival.knots + knots[last..]
+  Verdict { chance, gain: rival.error - bent.error, knots_without }
+}
+
+// A stray in the shortest segment spoils the fit of all its points, so any of them may look worst.
+const suspect_count = least_segment_levels
+
+// A curve with a knot against a rival without it, both fitted to the same `count` points.
+type Contest { bent: read Joined, rival: read Joined, count: Size, local_variance: F64 }
+
+// Gaugings often scatter more at low water or in floods, and the average scatter would make a
+// chance bend there look real. So this also measures the scatter where the two curves differ.
+fn Contest.of(points: [Point], bent: Joined, rival: Joined) -> Contest {
+  var weighted = 0.0, total_weight = 0.0
+  for point in points {
+    weight = (bent.at(point.x) - rival.at(point.x)).powi(2)
+    weighted += weight * (bent.miss(point) else F64.infinity()).powi(2)
+    total_weight += weight
+  }
+
+  Contest { bent, rival, count: points.size, local_variance: weighted / total_weight }
+}
+
+// A stray can't speak for a break, since the test is made with each point left out in turn, and
+// the worst result counts.
+fn Contest.worst_chance(self, points: [Point]) -> Chance {
+  claim every point in points { @chance_without(point) <= result }
+
+  var worst: Chance = 0.0
+  for point in points {
+    chance = @chance_without(point)
+    if chance > worst { worst = chance }
+  }
+
+  worst
+}
+
+fn Contest.chance_without(self, point: Point) -> Chance {
+  before = @rival.error_without(point) else return 1.0
+  after = @bent.error_without(point) else return 1.0
+  freedom = @count - 1 - @bent.parameter_count()
+  scatter = max(variance(after, freedom), @local_variance)
+  in_any_of(@count, chance_of_gain(before - after, scatter, freedom))
+}

@@ -1,0 +1,63 @@
+// Whether scatter fakes a break is a matter of chance, so these tests use fixed seeds.
+import ./rivers { River, points_of }
+
+fn knots_found(points: [Point]) -> List<F64> {
+  find(points.sorted_by(point => point.x)).map(found => found.knot)
+}
+
+fn has_breaks_of(river: River, points: [Point], tolerance: F64) -> Bool {
+  found = knots_found(points)
+  known = river.knots()
+  found.size == known.size and known.all(knot => found.any(near => near.is_near(knot, tolerance)))
+}
+
+test "exact gaugings give the exact breaks" {
+  river = each(rivers.plain, rivers.weir, rivers.flood, rivers.weir_and_flood, rivers.compound)
+  expect has_breaks_of(river, points_of(river.gauge(each(30, 80), 0.0, 1)), 1e-4)
+}
+
+test "gaugings that scatter by 2% give each break to within 15% of its depth" {
+  river = each(rivers.weir, rivers.flood, rivers.weir_and_flood, rivers.compound)
+  expect has_breaks_of(river, points_of(river.gauge(60, 0.02, each(0..10))), 0.15)
+}
+
+test "a single curve gets no break" {
+  gaugings = rivers.plain.gauge(each(8, 15, 40, 150), each(0.005, 0.03, 0.2), each(0..20))
+  expect knots_found(points_of(gaugings)).is_empty()
+}
+
+// How far a stray is off, in its logarithm: from 10% to a factor of 1,000.
+const stray_sizes: List<F64> = [-7.0, -1.0, -0.3, -0.1, 0.1, 0.3, 1.0, 7.0]
+
+test "one wrong flow or level, anywhere, puts no break in a single curve" {
+  var points = points_of(rivers.plain.gauge(20, each(0.0, 0.03), 1))
+  edit stray = points[each(0..20)]
+  if each(true, false) { stray.y += each(stray_sizes) } else { stray.x += each(stray_sizes) }
+  expect knots_found(points).is_empty()
+}
+
+test "one wrong flow, anywhere, adds no break to a river that has one" {
+  var points = points_of(each(rivers.weir, rivers.flood).gauge(30, 0.01, 1))
+  points[each(0..30)].y += each(stray_sizes)
+  expect knots_found(points).size <= 1
+}
+
+test "a bend that only the highest gauging shows is no break" {
+  river = River { ..rivers.plain, changes: [rivers.Change { level: 3.5, exponent: 4.0 }] }
+  gaugings = river.gauge(30, 0.01, 1) + [river.gauging(31, 6.0, river.flow(6.0))]
+  expect knots_found(points_of(gaugings)).is_empty()
+}
+
+test "a spare knot doesn't take a real break with it" {
+  river = each(rivers.weir_and_flood, rivers.compound)
+  expect has_breaks_of(river, points_of(river.gauge(200, 0.01, each(0..20))), 0.05)
+}
+
+test "there's no break beside a stretch where flow doesn't rise" {
+  river = River {
+    ..rivers.plain,
+    changes: [rivers.Change { level: 2.0, exponent: each(0.0, -0.5) }],
+  }
+
+  expect knots_found(points_of(river.gauge(40, 0.0, 1))).is_empty()
+}
