@@ -68,7 +68,7 @@ fn judge(points: [Point], knots: [F64], index: Size) -> Verdict {
 }
 
 // A stray in the shortest segment spoils the fit of all its points, so any of them may look worst.
-const suspect_count = least_segment_levels
+pub const suspect_count = least_segment_levels
 
 // A curve with a knot against a rival without it, both fitted to the same `count` points.
 type Contest { bent: read Joined, rival: read Joined, count: Size, local_variance: F64 }

@@ -47,6 +47,8 @@ pub fn between(points: [Point], knots: [F64], first: Size, last: Size) -> [Point
   points[start..end]
 }
 
+pub fn level_count(points: [Point]) -> Size { points.chunks_by(point => point.x.bits()).size }
+
 fn count_up_to(points: [Point], x: F64) -> Size { points.partition_point(point => point.x <= x) }
 
 pub fn Joined.segment_at(self, x: F64) -> Sums {

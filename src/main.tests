@@ -49,3 +49,14 @@ test "nothing is printed if Python's line is wrong" with scenarios {
       == refused(1, "Python's line was refused, because its residuals don't sum to zero")
   })
 }
+
+test "a stray is listed with its line, and its rated flow is marked if it's extrapolated"
+    with scenarios {
+  with_tool(() => {
+    output = run_command("- --zero 0", input: "1,1\n2,4\n3,9\n4,16\n5,25\n6,36\n70,49\n").stdout
+    expect output.contains("Measured range: 1 to 6.")
+    expect output.contains(
+      "1 stray set aside\nline  level  flow  rated flow\n7     70     49    4900  EXTRAPOLATED\n"
+    )
+  })
+}

@@ -1,12 +1,12 @@
 // Turns gaugings into a rating curve.
 import ./breaks { Break, least_exponent }
 import ./curve { Curve, Node }
-import ./fit { Point }
 import ./gaugings { Gauging }
-import ./join { Joined }
+import ./join { Joined, level_count }
+import ./strays
 
 // `used` is in order of level, and `breaks` has the evidence for each of the curve's breakpoints.
-pub data Rating { curve: Curve, breaks: List<Break>, used: List<Gauging> }
+pub data Rating { curve: Curve, breaks: List<Break>, used: List<Gauging>, set_aside: List<Gauging> }
 
 pub table RatingError | message: Str {
   too_few             | "a rating needs gaugings at three or more different levels"
@@ -17,19 +17,26 @@ pub table RatingError | message: Str {
 // Two levels give a line, and it takes a third to say how good the line is.
 const least_levels = 3
 
+// Sets strays aside one at a time, and starts afresh after each, so they have no say in the curve.
 pub fn Rating.of(gaugings: [Gauging], zero_level: F64) -> Rating {
-  used = gaugings.sorted_by(gauging => (gauging.level, gauging.flow))
-  points = used.map(gauging => gauging.point)
-  if level_count(points) < least_levels { fail RatingError.too_few }
-  found = breaks.find(points)
-  Rating {
-    curve: curve_through(used, found.map(each => each.knot), zero_level),
-    breaks: found,
-    used,
+  var used = gaugings.sorted_by(gauging => (gauging.level, gauging.flow))
+  var set_aside = List<Gauging>()
+  if level_count(used.map(gauging => gauging.point)) < least_levels { fail RatingError.too_few }
+
+  loop {
+    points = used.map(gauging => gauging.point)
+    found = breaks.find(points)
+    knots = found.map(each => each.knot)
+    stray = strays.find_one(points, knots) else return Rating {
+      curve: curve_through(used, knots, zero_level),
+      breaks: found,
+      used,
+      set_aside,
+    }
+
+    set_aside.push(used.remove(stray))
   }
 }
-
-fn level_count(points: [Point]) -> Size { points.chunks_by(point => point.x.bits()).size }
 
 fn curve_through(used: [Gauging], knots: [F64], zero_level: F64) -> Curve {
   points = used.map(gauging => gauging.point)

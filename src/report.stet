@@ -1,10 +1,14 @@
 // Writes a rating as text.
 import unicode
-import ./curve { Curve }
+import ./curve { Curve, Reading }
 import ./numbers { significant }
 import ./rating { Rating }
 
-pub fn report(rating: Rating) -> Text { [summary(rating), equations(rating.curve)].join("\n") }
+pub fn report(rating: Rating) -> Text {
+  var sections: List<Text> = [summary(rating), equations(rating.curve)]
+  if not rating.set_aside.is_empty() { sections.push(strays(rating)) }
+  sections.join("\n")
+}
 
 fn summary(rating: Rating) -> Text {
   curve = rating.curve
@@ -44,4 +48,28 @@ test depth_formula {
   0.0  => "level"
   0.2  => "(level - 0.2)"
   -1.5 => "(level + 1.5)"
+}
+
+fn strays(rating: Rating) -> Text {
+  var rows: List<List<Text>> = [["line", "level", "flow", "rated flow"]]
+  for stray in rating.set_aside.sorted_by(gauging => gauging.line) {
+    reading = rating.curve.read(stray.level)
+    rows.push(["{stray.line}", "{stray.level}", "{stray.flow}", flow_cell(reading, 4)])
+  }
+
+  var text = "{rating.set_aside.size.with_noun("stray", "strays")} set aside\n"
+    + unicode.format_table(rows, [])
+  if rating.set_aside.any(stray => rating.curve.read(stray.level).is_extrapolated) {
+    text.add(
+      "A stray beyond the other gaugings may be the first sign of a break. Gauge there again.\n"
+    )
+  }
+
+  text
+}
+
+// Every rated flow is written by this function, so that none can lose its mark.
+fn flow_cell(reading: Reading, digits: Int) -> Text {
+  flow = significant(reading.flow, digits)
+  if reading.is_extrapolated { flow + "  EXTRAPOLATED" } else { flow }
 }

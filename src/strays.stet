@@ -1,0 +1,58 @@
+// Finds stray gaugings. A stray can't create a break, but left in, it would bend the equations and
+// could hide a real break. Points are always in order of x.
+import ./breaks { suspect_count }
+import ./chance { chance_of_gain, in_any_of, significance, variance }
+import ./fit { Point }
+import ./join { Joined, level_count }
+import ./search { split_recursively }
+
+// Returns the index of one stray, given the knots of the breaks that were found with it left in.
+pub fn find_one(points: [Point], knots: [F64]) -> Size? {
+  for suspect in suspects(points, knots) {
+    if is_stray(points, suspect, knots) { return suspect }
+  }
+
+  // A stray and a break can hide each other, since each makes the scatter look larger.
+  for suspect in suspects(points, split_recursively(points)) {
+    revealed = breaks.find(points[..suspect] + points[suspect + 1..]).map(found => found.knot)
+    if revealed.size > knots.size and is_stray(points, suspect, revealed) { return suspect }
+  }
+
+  none
+}
+
+fn suspects(points: [Point], knots: [F64]) -> List<Int> {
+  Joined.fit(points, knots).worst_fitted(points).first_items(suspect_count)
+}
+
+// With fewer others than this, it's unclear which gauging is the odd one out.
+const least_other_levels = 4
+
+// Asks whether a point is further from the other points' curve than their scatter can explain. That
+// tests one parameter where `chance_of_gain` allows for two, which errs toward keeping the point.
+fn is_stray(points: [Point], index: Size, knots: [F64]) -> Bool {
+  others = points[..index] + points[index + 1..]
+  if level_count(others) < least_other_levels { return false }
+
+  point = points[index]
+  joined = Joined.fit(others, knots)
+  gain =
+    (point.y - joined.at(point.x)).powi(2) / (1.0 + joined.segment_at(point.x).leverage(point.x))
+  freedom = others.size - joined.parameter_count()
+  scatter = max(variance(joined.error, freedom), variance_near(others, index, joined))
+  in_any_of(points.size, chance_of_gain(gain, scatter, freedom)) <= significance
+}
+
+const neighbors_each_side = 5
+
+// The median size of a normal variable, in standard deviations.
+const normal_median = 0.6745
+
+// Gaugings at low water or in floods often scatter more than the rest, without being strays. The
+// median keeps a second stray nearby from counting as scatter.
+fn variance_near(points: [Point], index: Size, joined: Joined) -> F64 {
+  neighbors = points[..index].last_items(neighbors_each_side)
+    + points[index..].first_items(neighbors_each_side)
+  misses = neighbors.map(point => (point.y - joined.at(point.x)).abs()).sorted_by(miss => miss)
+  (misses[misses.size / 2] / normal_median).powi(2)
+}

@@ -1,0 +1,53 @@
+import ./gaugings { Gauging }
+import ./rating { Rating }
+import ./rivers { River }
+
+fn rate(river: River, gaugings: [Gauging]) -> Rating { Rating.of(gaugings, river.zero) }
+
+test "honest gaugings are all used" {
+  river = each(rivers.plain, rivers.weir_and_flood)
+  expect rate(river, river.gauge(40, each(0.0, 0.03, 0.1), each(0..5))).set_aside.is_empty()
+}
+
+test "a mistyped flow is set aside, and leaves the curve exactly as it is without it" {
+  river = each(rivers.plain, rivers.weir, rivers.flood, rivers.compound)
+  honest = river.gauge(30, 0.02, 1)
+  level = honest[each(0, 1, 8, 15, 22, 28, 29)].level
+  stray = river.gauging(99, level, river.flow(level) * each(0.001, 0.5, 2.0, 10.0))
+  rating = rate(river, honest + [stray])
+  expect rating.set_aside == [stray]
+  expect rating.curve.nodes == rate(river, honest).curve.nodes
+  expect rating.breaks.size == river.changes.size
+}
+
+test "a mistyped level is set aside, and doesn't stretch the measured range" {
+  honest = rivers.weir.gauge(30, 0.02, 1)
+  stray = rivers.weir.gauging(99, each(0.201, 15.0), rivers.weir.flow(1.5))
+  rating = rate(rivers.weir, honest + [stray])
+  expect rating.set_aside == [stray] and rating.breaks.size == 1
+  expect rating.curve.read(stray.level).is_extrapolated
+}
+
+test "a stray that hides a break in a short record is found" {
+  var gaugings = rivers.weir.gauge(14, 0.01, 1)
+  index = each(0..14)
+  gaugings[index] =
+    rivers.weir.gauging(99, gaugings[index].level, gaugings[index].flow * each(0.7, 1.4))
+  rating = rate(rivers.weir, gaugings)
+  expect rating.set_aside == [gaugings[index]] and rating.breaks.size == 1
+}
+
+test "two strays are both set aside" {
+  river = rivers.flood
+  typos = [
+    river.gauging(98, 0.5, river.flow(0.5) * 10.0),
+    river.gauging(99, 2.5, river.flow(2.5) / 2.0),
+  ]
+  rating = rate(river, river.gauge(40, 0.02, 1) + typos)
+  expect rating.set_aside == typos and rating.breaks.size == 1
+}
+
+test "among four gaugings, none is called a stray" {
+  gaugings = rivers.plain.gauge(3, 0.0, 1) + [rivers.plain.gauging(4, 1.0, 500.0)]
+  expect rate(rivers.plain, gaugings).set_aside.is_empty()
+}
