@@ -71,19 +71,30 @@ fn judge(points: [Point], knots: [F64], index: Size) -> Verdict {
 pub const suspect_count = least_segment_levels
 
 // A curve with a knot against a rival without it, both fitted to the same `count` points.
-type Contest { bent: read Joined, rival: read Joined, count: Size, local_variance: F64 }
+type Contest { bent: read Joined, rival: read Joined, count: Size, local: LocalScatter }
 
 // Gaugings often scatter more at low water or in floods, and the average scatter would make a
-// chance bend there look real. So this also measures the scatter where the two curves differ.
+// chance bend there look real. So this is the scatter just where two curves differ, and `freedom`
+// is about how many gaugings it rests on (Satterthwaite, 1946).
+type LocalScatter { variance: F64, freedom: Int }
+
 fn Contest.of(points: [Point], bent: Joined, rival: Joined) -> Contest {
-  var weighted = 0.0, total_weight = 0.0
+  var weighted = 0.0, total = 0.0, total_of_squares = 0.0
   for point in points {
     weight = (bent.at(point.x) - rival.at(point.x)).powi(2)
     weighted += weight * (bent.miss(point) else F64.infinity()).powi(2)
-    total_weight += weight
+    total += weight
+    total_of_squares += weight * weight
   }
 
-  Contest { bent, rival, count: points.size, local_variance: weighted / total_weight }
+  // If the curves are the same, this is 0 / 0, and there's nothing to test.
+  freedom = (total * total / total_of_squares).ceil().to_int() else 0
+  Contest {
+    bent,
+    rival,
+    count: points.size,
+    local: LocalScatter { variance: weighted / total, freedom },
+  }
 }
 
 // A stray can't speak for a break, since the test is made with each point left out in turn, and
@@ -104,6 +115,12 @@ fn Contest.chance_without(self, point: Point) -> Chance {
   before = @rival.error_without(point) else return 1.0
   after = @bent.error_without(point) else return 1.0
   freedom = @count - 1 - @bent.parameter_count()
-  scatter = max(variance(after, freedom), @local_variance)
-  in_any_of(@count, chance_of_gain(before - after, scatter, freedom))
+  scatter = max(variance(after, freedom), @local.variance)
+
+  // The first allows for having searched for the knot, and the second for how little may be known
+  // about the scatter near it.
+  max(
+    in_any_of(@count, chance_of_gain(before - after, scatter, freedom)),
+    chance_of_gain(before - after, scatter, @local.freedom),
+  )
 }

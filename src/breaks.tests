@@ -61,3 +61,13 @@ test "there's no break beside a stretch where flow doesn't rise" {
 
   expect knots_found(points_of(river.gauge(40, 0.0, 1))).is_empty()
 }
+
+test "a single curve that scatters five times as much at low water seldom gets a break" {
+  var faked = 0
+  for seed in 0..300 {
+    noisy = rivers.plain.gauge(40, 0.1, seed)[..8] + rivers.plain.gauge(40, 0.02, seed)[8..]
+    if not knots_found(points_of(noisy)).is_empty() { faked += 1 }
+  }
+
+  expect faked <= 3
+}
