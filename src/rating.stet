@@ -1,6 +1,7 @@
 // Turns gaugings into a rating curve.
 import ./breaks { Break, least_exponent }
 import ./curve { Curve, Node }
+import ./fit { Point }
 import ./gaugings { Gauging }
 import ./join { Joined, level_count }
 import ./strays
@@ -37,6 +38,9 @@ pub fn Rating.of(gaugings: [Gauging], zero_level: F64) -> Rating {
     set_aside.push(used.remove(stray))
   }
 }
+
+pub fn Rating.points(self) -> List<Point> { @used.map(gauging => gauging.point) }
+pub fn Rating.knots(self) -> List<F64> { @breaks.map(found => found.knot) }
 
 fn curve_through(used: [Gauging], knots: [F64], zero_level: F64) -> Curve {
   points = used.map(gauging => gauging.point)

@@ -1,11 +1,19 @@
 // Writes a rating as text.
 import unicode
 import ./curve { Curve, Reading }
+import ./join { level_count }
 import ./numbers { significant }
 import ./rating { Rating }
+import ./search { least_segment_levels }
+import ./support
 
 pub fn report(rating: Rating) -> Text {
-  var sections: List<Text> = [summary(rating), equations(rating.curve)]
+  var sections: List<Text> = [
+    summary(rating),
+    breakpoints(rating),
+    equations(rating.curve),
+    segment_support(rating),
+  ]
   if not rating.set_aside.is_empty() { sections.push(strays(rating)) }
   sections.join("\n")
 }
@@ -17,6 +25,27 @@ fn summary(rating: Rating) -> Text {
     Measured range: {curve.lowest()} to {curve.highest()}. Any flow outside it is extrapolated.
 
     """
+}
+
+fn breakpoints(rating: Rating) -> Text {
+  if level_count(rating.points()) < 2 * least_segment_levels {
+    return "No breakpoints. Finding one takes gaugings at {2 * least_segment_levels} or more levels.\n"
+  }
+
+  if rating.breaks.is_empty() { return "No breakpoints. No split earned its place.\n" }
+
+  var rows: List<List<Text>> = [["level", "likely between", "chance that it's only scatter"]]
+  for i, level in rating.curve.breakpoints() {
+    (low, high) = support.bracket(rating, i)
+    chance = rating.breaks[i].chance
+    rows.push([
+      "{level}",
+      "{low} and {high}",
+      if chance < 1e-6 { "under 0.0001%" } else { "{significant(100.0 * chance, 2)}%" },
+    ])
+  }
+
+  "Breakpoints\n" + unicode.format_table(rows, [])
 }
 
 // With this many digits, the equations as printed agree at a join to about 1 part in 100,000.
@@ -49,6 +78,26 @@ test depth_formula {
   0.2  => "(level - 0.2)"
   -1.5 => "(level + 1.5)"
 }
+
+fn segment_support(rating: Rating) -> Text {
+  var rows: List<List<Text>> = [
+    ["segment", "gaugings", "scatter", "exponent", "rated flow", "support"],
+  ]
+  for i, segment in support.of_segments(rating) {
+    rows.push([
+      "{i + 1}",
+      "{segment.count}",
+      percent(segment.scatter),
+      "{rating.curve.line(i).slope.to_fixed(2)} +/- {segment.exponent_error.to_fixed(2)}",
+      "+/- {percent(segment.flow_error)}",
+      segment.grade()?.name else "weak",
+    ])
+  }
+
+  "Support (+/- is one standard error)\n" + unicode.format_table(rows, [])
+}
+
+fn percent(share: F64) -> Text { "{(100.0 * share).to_fixed(1)}%" }
 
 fn strays(rating: Rating) -> Text {
   var rows: List<List<Text>> = [["line", "level", "flow", "rated flow"]]

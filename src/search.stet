@@ -2,7 +2,7 @@
 // What it proposes still has to be judged. Points are always in order of x.
 import ./chance { chance_of_gain, variance }
 import ./fit { Point }
-import ./join { between, pulls_from_above }
+import ./join { Joined, between, pulls_from_above }
 import ./sums { Sums }
 
 // A segment needs two levels for its line, one to test the line, and one that may be a stray.
@@ -52,6 +52,21 @@ pub fn settle(points: [Point], start: [F64]) -> List<F64> {
   }
 
   knots
+}
+
+// Returns the lowest and highest knots that fit two segments' points about as well as `knot` does,
+// which is to within two standard errors. These may leave a side too short to be a segment.
+pub fn plausible_knots(points: [Point], knot: F64) -> (F64, F64) {
+  error = Joined.of(segment_sums(points, [knot]), [knot]).error
+  most_error = error + 4.0 * variance(error, points.size - 4)
+  var low = knot, high = knot
+  for candidate in candidates(points, Sums {}, Sums {}, 2) {
+    if candidate.error > most_error { continue }
+    low = min(low, candidate.knot)
+    high = max(high, candidate.knot)
+  }
+
+  (low, high)
 }
 
 fn segment_sums(points: [Point], knots: [F64]) -> List<Sums> {

@@ -1,4 +1,3 @@
-import ./join { Joined }
 import ./rivers { points_of }
 
 test "an exact single curve isn't split" {

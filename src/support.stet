@@ -1,0 +1,67 @@
+// Says how well the gaugings support each segment and each breakpoint.
+import ./chance { variance }
+import ./join { between }
+import ./rating { Rating }
+import ./search { plausible_knots }
+import ./sums { Sums }
+
+// `scatter` is the gaugings' standard deviation about the curve. `flow_error` is the standard error
+// of the rated flow, at the worse end of the segment. Both are in ln(flow), so 0.03 is about 3%.
+pub data Support { count: Size, scatter: F64, exponent_error: F64, flow_error: F64 }
+
+pub table Grade | least_count: Int | most_scatter: F64 | most_flow_error: F64 {
+  good          | 8                | 0.1               | 0.025
+  fair          | 5                | 0.2               | 0.05
+}
+
+// Returns none for a segment that's weak.
+pub fn Support.grade(self) -> Grade? {
+  Grade.all.first_where(
+    grade => @count >= grade.least_count
+      and @scatter <= grade.most_scatter
+      and @flow_error <= grade.most_flow_error
+  )
+}
+
+pub fn of_segments(rating: Rating) -> List<Support> {
+  curve = rating.curve
+  points = rating.points()
+  groups = List.filled_by(curve.segment_count(), i => copy between(points, rating.knots(), i, i))
+  errors = List.filled_by(
+    groups.size,
+    i => groups[i].sum(point => (point.y - curve.line(i).at(point.x)).powi(2)),
+  )
+  overall = variance(errors.sum(), points.size - 2 * groups.size)
+
+  List.filled_by(groups.size, i => {
+    own = errors[i] / F64(groups[i].size - 2)
+
+    // A few gaugings can line up by luck, so they're never trusted more than the river's average.
+    // The neighbors' help is left out too, since the breakpoints are uncertain themselves.
+    assumed = max(own, overall)
+    sums = Sums.of(groups[i])
+    leverage = max(
+      sums.leverage(curve.log_depth(curve.nodes[i].level)),
+      sums.leverage(curve.log_depth(curve.nodes[i + 1].level)),
+    )
+
+    Support {
+      count: groups[i].size,
+      scatter: own.sqrt(),
+      exponent_error: (assumed / sums.xx).sqrt(),
+      flow_error: (assumed * leverage).sqrt(),
+    }
+  })
+}
+
+// Returns the two gauged levels between which this breakpoint very likely lies.
+pub fn bracket(rating: Rating, index: Size) -> (F64, F64) {
+  points = rating.points()
+  (low, high) =
+    plausible_knots(between(points, rating.knots(), index, index + 1), rating.breaks[index].knot)
+  below =
+    rating.used.last_where(gauging => gauging.point.x < low) else panic("a segment lies below")
+  above =
+    rating.used.first_where(gauging => gauging.point.x > high) else panic("a segment lies above")
+  (below.level, above.level)
+}

@@ -1,0 +1,48 @@
+import ./gaugings
+import ./rivers
+
+test "one segment's figures are those of a textbook regression" {
+  // The logarithms are x = 0, 1, 2 and y = 0, 1.3, 2, so the residuals are -0.1, 0.2 and -0.1.
+  text = "1,1\n{1.0.exp()},{1.3.exp()}\n{2.0.exp()},{2.0.exp()}"
+  [only] = of_segments(Rating.of(gaugings.parse(text, 0.0), 0.0)) else panic("there's one segment")
+  expect only.count == 3
+  expect only.scatter.is_near(0.06.sqrt(), 1e-9)
+  expect only.exponent_error.is_near(0.03.sqrt(), 1e-9)
+  expect only.flow_error.is_near(0.05.sqrt(), 1e-9)
+}
+
+fn grade_of(count: Size, scatter: F64, flow_error: F64) -> Grade? {
+  Support { count, scatter, flow_error, exponent_error: 0.0 }.grade()
+}
+
+test grade_of {
+  8, 0.1, 0.025  => :good
+  7, 0.01, 0.01  => :fair
+  50, 0.11, 0.01 => :fair
+  50, 0.01, 0.03 => :fair
+  4, 0.01, 0.01  => none
+  50, 0.21, 0.01 => none
+  50, 0.01, 0.06 => none
+}
+
+test "the true break and exponents are usually within the stated margins" {
+  river = each(rivers.weir, rivers.flood)
+  change = river.changes[0]
+  var bracketed = 0, within_two_errors = 0
+  for seed in 0..60 {
+    rating = Rating.of(river.gauge(40, 0.04, seed), river.zero)
+    (low, high) = bracket(rating, 0)
+    if low <= change.level <= high { bracketed += 1 }
+    error = of_segments(rating)[1].exponent_error
+    if rating.curve.line(1).slope.is_near(change.exponent, 2.0 * error) { within_two_errors += 1 }
+  }
+
+  expect bracketed >= 57 and within_two_errors >= 54
+}
+
+test "exact gaugings bracket a break between the two nearest" {
+  rating = Rating.of(rivers.flood.gauge(20, 0.0, 1), rivers.flood.zero)
+  above = rating.used.partition_point(gauging => gauging.level < 1.8)
+  expect bracket(rating, 0) == (rating.used[above - 1].level, rating.used[above].level)
+  expect of_segments(rating).map(segment => segment.count) == [above, 20 - above]
+}
