@@ -1,4 +1,4 @@
-// rating FILE --zero LEVEL
+// rating FILE --zero LEVEL [--from LEVEL] [--to LEVEL] [--step HEIGHT]
 //
 // Exits with 1 if the gaugings can't be rated, 2 for a wrong option or a file that can't be read,
 // and 3 if output was lost.
@@ -8,16 +8,26 @@ import io
 import system
 import ./fit
 import ./gaugings
+import ./lookup { Lookup, Request, Step }
 import ./rating { Rating, RatingError }
 import ./report { report }
 
 // Fits a segmented rating curve to a CSV file of river levels and flows. FILE may be -.
 data Options {
   file: cli.FileOrDash,
-  zero: F64,  // the level at which flow stops
+  zero: F64,    // the level at which flow stops
+  from: F64?,   // the lookup table's first level
+  to: F64?,     // the lookup table's highest level
+  step: Step?,  // the height between the lookup table's rows
 }
 
-Options is cli.Cli { file as "FILE", zero as "--zero LEVEL" }
+Options is cli.Cli {
+  file as "FILE",
+  zero as "--zero LEVEL",
+  from as "--from LEVEL",
+  to as "--to LEVEL",
+  step as "--step HEIGHT"
+}
 
 type Failure { exit_code: u8, message: Text }
 
@@ -44,7 +54,13 @@ fn rate(text: Str, zero_level: F64) -> Rating {
 }
 
 fn run(options: Options) {
-  output = report(rate(read_text(options.file), options.zero))
+  rating = rate(read_text(options.file), options.zero)
+  request = Request { from: options.from, to: options.to, step: options.step }
+  lookup = Lookup.of(rating.curve, request) catch e {
+    fail Failure { exit_code: 2, message: e.message }
+  }
+
+  output = report(rating, lookup)
   io.write_stdout(output) catch e {
     fail Failure { exit_code: 3, message: "output was lost: {e}" }
   }

@@ -60,3 +60,22 @@ test "a stray is listed with its line, and its rated flow is marked if it's extr
     )
   })
 }
+
+test "the lookup table marks each row that's beyond the measured range" with scenarios {
+  with_tool(() => {
+    expect run_command("square.csv --zero 1 --from 0 --to 6 --step 1").stdout.ends_with("""
+      Lookup table
+      level  flow
+          0  0  EXTRAPOLATED
+          1  0  EXTRAPOLATED
+          2  3.000
+          3  12.00
+          4  27.00
+          5  48.00
+          6  75.00  EXTRAPOLATED
+
+      """)
+    expect run_command("square.csv --zero 1 --from 3 --to 2") == refused(2, "--from is above --to")
+    expect run_command("square.csv --zero 1 --step 0").exit_code == 2
+  })
+}

@@ -2,12 +2,13 @@
 import unicode
 import ./curve { Curve, Reading }
 import ./join { level_count }
+import ./lookup { Lookup, usual_digits }
 import ./numbers { significant }
 import ./rating { Rating }
 import ./search { least_segment_levels }
 import ./support
 
-pub fn report(rating: Rating) -> Text {
+pub fn report(rating: Rating, lookup: Lookup) -> Text {
   var sections: List<Text> = [
     summary(rating),
     breakpoints(rating),
@@ -15,6 +16,7 @@ pub fn report(rating: Rating) -> Text {
     segment_support(rating),
   ]
   if not rating.set_aside.is_empty() { sections.push(strays(rating)) }
+  sections.push(lookup_table(lookup))
   sections.join("\n")
 }
 
@@ -103,7 +105,7 @@ fn strays(rating: Rating) -> Text {
   var rows: List<List<Text>> = [["line", "level", "flow", "rated flow"]]
   for stray in rating.set_aside.sorted_by(gauging => gauging.line) {
     reading = rating.curve.read(stray.level)
-    rows.push(["{stray.line}", "{stray.level}", "{stray.flow}", flow_cell(reading, 4)])
+    rows.push(["{stray.line}", "{stray.level}", "{stray.flow}", flow_cell(reading, usual_digits)])
   }
 
   var text = "{rating.set_aside.size.with_noun("stray", "strays")} set aside\n"
@@ -117,8 +119,19 @@ fn strays(rating: Rating) -> Text {
   text
 }
 
+fn lookup_table(lookup: Lookup) -> Text {
+  var rows: List<List<Text>> = [["level", "flow"]]
+  for row in lookup.rows {
+    rows.push([row.level.to_fixed(lookup.places), flow_cell(row.reading, lookup.digits)])
+  }
+
+  "Lookup table\n" + unicode.format_table(rows, [:right])
+}
+
 // Every rated flow is written by this function, so that none can lose its mark.
 fn flow_cell(reading: Reading, digits: Int) -> Text {
+  claim if reading.is_extrapolated { result.ends_with("EXTRAPOLATED") }
+
   flow = significant(reading.flow, digits)
   if reading.is_extrapolated { flow + "  EXTRAPOLATED" } else { flow }
 }
