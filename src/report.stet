@@ -4,6 +4,7 @@ import ./curve { Curve, Reading }
 import ./join { level_count }
 import ./lookup { Lookup, usual_digits }
 import ./numbers { significant }
+import ./plot { plot }
 import ./rating { Rating }
 import ./search { least_segment_levels }
 import ./support
@@ -16,6 +17,7 @@ pub fn report(rating: Rating, lookup: Lookup) -> Text {
     segment_support(rating),
   ]
   if not rating.set_aside.is_empty() { sections.push(strays(rating)) }
+  sections.push(plot(rating))
   sections.push(lookup_table(lookup))
   sections.join("\n")
 }
