@@ -79,3 +79,15 @@ test "the lookup table marks each row that's beyond the measured range" with sce
     expect run_command("square.csv --zero 1 --step 0").exit_code == 2
   })
 }
+
+const single_curve: [u8] = embed "../examples/single-curve.csv"
+const weir_and_flood: [u8] = embed "../examples/weir-and-flood.csv"
+const weir_and_flood_report: [u8] = embed "../examples/weir-and-flood.txt"
+
+test "the example rivers get the breaks that they were given" with scenarios {
+  with_tool(() => {
+    expect run_command("- --zero 0.2", input: weir_and_flood).stdout.bytes == weir_and_flood_report
+    expect run_command("- --zero 0.2", input: single_curve).stdout
+      .contains("No split earned its place.")
+  })
+}

@@ -6,6 +6,7 @@ pub fn significant(number: F64, digits: Int) -> Text {
   require 1 <= digits <= 17
 
   if number == 0.0 { return "0" }
+  if number == F64.infinity() { return "too large" }
   if number.abs().log10().floor().to_int(-6, 14) is some(power) {
     return number.to_fixed(max(digits - 1 - power, 0))
   }
@@ -21,3 +22,5 @@ test significant {
   -2.0, 2      => "-2.0"
   1.5e-20, 3   => "1.50e-20"
 }
+
+expect significant(1e200 * 1e200, 4) == "too large"

@@ -99,9 +99,14 @@ fn framed(rows: [Row], flows: Axis, reach: F64) -> Text {
   text.add("{blank} +{"-".repeat(curve_width)}+ +{"-".repeat(departure_width)}+\n")
   flow_scale =
     spread(significant(flows.low.exp(), 3), "flow", significant(flows.high.exp(), 3), curve_width)
-  below = "-{significant(-100.0 * (-reach).expm1(), 2)}%"
-  above = "+{significant(100.0 * reach.expm1(), 2)}%"
+  (below, above) = (departure_label(-reach), departure_label(reach))
   text + "{blank}  {flow_scale}   {spread(below, "0", above, departure_width)}\n"
+}
+
+// A percentage says little about a departure of several times the flow, and may overflow.
+fn departure_label(departure: F64) -> Text {
+  if departure.abs() > 1.0 { return "x10^{(departure / 10.0.ln()).to_fixed(1)}" }
+  "{if departure > 0.0 { "+" } else { "" }}{significant(100.0 * departure.expm1(), 2)}%"
 }
 
 // Puts labels at the left, the middle and the right of a line.

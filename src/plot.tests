@@ -28,3 +28,6 @@ test "a stray is drawn at the edge, unless it's beyond the measured range" {
   [marked] = frame_of(rating).filter(line => line.contains("x")) else panic("one row has a stray")
   expect marked.count("x|") == 2
 }
+
+expect departure_label(1.25.ln()) == "+25%" and departure_label(-(1.25.ln())) == "-20%"
+expect departure_label(1000.0) == "x10^434.3"

@@ -1,0 +1,89 @@
+import random
+import ./gaugings { Gauging }
+import ./lookup { LookupError, Request }
+import ./rating { RatingError }
+import ./rivers
+
+fn number(word: Str) -> F64 { word.to_float() else panic("{word} isn't a number") }
+
+// Works out a printed row such as "1  0.35  0.7  flow = 8.1 * (level - 0.2)^1.8" at a level.
+fn printed_flow(row: Str, level: F64) -> F64 {
+  words = row.words().list()
+  (zero, some(exponent)) = words[9].cut_text(")^") else panic("the row has an exponent")
+  depth = if words[8] == "-" { level - number(zero) } else { level + number(zero) }
+  number(words[5]) * depth.pow(number(exponent))
+}
+
+test "the equations, as they're printed, meet at the printed breakpoints" (seed: u32) {
+  river = each(rivers.weir_and_flood, rivers.compound)
+  rating = Rating.of(river.gauge(60, 0.02, seed), river.zero)
+  text = equations(rating.curve)
+  rows = text.lines().filter(line => line.contains("flow ="))
+  for i in 1..rows.size {
+    level = number(rows[i].words().list()[1])
+    expect (printed_flow(rows[i - 1], level) / printed_flow(rows[i], level)).is_near(1.0, 1e-4)
+    expect (printed_flow(rows[i], level) / rating.curve.read(level).flow).is_near(1.0, 1e-4)
+  }
+}
+
+test "the order of the gaugings makes no difference" (seed: u32) {
+  var gaugings = rivers.weir.gauge(30, 0.05, seed), rng = random.new(seed)
+  in_order = report_on(gaugings, rivers.weir.zero)
+  rng.shuffle(edit gaugings)
+  expect report_on(gaugings, rivers.weir.zero) == in_order
+}
+
+fn report_on(gaugings: [Gauging], zero_level: F64) -> Text {
+  rating = Rating.of(gaugings, zero_level)
+  report(rating, Lookup.of(rating.curve, Request {}))
+}
+
+// Ways to get from one gauging to the next.
+type Oddity = ordinary | repeat | next_float | flat | falling | leap | wild_flow | wild_level
+
+test "odd gaugings are rated or refused, and never crash or fail Python's checks" (seed: u32) {
+  try_odd_gaugings(seed)
+}
+
+test "a departure too large for a percentage is still labeled" { try_odd_gaugings(40) }
+
+fn try_odd_gaugings(seed: u32) {
+  var rng = random.new(seed)
+  for _ in 0..10 {
+    var gaugings = List<Gauging>(), level = 10.0.powi(rng.between(-3, 3)), flow = 1.0
+    oddities = rng.sample(Oddity.all, rng.between(1, 3))
+    for line in 1..rng.between(3, 40) {
+      match if rng.chance(0.3) { Oddity.ordinary } else { oddities[rng.below(oddities.size)] } {
+        :ordinary => {
+          level *= 1.1
+          flow *= 1.2
+        }
+        :repeat => {}
+        :next_float => {
+          level = level.nextafter(F64.infinity())
+          flow *= 1.1
+        }
+        :flat => level *= 1.1
+        :falling => {
+          level *= 1.1
+          flow /= 1.1
+        }
+        :leap => {
+          level *= 1.001
+          flow *= 100.0
+        }
+        :wild_flow => gaugings.push(Gauging(line, level, 10.0.powi(rng.between(-300, 300)), 0.0))
+        :wild_level => gaugings.push(Gauging(line, 10.0.powi(rng.between(-300, 300)), flow, 0.0))
+      }
+
+      gaugings.push(Gauging(line, level, flow, 0.0))
+    }
+
+    text = report_on(gaugings, 0.0) catch e {
+      expect e is RatingError(_) | LookupError(_)
+      continue
+    }
+
+    expect not text.contains("NaN") and not text.contains("inf")
+  }
+}
