@@ -20,11 +20,24 @@ const least_levels = 3
 
 // Sets strays aside one at a time, and starts afresh after each, so they have no say in the curve.
 pub fn Rating.of(gaugings: [Gauging], zero_level: F64) -> Rating {
+  // The range that isn't marked as extrapolated begins and ends at levels that were really gauged.
+  claim if succeeds {
+    any gauging in gaugings { gauging.level == result.curve.lowest() }
+  }
+
+  claim if succeeds {
+    any gauging in gaugings { gauging.level == result.curve.highest() }
+  }
+
   var used = gaugings.sorted_by(gauging => (gauging.level, gauging.flow))
   var set_aside = List<Gauging>()
   if level_count(used.map(gauging => gauging.point)) < least_levels { fail RatingError.too_few }
 
   loop {
+    invariant every kept in used {
+      any gauging in gaugings { identical(gauging, kept) }
+    }
+
     points = used.map(gauging => gauging.point)
     found = breaks.find(points)
     knots = found.map(each => each.knot)
@@ -43,6 +56,10 @@ pub fn Rating.points(self) -> List<Point> { @used.map(gauging => gauging.point) 
 pub fn Rating.knots(self) -> List<F64> { @breaks.map(found => found.knot) }
 
 fn curve_through(used: [Gauging], knots: [F64], zero_level: F64) -> Curve {
+  claim if succeeds {
+    result.lowest() == used[0].level and result.highest() == used[used.size - 1].level
+  }
+
   points = used.map(gauging => gauging.point)
   joined = Joined.fit(points, knots)
   edges = [points[0].x] + knots + [points[points.size - 1].x]
