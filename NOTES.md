@@ -2,6 +2,8 @@
 
 ## Open questions
 - **What does it mean for one stray to "create" a breakpoint?** Taken to mean that a break has to pass its test whichever one gauging is left out. Evidence that's just short of the bar can still be tipped over it by one more gauging, as with any test.
+- **Should a stray stay in the fit?** The spec only says that it mustn't create a break. It's set aside and listed, since it would otherwise bend the equations and hide real breaks.
+- **Does a stray count toward the measured range?** Taken as no, so a mistyped level can't hide an extrapolation. One or two true flood gaugings above an unproven break may be set aside this way, and the report then says to gauge there again.
 
 ## Rules that must always hold
 1. One stray measurement never creates a breakpoint.
@@ -12,3 +14,14 @@
 6. No line from Python is used unless its coefficients are finite and its residuals sum to zero, within rounding.
 
 ## Other rules
+- A gauging with no flow, or at or below the level at which flow stops, has no logarithm. The file is refused, with that line's number.
+- A rating needs gaugings at three different levels, a breakpoint needs eight, and setting a stray aside needs four others.
+- Gaugings' errors are taken to be independent, and at least 1%. So a bend of less than about 1% isn't a break, and a wrong gauging that's entered several times may not count as one stray.
+- An exponent below 0.01 doesn't count as rising. A break beside such a segment is dropped, and if the whole curve is like that, the gaugings are refused.
+- A rating whose coefficient doesn't fit in a float is refused.
+- Support is good with 8 gaugings, scatter up to 10% and a standard error in flow up to 2.5%. It's fair with 5, 20% and 5%, and otherwise weak.
+- "Likely between" gives the gauged levels on either side of all the places that fit within two standard errors of the best.
+- A gauging that's exactly on a breakpoint counts toward the segment below.
+- By default the lookup table covers the measured range in round steps, so its first and last rows are usually extrapolated. It has at most a million rows.
+- Flows have four significant digits, or more where it takes more to show the rise. At or below the level at which flow stops, the flow is 0, and is marked as extrapolated.
+- The plot shows only the measured range. A stray beyond it is listed but not drawn, and one that's off the side is drawn at the edge.
