@@ -91,3 +91,34 @@ test "the example rivers get the breaks that they were given" with scenarios {
       .contains("No split earned its place.")
   })
 }
+
+// Each NAME.csv has its whole report in NAME.txt.
+const reports = embed "../test/reports/"
+
+fn report_file(name: Str) -> Text {
+  (_, bytes) = reports.first_where(file => file.0 == name) else panic("there's no such file")
+  bytes.utf8_lossy()
+}
+
+fn expect_report(river: Str) {
+  with_tool(() => {
+    expect run_command("- --zero 0.2", input: report_file("{river}.csv"))
+      == CommandResult { exit_code: 0, stdout: report_file("{river}.txt") }
+  })
+}
+
+test "a bad gauging beyond the others is listed as a stray, and adds no breakpoint" with scenarios {
+  expect_report(
+    each(
+      "drought-flow-halved",
+      "drought-flow-tripled",
+      "level-mistyped",
+      "flood-flow-halved",
+      "flood-flow-tripled",
+    )
+  )
+}
+
+test "a low-water break that six gaugings show is found" with scenarios {
+  expect_report("real-low-water-break")
+}
