@@ -1,5 +1,6 @@
+import random
 import ./gaugings
-import ./rivers
+import ./rivers { River }
 
 fn rate(text: Str, zero_level: F64 = 0.0) -> Rating {
   Rating.of(gaugings.parse(text, zero_level), zero_level)
@@ -34,4 +35,33 @@ test "a river with breaks gets its own equations back" {
   for level in [-0.4, -0.25, 0.0, 1.0, 3.0] {
     expect (curve.read(level).flow / river.flow(level)).is_near(1.0, 1e-4)
   }
+}
+
+data Record { river: River, honest: List<Gauging>, stray: Gauging }
+
+// Draws a river, its gaugings, and a stray whose flow is out by a factor of up to 20, either way.
+// Drought, the usual levels and flood are about equally likely places for it.
+fn draw_record(seed: Int, least_factor: F64) -> Record {
+  var rng = random.new(seed)
+  all = [rivers.plain, rivers.weir, rivers.flood, rivers.weir_and_flood, rivers.compound]
+  river = all[rng.below(all.size)]
+  visits = if rng.chance(0.5) { rng.between(4, 8) } else { 40 }
+  honest = river.gauge_on_visits(visits, rng.between(20, 40), 0.05 * rng.float(), edit rng)
+  shares = [-0.4 * rng.float(), rng.float(), 1.0 + 0.4 * rng.float()]
+  level = river.level_at(shares[rng.below(shares.size)])
+  log_error = least_factor.ln() * (20.0.ln() / least_factor.ln()).pow(rng.float())
+  factor = if rng.chance(0.5) { log_error.exp() } else { (-log_error).exp() }
+  Record { river, honest, stray: river.gauging(99, level, river.flow(level) * factor) }
+}
+
+// Whether scatter fakes a break is a matter of chance, so the seeds are fixed.
+test "one bad gauging, at any level and of any size, gives no river more breaks than it has" {
+  set_time_limit(120s)
+  var faked = List<Int>()
+  for seed in 0..2000 {
+    Record { river, honest, stray } = draw_record(seed, 1.1)
+    if Rating.of(honest + [stray], river.zero).breaks.size > river.changes.size { faked.push(seed) }
+  }
+
+  expect faked == []
 }

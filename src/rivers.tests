@@ -57,10 +57,29 @@ pub fn River.gauging(self, line: Size, level: F64, flow: F64) -> Gauging {
 pub fn River.gauge(self, count: Size, scatter: F64, seed: Int) -> List<Gauging> {
   var rng = random.new(seed)
   List.filled_by(count, i => {
-    share = (F64(i) + rng.float()) / F64(count)
-    level = (@zero + (@low - @zero) * ((@high - @zero) / (@low - @zero)).pow(share)).round_to(3)
+    level = @level_at((F64(i) + rng.float()) / F64(count))
     @gauging(i + 1, level, @flow(level) * (scatter * rng.normal()).exp())
   })
+}
+
+// Like `gauge`, but the levels are in no order, and are bunched around those of a few chance visits.
+pub fn River.gauge_on_visits(
+  self,
+  visits: Size,
+  count: Size,
+  scatter: F64,
+  edit rng: random.Rng,
+) -> List<Gauging> {
+  shares = List.filled_by(visits, _ => rng.float())
+  List.filled_by(count, i => {
+    level = @level_at(shares[i % visits] + 0.01 * rng.normal())
+    @gauging(i + 1, level, @flow(level) * (scatter * rng.normal()).exp())
+  })
+}
+
+// On the logarithmic scale, `share` is 0 at the river's low level and 1 at its high one.
+pub fn River.level_at(self, share: F64) -> F64 {
+  (@zero + (@low - @zero) * ((@high - @zero) / (@low - @zero)).pow(share)).round_to(3)
 }
 
 pub fn points_of(gaugings: [Gauging]) -> List<Point> { gaugings.map(gauging => gauging.point) }
