@@ -1,19 +1,20 @@
 # Notes
 
 ## Open questions
-- **What does it mean for one stray to "create" a breakpoint?** Taken to mean that a break has to pass its test whichever one gauging is left out. Evidence that's just short of the bar can still be tipped over it by one more gauging, as with any test.
-- **Should a stray stay in the fit?** The spec only says that it mustn't create a break. It's set aside and listed, since it would otherwise bend the equations and hide real breaks.
-- **Does a stray count toward the measured range?** Taken as no, so a mistyped level can't hide an extrapolation. One or two true flood gaugings above an unproven break may be set aside this way, and the report then says to gauge there again.
+None.
 
 ## Rules that must always hold
-1. One stray measurement never creates a breakpoint.
+1. One stray measurement never creates a breakpoint, wherever it lies and however many real breaks the river has. One more gauging may tip a bend that the others already nearly prove, but can't make one that they don't show.
 2. Data that follows a single curve gets a single segment.
 3. Flow rises with the water.
 4. Flow doesn't jump at a join.
 5. Any value beyond the measured range is plainly marked as extrapolated.
 6. No line from Python is used unless its coefficients are finite and its residuals sum to zero, within rounding.
+7. A real break that several gaugings show is still found.
 
 ## Other rules
+- A stray is set aside and listed, and doesn't count toward the measured range. A few true flood or drought gaugings beyond an unproven break may be set aside this way, and the report then says to gauge there again.
+- The others "nearly prove" a bend when scatter alone would fake it in them at most 5% of the time. A gauging that lies apart and makes any other break is a stray.
 - A gauging with no flow, or at or below the level at which flow stops, has no logarithm. The file is refused, with that line's number.
 - A rating needs gaugings at three different levels, a breakpoint needs eight, and setting a stray aside needs four others.
 - Gaugings' errors are taken to be independent, and at least 1%. So a bend of less than about 1% isn't a break, and a wrong gauging that's entered several times may not count as one stray.

@@ -70,6 +70,30 @@ fn judge(points: [Point], knots: [F64], index: Size) -> Verdict {
 // A stray in the shortest segment spoils the fit of all its points, so any of them may look worst.
 pub const suspect_count = least_segment_levels
 
+// A bend is nearly proved when scatter alone would fake it at most this often.
+const nearly_significant = 0.05
+
+// Asks whether the points nearly prove each of some knots that were found with one more point.
+// `is_wary` allows for the scatter near each knot, as `judge` does. With a point gone, a short
+// segment says little about that, so always allowing for it would lose real breaks.
+pub fn nearly_prove(points: [Point], knots: [F64], is_wary: Bool) -> Bool {
+  bent = Joined.fit(points, knots)
+  freedom = points.size - bent.parameter_count()
+  for i in 0..knots.size {
+    rival = Joined.fit(points, settle(points, knots[..i] + knots[i + 1..]))
+    chance = if is_wary {
+      Contest.of(points, bent, rival).chance(rival.error, bent.error, freedom)
+    } else {
+      gain = rival.error - bent.error
+      in_any_of(points.size, chance_of_gain(gain, variance(bent.error, freedom), freedom))
+    }
+
+    if chance > nearly_significant { return false }
+  }
+
+  true
+}
+
 // A curve with a knot against a rival without it, both fitted to the same `count` points.
 type Contest { bent: read Joined, rival: read Joined, count: Size, local: LocalScatter }
 
@@ -114,7 +138,11 @@ fn Contest.worst_chance(self, points: [Point]) -> Chance {
 fn Contest.chance_without(self, point: Point) -> Chance {
   before = @rival.error_without(point) else return 1.0
   after = @bent.error_without(point) else return 1.0
-  freedom = @count - 1 - @bent.parameter_count()
+  @chance(before, after, @count - 1 - @bent.parameter_count())
+}
+
+// How likely scatter alone is to let the knot cut the error from `before` to `after`.
+fn Contest.chance(self, before: F64, after: F64, freedom: Int) -> Chance {
   scatter = max(variance(after, freedom), @local.variance)
 
   // The first allows for having searched for the knot, and the second for how little may be known

@@ -47,6 +47,26 @@ pub fn between(points: [Point], knots: [F64], first: Size, last: Size) -> [Point
   points[start..end]
 }
 
+// A point with more leverage than this draws its segment's line over a fifth of the way to itself.
+// A segment's leverages add up to 2, so it has fewer than ten such points.
+const most_usual_leverage = 0.2
+
+// Returns the indexes of the points that lie apart from the rest of their segment, starting with
+// the loneliest.
+pub fn isolated(points: [Point], knots: [F64]) -> List<Int> {
+  var leverages = List<F64>()
+  for segment in 0..=knots.size {
+    own = between(points, knots, segment, segment)
+    sums = Sums.of(own)
+    for point in own { leverages.push(sums.leverage(point.x)) }
+  }
+
+  List
+    .filled_by(points.size, i => i)
+    .filter(i => leverages[i] > most_usual_leverage)
+    .sorted_by(i => -leverages[i])
+}
+
 pub fn level_count(points: [Point]) -> Size { points.chunks_by(point => point.x.bits()).size }
 
 fn count_up_to(points: [Point], x: F64) -> Size { points.partition_point(point => point.x <= x) }

@@ -1,6 +1,7 @@
 import random
 import ./gaugings
-import ./rivers { River }
+import ./regression { Regression }
+import ./rivers { QuickRegression, River }
 
 fn rate(text: Str, zero_level: F64 = 0.0) -> Rating {
   Rating.of(gaugings.parse(text, zero_level), zero_level)
@@ -39,9 +40,9 @@ test "a river with breaks gets its own equations back" {
 
 data Record { river: River, honest: List<Gauging>, stray: Gauging }
 
-// Draws a river, its gaugings, and a stray whose flow is out by a factor of up to 20, either way.
+// Draws a river, its gaugings, and a stray whose flow is out by a factor of 1.1 to 20, either way.
 // Drought, the usual levels and flood are about equally likely places for it.
-fn draw_record(seed: Int, least_factor: F64) -> Record {
+fn draw_record(seed: Int) -> Record {
   var rng = random.new(seed)
   all = [rivers.plain, rivers.weir, rivers.flood, rivers.weir_and_flood, rivers.compound]
   river = all[rng.below(all.size)]
@@ -49,19 +50,15 @@ fn draw_record(seed: Int, least_factor: F64) -> Record {
   honest = river.gauge_on_visits(visits, rng.between(20, 40), 0.05 * rng.float(), edit rng)
   shares = [-0.4 * rng.float(), rng.float(), 1.0 + 0.4 * rng.float()]
   level = river.level_at(shares[rng.below(shares.size)])
-  log_error = least_factor.ln() * (20.0.ln() / least_factor.ln()).pow(rng.float())
+  log_error = 1.1.ln() * (20.0.ln() / 1.1.ln()).pow(rng.float())
   factor = if rng.chance(0.5) { log_error.exp() } else { (-log_error).exp() }
   Record { river, honest, stray: river.gauging(99, level, river.flow(level) * factor) }
 }
 
 // Whether scatter fakes a break is a matter of chance, so the seeds are fixed.
-test "one bad gauging, at any level and of any size, gives no river more breaks than it has" {
+test "one bad gauging, at any level and of any size, gives no river more breaks than it has"
+    with Regression = QuickRegression {} {
   set_time_limit(120s)
-  var faked = List<Int>()
-  for seed in 0..2000 {
-    Record { river, honest, stray } = draw_record(seed, 1.1)
-    if Rating.of(honest + [stray], river.zero).breaks.size > river.changes.size { faked.push(seed) }
-  }
-
-  expect faked == []
+  Record { river, honest, stray } = draw_record(each(0..2000))
+  expect Rating.of(honest + [stray], river.zero).breaks.size <= river.changes.size
 }

@@ -2,6 +2,8 @@
 import random
 import ./fit { Point }
 import ./gaugings { Gauging }
+import ./regression { Line, Regression }
+import ./sums { Sums }
 
 // Above `level`, flow follows the new exponent.
 pub data Change { level: F64, exponent: F64 }
@@ -62,7 +64,8 @@ pub fn River.gauge(self, count: Size, scatter: F64, seed: Int) -> List<Gauging> 
   })
 }
 
-// Like `gauge`, but the levels are in no order, and are bunched around those of a few chance visits.
+// Like `gauge`, but the levels are in no order, and are bunched around those of a few chance
+// visits.
 pub fn River.gauge_on_visits(
   self,
   visits: Size,
@@ -83,3 +86,13 @@ pub fn River.level_at(self, share: F64) -> F64 {
 }
 
 pub fn points_of(gaugings: [Gauging]) -> List<Point> { gaugings.map(gauging => gauging.point) }
+
+// Stands in for Python in tests that rate hundreds of rivers, where its calls take most of the
+// time.
+pub data QuickRegression {}
+
+pub QuickRegression is Regression {
+  fn least_squares(self, xs: [F64], ys: [F64]) -> Line {
+    Sums.of(List.filled_by(xs.size, i => Point { x: xs[i], y: ys[i] })).line()
+  }
+}

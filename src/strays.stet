@@ -1,20 +1,26 @@
-// Finds stray gaugings. A stray can't create a break, but left in, it would bend the equations and
-// could hide a real break. Points are always in order of x.
+// Finds stray gaugings. Left in, a stray would bend the equations and could hide a real break, or
+// even make a false one if it lies apart. Points are always in order of x.
 import ./breaks { suspect_count }
 import ./chance { chance_of_gain, in_any_of, significance, variance }
 import ./fit { Point }
-import ./join { Joined, level_count }
+import ./join { Joined, isolated, level_count }
 import ./search { split_recursively }
 
 // Returns the index of one stray, given the knots of the breaks that were found with it left in.
 pub fn find_one(points: [Point], knots: [F64]) -> Size? {
+  // The knots move to meet a point that lies apart, so it can fit well and still be a stray. These
+  // points come first because such a stray makes its neighbors look like the strays.
+  for suspect in isolated(points, knots) {
+    if distorts_knots(points, suspect, knots) { return suspect }
+  }
+
   for suspect in suspects(points, knots) {
     if is_stray(points, suspect, knots) { return suspect }
   }
 
   // A stray and a break can hide each other, since each makes the scatter look larger.
   for suspect in suspects(points, split_recursively(points)) {
-    revealed = breaks.find(points[..suspect] + points[suspect + 1..]).map(found => found.knot)
+    revealed = knots_of(points[..suspect] + points[suspect + 1..])
     if revealed.size > knots.size and is_stray(points, suspect, revealed) { return suspect }
   }
 
@@ -23,6 +29,17 @@ pub fn find_one(points: [Point], knots: [F64]) -> Size? {
 
 fn suspects(points: [Point], knots: [F64]) -> List<Int> {
   Joined.fit(points, knots).worst_fitted(points).first_items(suspect_count)
+}
+
+fn knots_of(points: [Point]) -> List<F64> { breaks.find(points).map(found => found.knot) }
+
+// Compares the knots with those that the other points find by themselves. One more point may tip a
+// bend that they nearly prove, but it can't make one that they don't show.
+fn distorts_knots(points: [Point], index: Size, knots: [F64]) -> Bool {
+  others = points[..index] + points[index + 1..]
+  their_knots = knots_of(others)
+  is_far_off = is_stray(points, index, their_knots)
+  their_knots.size < knots.size and not breaks.nearly_prove(others, knots, is_wary: is_far_off)
 }
 
 // With fewer others than this, it's unclear which gauging is the odd one out.

@@ -51,3 +51,11 @@ test "among four gaugings, none is called a stray" {
   gaugings = rivers.plain.gauge(3, 0.0, 1) + [rivers.plain.gauging(4, 1.0, 500.0)]
   expect rate(rivers.plain, gaugings).set_aside.is_empty()
 }
+
+test "a few true gaugings beyond the rest keep the break that they show" {
+  river = each(rivers.flood, rivers.weir_and_flood)
+  usual = River { ..river, high: 1.75 }.gauge(30, each(0.0, 0.02), each(0..5))
+  floods = River { ..river, low: 1.9, high: 5.0 }.gauge(each(4, 5, 6), 0.02, 9)
+  rating = rate(river, usual + floods)
+  expect rating.set_aside.is_empty() and rating.breaks.size == river.changes.size
+}
