@@ -59,3 +59,24 @@ test "a few true gaugings beyond the rest keep the break that they show" {
   rating = rate(river, usual + floods)
   expect rating.set_aside.is_empty() and rating.breaks.size == river.changes.size
 }
+
+fn expect_no_say(river: River, levels: [F64], stray_level: F64, factor: F64) {
+  honest = levels.map(level => river.gauging(1, level, river.flow(level)))
+  stray = river.gauging(99, stray_level, river.flow(stray_level) * factor)
+  rating = rate(river, honest + [stray])
+  expect rating.curve.breakpoints() == rate(river, honest).curve.breakpoints()
+  expect rating.set_aside == [stray]
+}
+
+test "a bad drought gauging doesn't swap a real break for a false one" {
+  low: List<F64> = [-0.387, -0.385, -0.381, -0.343, -0.284, -0.269, -0.245, -0.171, -0.128]
+  high: List<F64> = [0.223, 0.282, 0.304, 0.359, 0.395, 0.399, 0.478, 0.613, 0.658, 1.417, 1.436]
+  expect_no_say(rivers.compound, low + high, -0.484, 14.0)
+}
+
+test "a bad drought gauging doesn't hide a break that the others show" {
+  low: List<F64> = [0.353, 0.354, 0.355, 0.358, 0.37, 0.375, 0.401, 0.412, 0.436, 0.442, 0.449]
+  middle: List<F64> = [0.452, 0.549, 0.577, 0.588, 0.613, 0.762, 0.929, 1.13, 1.202, 1.534, 1.549]
+  high: List<F64> = [1.662, 1.701, 1.782, 2.246, 2.645, 2.744, 2.931, 3.012]
+  expect_no_say(rivers.flood, low + middle + high, 0.249, 0.375)
+}
