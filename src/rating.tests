@@ -62,3 +62,18 @@ test "one bad gauging, at any level and of any size, gives no river more breaks 
   Record { river, honest, stray } = draw_record(each(0..2000))
   expect Rating.of(honest + [stray], river.zero).breaks.size <= river.changes.size
 }
+
+test "a drought or flood gauging that's out by a factor of 2 to 20 leaves the curve as it was"
+    with Regression = QuickRegression {} {
+  set_time_limit(120s)
+  seed = each(0..250)
+  var rng = random.new(seed)
+  river = each(rivers.weir, rivers.flood, rivers.weir_and_flood, rivers.compound)
+  honest = river.gauge(rng.between(30, 60), 0.03 * rng.float(), seed)
+  level = river.level_at(if rng.chance(0.5) { -0.3 * rng.float() } else { 1.0 + 0.3 * rng.float() })
+  factor = (2.0 * 10.0.pow(rng.float())).powi(if rng.chance(0.5) { 1 } else { -1 })
+  stray = river.gauging(99, level, river.flow(level) * factor)
+  rating = Rating.of(honest + [stray], river.zero)
+  expect rating.curve.nodes == Rating.of(honest, river.zero).curve.nodes
+  expect rating.set_aside.has(stray) and rating.breaks.size == river.changes.size
+}

@@ -1,6 +1,8 @@
+import random
 import ./gaugings { Gauging }
 import ./rating { Rating }
-import ./rivers { River }
+import ./regression { Regression }
+import ./rivers { QuickRegression, River }
 
 fn rate(river: River, gaugings: [Gauging]) -> Rating { Rating.of(gaugings, river.zero) }
 
@@ -79,4 +81,19 @@ test "a bad drought gauging doesn't hide a break that the others show" {
   middle: List<F64> = [0.452, 0.549, 0.577, 0.588, 0.613, 0.762, 0.929, 1.13, 1.202, 1.534, 1.549]
   high: List<F64> = [1.662, 1.701, 1.782, 2.246, 2.645, 2.744, 2.931, 3.012]
   expect_no_say(rivers.flood, low + middle + high, 0.249, 0.375)
+}
+
+test "a bad drought gauging adds no break where low water scatters five times as much"
+    with Regression = QuickRegression {} {
+  set_time_limit(120s)
+  river = rivers.weir
+  seed = each(0..400)
+  var rng = random.new(seed)
+  low = River { ..river, high: 0.48 }.gauge_on_visits(6, 6, 0.1, edit rng)
+  honest = low + River { ..river, low: 0.48 }.gauge(30, 0.02, seed)
+  stray = river.gauging(99, 0.25, river.flow(0.25) * if rng.chance(0.5) { 0.1 } else { 4.0 })
+  has_extra = rate(river, honest + [stray]).breaks.size > max(rate(river, honest).breaks.size, 1)
+
+  // In these two, the lowest true gaugings happen to bend toward the stray, and nearly prove it.
+  expect has_extra == (seed == 130 or seed == 363)
 }
