@@ -18,8 +18,11 @@ pub fn find_one(points: [Point], knots: [F64]) -> Size? {
     if is_stray(points, suspect, knots) { return suspect }
   }
 
-  // A stray and a break can hide each other, since each makes the scatter look larger.
-  for suspect in suspects(points, split_recursively(points)) {
+  // A stray and a break can hide each other, since each makes the scatter look larger. A lone
+  // stray at either end can fit well, because a knot has been proposed just to meet it.
+  proposed = split_recursively(points)
+  lone_ends = isolated(points, proposed).filter(i => i == 0 or i == points.size - 1)
+  for suspect in suspects(points, proposed) + lone_ends {
     revealed = knots_of(points[..suspect] + points[suspect + 1..])
     if revealed.size > knots.size and is_stray(points, suspect, revealed) { return suspect }
   }
@@ -34,12 +37,22 @@ fn suspects(points: [Point], knots: [F64]) -> List<Int> {
 fn knots_of(points: [Point]) -> List<F64> { breaks.find(points).map(found => found.knot) }
 
 // Compares the knots with those that the other points find by themselves. One more point may tip a
-// bend that they nearly prove, but it can't make one that they don't show.
+// bend that they nearly prove, but it can't make one that they don't show, or move or hide theirs.
 fn distorts_knots(points: [Point], index: Size, knots: [F64]) -> Bool {
   others = points[..index] + points[index + 1..]
   their_knots = knots_of(others)
   is_far_off = is_stray(points, index, their_knots)
+  if is_far_off and spoils_fit(points, knots, Joined.fit(others, their_knots)) { return true }
   their_knots.size < knots.size and not breaks.nearly_prove(others, knots, is_wary: is_far_off)
+}
+
+// A true point can be far from the others' curve just because they misplace a knot or miss one.
+// But then all the points fit their own knots about as well as the others fit theirs.
+fn spoils_fit(points: [Point], knots: [F64], without_one: Joined) -> Bool {
+  gain = Joined.fit(points, knots).error - without_one.error
+  freedom = points.size - 1 - without_one.parameter_count()
+  scatter = variance(without_one.error, freedom)
+  in_any_of(points.size, chance_of_gain(gain, scatter, freedom)) <= significance
 }
 
 // With fewer others than this, it's unclear which gauging is the odd one out.
