@@ -77,3 +77,11 @@ test "a drought or flood gauging that's out by a factor of 2 to 20 leaves the cu
   expect rating.curve.nodes == Rating.of(honest, river.zero).curve.nodes
   expect rating.set_aside.has(stray) and rating.breaks.size == river.changes.size
 }
+
+test "a stray can't split a real break in two, on either side of a gap in the gaugings" {
+  Record { river, honest, stray } = draw_record(21954)
+  tripled = river.gauging(99, stray.level, 3.08 * river.flow(stray.level))
+  rating = Rating.of(honest + [tripled], river.zero)
+  expect rating.breaks.size == river.changes.size
+  expect rating.set_aside == [tripled]
+}
