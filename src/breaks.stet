@@ -56,7 +56,8 @@ fn judge(points: [Point], knots: [F64], index: Size) -> Verdict {
   var chance = Contest.of(nearby, bent, rival).worst_chance(nearby)
 
   // A stray can drag the neighbors off a real break, and any curve would beat that rival. So
-  // they're also placed without each likely stray.
+  // they're also placed without each likely stray. One that lies apart can fit too well to be
+  // suspected here, and `strays.find_one` catches that kind.
   for suspect in bent.worst_fitted(nearby).first_items(suspect_count) {
     if chance > significance { break }
     undragged = Joined.fit(nearby, settle(nearby[..suspect] + nearby[suspect + 1..], neighbors))
@@ -73,14 +74,17 @@ pub const suspect_count = least_segment_levels
 // A bend is nearly proved when scatter alone would fake it at most this often.
 const nearly_significant = 0.05
 
-// Asks whether the points nearly prove each of some knots that were found with one more point.
+// Asks whether the points nearly prove each of some knots that were found with one more point. The
+// knots have to beat each curve with one of them dropped, and the `fewer` found without that point.
 // `is_wary` allows for the scatter near each knot, as `judge` does. With a point gone, a short
 // segment says little about that, so always allowing for it would lose real breaks.
-pub fn nearly_prove(points: [Point], knots: [F64], is_wary: Bool) -> Bool {
+pub fn nearly_prove(points: [Point], knots: [F64], fewer: [F64], is_wary: Bool) -> Bool {
   bent = Joined.fit(points, knots)
   freedom = points.size - bent.parameter_count()
-  for i in 0..knots.size {
-    rival = Joined.fit(points, settle(points, knots[..i] + knots[i + 1..]))
+  var rivals = List.filled_by(knots.size, i => settle(points, knots[..i] + knots[i + 1..]))
+  rivals.push(fewer)
+  for rival_knots in rivals {
+    rival = Joined.fit(points, rival_knots)
     chance = if is_wary {
       Contest.of(points, bent, rival).chance(rival.error, bent.error, freedom)
     } else {

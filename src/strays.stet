@@ -43,7 +43,8 @@ fn distorts_knots(points: [Point], index: Size, knots: [F64]) -> Bool {
   their_knots = knots_of(others)
   is_far_off = is_stray(points, index, their_knots)
   if is_far_off and spoils_fit(points, knots, Joined.fit(others, their_knots)) { return true }
-  their_knots.size < knots.size and not breaks.nearly_prove(others, knots, is_wary: is_far_off)
+  their_knots.size < knots.size
+    and not breaks.nearly_prove(others, knots, their_knots, is_wary: is_far_off)
 }
 
 // A true point can be far from the others' curve just because they misplace a knot or miss one.
