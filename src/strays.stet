@@ -37,7 +37,7 @@ fn suspects(points: [Point], knots: [F64]) -> List<Int> {
 fn knots_of(points: [Point]) -> List<F64> { breaks.find(points).map(found => found.knot) }
 
 // Compares the knots with those that the other points find by themselves. One more point may tip a
-// bend that they nearly prove, but it can't make one that they don't show, or move or hide theirs.
+// bend that they nearly prove, but it can't make one that they don't show, or spoil their curve.
 fn distorts_knots(points: [Point], index: Size, knots: [F64]) -> Bool {
   others = points[..index] + points[index + 1..]
   their_knots = knots_of(others)
