@@ -2,7 +2,7 @@ import random
 import ./gaugings { Gauging }
 import ./rating { Rating }
 import ./regression { Regression }
-import ./rivers { QuickRegression, River }
+import ./rivers { Change, QuickRegression, River, points_of }
 
 fn rate(river: River, gaugings: [Gauging]) -> Rating { Rating.of(gaugings, river.zero) }
 
@@ -60,6 +60,90 @@ test "a few true gaugings beyond the rest keep the break that they show" {
   floods = River { ..river, low: 1.9, high: 5.0 }.gauge(each(4, 5, 6), 0.02, 9)
   rating = rate(river, usual + floods)
   expect rating.set_aside.is_empty() and rating.breaks.size == river.changes.size
+}
+
+// A river's usual levels, and the flood or drought levels beyond its outermost break.
+data Extreme { usual: River, beyond: River }
+
+fn in_flood(river: River) -> Extreme {
+  Extreme { usual: River { ..river, high: 1.75 }, beyond: River { ..river, low: 1.9, high: 5.0 } }
+}
+
+fn in_drought(river: River) -> Extreme {
+  level = river.changes[0].level
+  Extreme {
+    usual: River { ..river, low: level + 0.05 },
+    beyond: River { ..river, high: level - 0.05 },
+  }
+}
+
+// Returns 30 usual gaugings with this scatter, and then four to six beyond them that scatter by 2%.
+// Those fall where they may, so often one of them lies apart.
+fn Extreme.gauge(self, scatter: F64, seed: Int) -> List<Gauging> {
+  var rng = random.new(seed)
+  count = rng.between(4, 6)
+  beyond = @beyond.gauge_on_visits(count, count, 0.02, edit rng)
+  @usual.gauge(30, scatter, rng.below(1_000_000)) + beyond
+}
+
+test "four to six true flood or drought gaugings are all used, and keep their break"
+    with Regression = QuickRegression {} {
+  set_time_limit(120s)
+  extreme = each(
+    in_flood(rivers.flood),
+    in_flood(rivers.weir_and_flood),
+    in_drought(rivers.weir),
+    in_drought(rivers.weir_and_flood),
+  )
+  seed = each(0..150)
+  rating = rate(extreme.usual, extreme.gauge(0.02, seed))
+
+  // In this drought, three of the four are bunched beside the break, so it rests on the fourth
+  // alone. No one gauging may make a break, and below the weir that one is then a stray.
+  rests_on_one = seed == 113 and extreme.beyond.high < extreme.usual.low
+  stray_levels: List<F64> = if rests_on_one and extreme == in_drought(rivers.weir) {
+    [0.49]
+  } else {
+    []
+  }
+
+  expect rating.breaks.size == extreme.usual.changes.size - Int(rests_on_one)
+  expect rating.set_aside.map(stray => stray.level) == stray_levels
+}
+
+// Returns how many of 150 records show all of the river's breaks with every gauging left in, and
+// the seeds of those among them that lose one when the strays are set aside.
+fn Extreme.shown_and_lost(self, scatter: F64) -> (Int, List<Int>) {
+  river = @usual
+  shown = List.filled_by(150, seed => seed).filter(seed => {
+    points = points_of(@gauge(scatter, seed)).sorted_by(point => point.x)
+    breaks.find(points).size == river.changes.size
+  })
+
+  lost = shown.filter(seed => rate(river, @gauge(scatter, seed)).breaks.size < river.changes.size)
+  (shown.size, lost)
+}
+
+// In each that's lost, one of just four gaugings is out by 5% or more. Beside exact gaugings that
+// is a stray, and the three that are left are too few for a segment.
+test "flood or drought gaugings that scatter more than the rest seldom lose their break"
+    with Regression = QuickRegression {} {
+  set_time_limit(120s)
+  expect in_flood(rivers.flood).shown_and_lost(0.0) == (150, [51])
+  expect in_drought(rivers.weir).shown_and_lost(0.0) == (149, [131])
+}
+
+// The plain river's exponent is 1.8.
+fn bending_at(level: F64, exponent: F64) -> River {
+  River { ..rivers.plain, changes: [Change { level, exponent }] }
+}
+
+// These bends are so gentle that they're only just proved, so a stricter rule loses them first.
+test "no gentle bend that a few flood or drought gaugings prove is lost by setting them aside"
+    with Regression = QuickRegression {} {
+  set_time_limit(120s)
+  expect in_flood(bending_at(1.8, 1.95)).shown_and_lost(0.02) == (96, [])
+  expect in_drought(bending_at(1.0, 1.68)).shown_and_lost(0.02) == (89, [])
 }
 
 fn expect_no_say(river: River, levels: [F64], stray_level: F64, factor: F64) {
