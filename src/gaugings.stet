@@ -3,7 +3,13 @@ import csv
 import ./fit { Point }
 
 // `line` is where it is in the file, and `point` is the same pair on the logarithmic scales.
-pub data Gauging { line: Size, level: F64, flow: F64, point: Point }
+pub type Gauging {
+  pub readonly line: Size,
+  pub readonly level: F64,
+  pub readonly flow: F64,
+  pub readonly point: Point,
+}
+  claim not @level.is_nan() and @flow > 0.0
 
 pub table Problem | message: Str {
   no_columns      | "the header needs one column named level or stage, and one named flow or discharge"
@@ -20,6 +26,15 @@ pub data BadLine { line: Size, problem: Problem }
 type Columns { level: Size, flow: Size, count: Size }
 
 pub fn Gauging.new(line: Size, level: F64, flow: F64, zero_level: F64) -> Gauging {
+  claim succeeds == (flow > 0.0 and 0.0 < level - zero_level < F64.infinity())
+  claim if succeeds {
+    result.line == line and result.level == level and result.flow == flow
+  }
+
+  claim if succeeds {
+    identical(result.point, Point { x: (level - zero_level).ln(), y: flow.ln() })
+  }
+
   depth = level - zero_level
   if not (flow > 0.0) { fail BadLine { line, problem: :no_flow } }
   if not (depth > 0.0) { fail BadLine { line, problem: :too_low } }

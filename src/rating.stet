@@ -7,7 +7,16 @@ import ./join { Joined, level_count }
 import ./strays
 
 // `used` is in order of level, and `breaks` has the evidence for each of the curve's breakpoints.
-pub data Rating { curve: Curve, breaks: List<Break>, used: List<Gauging>, set_aside: List<Gauging> }
+pub type Rating {
+  pub readonly curve: Curve,
+  pub readonly breaks: List<Break>,
+  pub readonly used: List<Gauging>,
+  pub readonly set_aside: List<Gauging>,
+}
+  // The measured range is just the span of the gaugings that are used, so no stray can stretch it.
+  claim any gauging in @used { gauging.level == @curve.lowest() }
+  claim any gauging in @used { gauging.level == @curve.highest() }
+  claim every gauging in @used { @curve.lowest() <= gauging.level <= @curve.highest() }
 
 pub table RatingError | message: Str {
   too_few             | "a rating needs gaugings at three or more different levels"
@@ -20,6 +29,9 @@ const least_levels = 3
 
 // Sets strays aside one at a time, and starts afresh after each, so they have no say in the curve.
 pub fn Rating.of(gaugings: [Gauging], zero_level: F64) -> Rating {
+  // Each gauging is either used or set aside, exactly once, and none is changed or made up.
+  claim if succeeds { is_permutation(result.used + result.set_aside, gaugings) }
+
   // The range that isn't marked as extrapolated begins and ends at levels that were really gauged.
   claim if succeeds {
     any gauging in gaugings { gauging.level == result.curve.lowest() }
@@ -34,6 +46,11 @@ pub fn Rating.of(gaugings: [Gauging], zero_level: F64) -> Rating {
   if level_count(used.map(gauging => gauging.point)) < least_levels { fail RatingError.too_few }
 
   loop {
+    invariant is_permutation(used + set_aside, gaugings)
+    invariant every j in 0..used.size {
+      every i in 0..j { used[i].level <= used[j].level }
+    }
+
     invariant every kept in used {
       any gauging in gaugings { identical(gauging, kept) }
     }
