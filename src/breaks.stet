@@ -6,34 +6,92 @@ import ./search { least_segment_levels, settle, split_recursively }
 
 // `chance` is how likely scatter alone is to give such a bend, once the gauging that does most for
 // it has been left out.
-pub type Break { pub readonly knot: F64, pub readonly chance: Chance }
+pub type Break { pub readonly knot: F64, pub readonly chance: Chance, trial: ProofOnly<Trial?> }
   claim @chance <= significance
+
+// The test that `knots[index]` was put to, which only proofs keep. `bent` and `rival` are fitted to
+// the nearby segments with and without that knot. Whichever of their points is left out, scatter
+// alone has at most this chance of giving `bent` its lead.
+type Trial {
+  points: List<Point>,
+  knots: List<F64>,
+  index: Int,
+  bent: Joined,
+  rival: Joined,
+  chance: F64,
+}
+  claim 0 <= @index < @knots.size
+  claim survives_leaving_out(@points, @knots, @index, @bent, @rival, @chance)
+
+spec fn survives_leaving_out(
+  points: [Point],
+  knots: [F64],
+  index: Int,
+  bent: Joined,
+  rival: Joined,
+  chance: F64,
+) -> Bool {
+  require 0 <= index < knots.size
+
+  first = max(index - 1, 0)
+  last = min(index + 2, knots.size)
+  nearby = between(points, knots, first, last)
+  bent.is_fit_of(nearby, knots[first..last])
+    and rival.is_fit_of(nearby, settle(nearby, knots[first..index] + knots[index + 1..last]))
+    and every point in nearby {
+      Contest.of(nearby, bent, rival).chance_without(point) <= chance
+    }
+}
+
+// Each break was tried on these very points, at its own knot, with the others where they are now.
+pub spec fn are_earned(found: [Break], points: [Point]) -> Bool {
+  every i in 0..found.size {
+    is_trial_of(found[i].trial, points, found.map(each => each.knot), i, found[i].chance)
+  }
+}
+
+spec fn is_trial_of(kept: Trial?, points: [Point], knots: [F64], index: Int, chance: F64) -> Bool {
+  kept is some(trial)
+    and identical(trial.points, points)
+    and identical(trial.knots, knots)
+    and trial.index == index
+    and trial.chance == chance
+}
 
 // Below this, flow is as good as flat: it gains less than 1% when the depth doubles.
 pub const least_exponent = 0.01
 
 // `gain` is how much the knot cuts the error, and `knots_without` is where the others go without
 // it.
-type Verdict { chance: Chance, gain: F64, knots_without: List<F64> }
+type Verdict { chance: Chance, gain: F64, knots_without: List<F64>, trial: ProofOnly<Trial?> }
 
 // Of the knots that don't earn their place, drops the one that will be missed least, until there
 // are none. They go one at a time because a real break fails too while a spare knot could replace
 // it.
 pub fn find(points: [Point]) -> List<Break> {
+  claim if succeeds { are_earned(result, points) }
+
   var knots = split_recursively(points)
   loop {
     knots = settle(points, knots)
     joined = Joined.fit(points, knots)
     var found = List<Break>(), rejected = List<Verdict>()
     for i, knot in knots {
+      invariant found.size + rejected.size == i
+      invariant every j in 0..found.size { rejected.size > 0 or identical(found[j].knot, knots[j]) }
+      invariant every j in 0..found.size {
+        rejected.size > 0 or is_trial_of(found[j].trial, points, knots, j, found[j].chance)
+      }
+
       verdict = judge(points, knots, i)
       if verdict.chance <= significance and rises(joined, i) and rises(joined, i + 1) {
-        found.push(Break { knot, chance: verdict.chance })
+        found.push(Break { knot, chance: verdict.chance, trial: verdict.trial })
       } else {
         rejected.push(verdict)
       }
     }
 
+    prove if rejected.is_empty() { identical(found.map(each => each.knot), knots) }
     weakest = rejected.min_by(verdict => verdict.gain) else return found
     knots = weakest.knots_without
   }
@@ -47,6 +105,10 @@ fn rises(joined: Joined, segment: Size) -> Bool {
 // work, so that two knots can't both get credit for one bend. Only the segments that those
 // neighbors touch are compared.
 fn judge(points: [Point], knots: [F64], index: Size) -> Verdict {
+  claim if succeeds {
+    is_trial_of(result.trial, points, knots, index, result.chance)
+  }
+
   first = max(index - 1, 0)
   last = min(index + 2, knots.size)
   nearby = between(points, knots, first, last)
@@ -54,18 +116,24 @@ fn judge(points: [Point], knots: [F64], index: Size) -> Verdict {
   neighbors = knots[first..index] + knots[index + 1..last]
   rival = Joined.fit(nearby, settle(nearby, neighbors))
   var chance = Contest.of(nearby, bent, rival).worst_chance(nearby)
+  spec least = chance
+  prove survives_leaving_out(points, knots, index, bent, rival, least)
 
   // A stray can drag the neighbors off a real break, and any curve would beat that rival. So
   // they're also placed without each likely stray. One that lies apart can fit too well to be
   // suspected here, and `strays.find_one` catches that kind.
   for suspect in bent.worst_fitted(nearby).first_items(suspect_count) {
+    invariant least <= chance
+
     if chance > significance { break }
     undragged = Joined.fit(nearby, settle(nearby[..suspect] + nearby[suspect + 1..], neighbors))
     chance = max(chance, Contest.of(nearby, bent, undragged).worst_chance(nearby))
   }
 
+  prove survives_leaving_out(points, knots, index, bent, rival, chance)
+  spec trial = Trial { points, knots, index, bent, rival, chance }
   knots_without = knots[..first] + rival.knots + knots[last..]
-  Verdict { chance, gain: rival.error - bent.error, knots_without }
+  Verdict { chance, gain: rival.error - bent.error, knots_without, trial: proof_only(trial) }
 }
 
 // A stray in the shortest segment spoils the fit of all its points, so any of them may look worst.
@@ -129,6 +197,7 @@ fn Contest.of(points: [Point], bent: Joined, rival: Joined) -> Contest {
 // the worst result counts.
 fn Contest.worst_chance(self, points: [Point]) -> Chance {
   claim every point in points { @chance_without(point) <= result }
+  claim result == 0.0 or any point in points { @chance_without(point) == result }
 
   var worst: Chance = 0.0
   for point in points {

@@ -10,12 +10,34 @@ pub data Joined { knots: List<F64>, segments: List<Sums>, error: F64 }
 
 // Has Python fit a line between each pair of knots, and joins them. The points are in order of x.
 pub fn Joined.fit(points: [Point], knots: [F64]) -> Joined {
+  claim if succeeds { result.is_fit_of(points, knots) }
+
   var separate = List<Sums>()
-  for segment in 0..=knots.size {
+  for segment in 0..knots.size + 1 {
+    invariant separate.size == segment
+    invariant every i, sums in separate { is_from_python(sums, points, knots, i) }
+
     separate.push(Sums.of_fit(Fit.of(between(points, knots, segment, segment))))
   }
 
   Joined.of(separate, knots)
+}
+
+// A claim can't call Python, so this says that the curve joins some lines that passed the checks.
+pub spec fn Joined.is_fit_of(self, points: [Point], knots: [F64]) -> Bool {
+  opaque
+  any separate: List<Sums> {
+    separate.size == knots.size + 1
+      and (every i, sums in separate { is_from_python(sums, points, knots, i) })
+      and identical(self, Joined.of(separate, knots))
+  }
+}
+
+spec fn is_from_python(sums: Sums, points: [Point], knots: [F64], segment: Size) -> Bool {
+  any fit: Fit {
+    identical(fit.points[..], between(points, knots, segment, segment))
+      and identical(sums, Sums.of_fit(fit))
+  }
 }
 
 pub fn Joined.of(separate: [Sums], knots: [F64]) -> Joined {

@@ -35,6 +35,8 @@ const most_rounds = 50
 
 // Moves each knot in turn to its best place between its neighbors, until none of them moves.
 pub fn settle(points: [Point], start: [F64]) -> List<F64> {
+  claim result.size == start.size
+
   var knots = copy start
   for _ in 0..most_rounds {
     from_above = pulls_from_above(segment_sums(points, knots), knots)
