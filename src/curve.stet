@@ -16,7 +16,9 @@ pub data Reading { flow: F64, is_extrapolated: Bool }
 
 // Returns none unless both level and flow rise from each node to the next.
 pub fn Curve.through(nodes: [Node], zero_level: F64) -> Curve? {
-  claim if result is some(curve) { identical(curve.nodes[..], nodes) }
+  claim if result is some(curve) {
+    identical(curve.nodes[..], nodes) and identical(curve.zero_level, zero_level)
+  }
 
   if nodes.size < 2 or not (zero_level < nodes[0].level) { return none }
   for i in 1..nodes.size {

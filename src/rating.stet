@@ -1,5 +1,5 @@
 // Turns gaugings into a rating curve.
-import ./breaks { Break, least_exponent }
+import ./breaks { Break, are_earned, least_exponent }
 import ./curve { Curve, Node }
 import ./fit { Point }
 import ./gaugings { Gauging }
@@ -17,6 +17,33 @@ pub type Rating {
   claim any gauging in @used { gauging.level == @curve.lowest() }
   claim any gauging in @used { gauging.level == @curve.highest() }
   claim every gauging in @used { @curve.lowest() <= gauging.level <= @curve.highest() }
+  // The curve bends just at breaks that earned their place among the gaugings that are used.
+  claim are_earned(@breaks, @used.map(gauging => gauging.point))
+  claim @used.size > 0
+    and bends_at(@curve, @breaks.map(found => found.knot), @used[0], @used[@used.size - 1])
+
+// The curve has one breakpoint for each knot, and that's at the knot, apart from rounding.
+spec fn bends_at(curve: Curve, knots: [F64], lowest: Gauging, highest: Gauging) -> Bool {
+  edges = [lowest.point.x] + knots + [highest.point.x]
+  curve.nodes.size == knots.size + 2 and every i in 0..knots.size {
+    is_rounded_from(
+      curve.nodes[i + 1].level,
+      knots[i],
+      leeway(edges[i], knots[i], edges[i + 2]),
+      curve.zero_level,
+    )
+  }
+}
+
+// Rounding may move a knot a thousandth of the way to its nearest neighbor or end of the range.
+spec fn leeway(below: F64, knot: F64, above: F64) -> F64 {
+  min(knot - below, above - knot) / 1000.0
+}
+
+spec fn is_rounded_from(level: F64, knot: F64, tolerance: F64, zero_level: F64) -> Bool {
+  opaque
+  identical(level, zero_level + knot.exp()) or (level - zero_level).ln().is_near(knot, tolerance)
+}
 
 pub table RatingError | message: Str {
   too_few             | "a rating needs gaugings at three or more different levels"
@@ -31,6 +58,7 @@ const least_levels = 3
 pub fn Rating.of(gaugings: [Gauging], zero_level: F64) -> Rating {
   // Each gauging is either used or set aside, exactly once, and none is changed or made up.
   claim if succeeds { is_permutation(result.used + result.set_aside, gaugings) }
+  claim if succeeds { result.curve.zero_level == zero_level }
 
   // The range that isn't marked as extrapolated begins and ends at levels that were really gauged.
   claim if succeeds {
@@ -73,6 +101,8 @@ pub fn Rating.points(self) -> List<Point> { @used.map(gauging => gauging.point) 
 pub fn Rating.knots(self) -> List<F64> { @breaks.map(found => found.knot) }
 
 fn curve_through(used: [Gauging], knots: [F64], zero_level: F64) -> Curve {
+  claim if succeeds { result.zero_level == zero_level }
+  claim if succeeds { bends_at(result, knots, used[0], used[used.size - 1]) }
   claim if succeeds {
     result.lowest() == used[0].level and result.highest() == used[used.size - 1].level
   }
@@ -82,12 +112,20 @@ fn curve_through(used: [Gauging], knots: [F64], zero_level: F64) -> Curve {
   edges = [points[0].x] + knots + [points[points.size - 1].x]
   var levels: List<F64> = [used[0].level]
   for i, knot in knots {
+    invariant levels.size == i + 1
+    invariant every j in 0..i {
+      is_rounded_from(levels[j + 1], knots[j], leeway(edges[j], knots[j], edges[j + 2]), zero_level)
+    }
+
     levels.push(tidy_level(knot, min(knot - edges[i], edges[i + 2] - knot) / 1000.0, zero_level))
   }
 
   levels.push(used[used.size - 1].level)
   nodes = levels.map(level => Node { level, log_flow: joined.at((level - zero_level).ln()) })
   curve = Curve.through(nodes, zero_level) else fail RatingError.not_rising
+  prove identical(edges, [used[0].point.x] + knots + [used[used.size - 1].point.x])
+  prove every j in 0..knots.size { identical(curve.nodes[j + 1].level, levels[j + 1]) }
+  prove bends_at(curve, knots, used[0], used[used.size - 1])
   for segment in 0..curve.segment_count() {
     line = curve.line(segment)
     if not (line.slope >= least_exponent) { fail RatingError.not_rising }
@@ -101,6 +139,8 @@ fn curve_through(used: [Gauging], knots: [F64], zero_level: F64) -> Curve {
 
 // The curve bends at the very level that's printed, so this picks a short one that's near the knot.
 fn tidy_level(knot: F64, tolerance: F64, zero_level: F64) -> F64 {
+  claim is_rounded_from(result, knot, tolerance, zero_level)
+
   level = zero_level + knot.exp()
   for places in 0..=15 {
     rounded = level.round_to(places)
