@@ -1,6 +1,7 @@
 // Writes a rating as text.
 import unicode
 import ./curve { Curve, Reading }
+import ./gaugings { Gauging }
 import ./join { level_count }
 import ./lookup { Lookup, usual_digits }
 import ./numbers { significant }
@@ -10,6 +11,14 @@ import ./search { least_segment_levels }
 import ./support
 
 pub fn report(rating: Rating, lookup: Lookup) -> Text {
+  // Each table's cells have their own claims. Lining them up is the library's job, and only tested.
+  claim result.starts_with(summary(rating))
+  claim rating.breaks.is_empty()
+    or result.contains(unicode.format_table(breakpoint_rows(rating), []))
+  claim result.contains(unicode.format_table(equation_rows(rating.curve), []))
+  claim rating.set_aside.is_empty() or result.contains(unicode.format_table(stray_rows(rating), []))
+  claim result.ends_with(unicode.format_table(lookup_rows(lookup), [:right]))
+
   var sections: List<Text> = [
     summary(rating),
     breakpoints(rating),
@@ -23,20 +32,33 @@ pub fn report(rating: Rating, lookup: Lookup) -> Text {
 }
 
 fn summary(rating: Rating) -> Text {
-  curve = rating.curve
-  """
-    Rating from {rating.used.size} gaugings, with no flow at level {curve.zero_level}
-    Measured range: {curve.lowest()} to {curve.highest()}. Any flow outside it is extrapolated.
+  claim result.contains(
+    "Measured range: " + "{rating.curve.lowest()}" + " to " + "{rating.curve.highest()}" + ". "
+  )
 
-    """
+  curve = rating.curve
+
+  // The prover can't follow a float that's written in the middle of a string.
+  range = "Measured range: " + "{curve.lowest()}" + " to " + "{curve.highest()}" + ". "
+  "Rating from {rating.used.size} gaugings, with no flow at level {curve.zero_level}\n"
+    + range
+    + "Any flow outside it is extrapolated.\n"
 }
 
 fn breakpoints(rating: Rating) -> Text {
-  if level_count(rating.points()) < 2 * least_segment_levels {
-    return "No breakpoints. Finding one takes gaugings at {2 * least_segment_levels} or more levels.\n"
+  if not rating.breaks.is_empty() {
+    "Breakpoints\n" + unicode.format_table(breakpoint_rows(rating), [])
+  } else if level_count(rating.points()) < 2 * least_segment_levels {
+    "No breakpoints. Finding one takes gaugings at {2 * least_segment_levels} or more levels.\n"
+  } else {
+    "No breakpoints. No split earned its place.\n"
   }
+}
 
-  if rating.breaks.is_empty() { return "No breakpoints. No split earned its place.\n" }
+fn breakpoint_rows(rating: Rating) -> List<List<Text>> {
+  // Below the heading, each break has one row, which gives the level at which the curve bends.
+  claim result.size == rating.breaks.size + 1
+  claim every i in 1..result.size { result[i].get(0) == "{rating.curve.nodes[i].level}" }
 
   var rows: List<List<Text>> = [["level", "likely between", "chance that it's only scatter"]]
   for i, level in rating.curve.breakpoints() {
@@ -49,13 +71,24 @@ fn breakpoints(rating: Rating) -> Text {
     ])
   }
 
-  "Breakpoints\n" + unicode.format_table(rows, [])
+  rows
 }
 
 // With this many digits, the equations as printed agree at a join to about 1 part in 100,000.
 const equation_digits = 6
 
 fn equations(curve: Curve) -> Text {
+  "Equations\n" + unicode.format_table(equation_rows(curve), [])
+}
+
+fn equation_rows(curve: Curve) -> List<List<Text>> {
+  // The segments cover the measured range, and change only at the curve's breakpoints.
+  claim result.size == curve.nodes.size
+  claim every i in 1..result.size {
+    result[i].get(1) == "{curve.nodes[i - 1].level}"
+      and result[i].get(2) == "{curve.nodes[i].level}"
+  }
+
   var rows: List<List<Text>> = [["segment", "from", "to", "equation"]]
   for segment in 0..curve.segment_count() {
     line = curve.line(segment)
@@ -69,7 +102,7 @@ fn equations(curve: Curve) -> Text {
     ])
   }
 
-  "Equations\n" + unicode.format_table(rows, [])
+  rows
 }
 
 fn depth_formula(zero_level: F64) -> Text {
@@ -104,14 +137,8 @@ fn segment_support(rating: Rating) -> Text {
 fn percent(share: F64) -> Text { "{(100.0 * share).to_fixed(1)}%" }
 
 fn strays(rating: Rating) -> Text {
-  var rows: List<List<Text>> = [["line", "level", "flow", "rated flow"]]
-  for stray in rating.set_aside.sorted_by(gauging => gauging.line) {
-    reading = rating.curve.read(stray.level)
-    rows.push(["{stray.line}", "{stray.level}", "{stray.flow}", flow_cell(reading, usual_digits)])
-  }
-
   var text = "{rating.set_aside.size.with_noun("stray", "strays")} set aside\n"
-    + unicode.format_table(rows, [])
+    + unicode.format_table(stray_rows(rating), [])
   if rating.set_aside.any(stray => rating.curve.read(stray.level).is_extrapolated) {
     text.add(
       "A stray beyond the other gaugings may be the first sign of a break. Gauge there again.\n"
@@ -121,13 +148,64 @@ fn strays(rating: Rating) -> Text {
   text
 }
 
+fn stray_rows(rating: Rating) -> List<List<Text>> {
+  // Below the heading, each stray has exactly one row.
+  spec listed = in_file_order(rating.set_aside)
+  claim result.size == listed.size + 1
+  claim every i in 0..listed.size { is_row_of(result[i + 1], listed[i], rating.curve) }
+
+  var rows: List<List<Text>> = [["line", "level", "flow", "rated flow"]]
+  for stray in in_file_order(rating.set_aside) {
+    reading = rating.curve.read(stray.level)
+    rows.push(["{stray.line}", "{stray.level}", "{stray.flow}", flow_cell(reading, usual_digits)])
+  }
+
+  rows
+}
+
+fn in_file_order(gaugings: [Gauging]) -> List<Gauging> {
+  claim is_permutation(result, gaugings)
+
+  gaugings.sorted_by(gauging => gauging.line)
+}
+
+spec fn is_row_of(cells: [Text], stray: Gauging, curve: Curve) -> Bool {
+  is_beyond = not (curve.lowest() <= stray.level <= curve.highest())
+  cells.size == 4
+    and cells[0] == "{stray.line}"
+    and cells[1] == "{stray.level}"
+    and cells[2] == "{stray.flow}"
+    and shows_flow(cells[3], curve.read(stray.level).flow, usual_digits, is_beyond)
+}
+
 fn lookup_table(lookup: Lookup) -> Text {
+  "Lookup table\n" + unicode.format_table(lookup_rows(lookup), [:right])
+}
+
+fn lookup_rows(lookup: Lookup) -> List<List<Text>> {
+  // Below the heading, each level has one row, and its flow keeps its mark.
+  claim result.size == lookup.rows.size + 1
+  claim every i, row in lookup.rows {
+    result[i + 1].size == 2
+      and result[i + 1][0] == row.level.to_fixed(lookup.places)
+      and shows_flow(result[i + 1][1], row.reading.flow, lookup.digits, row.reading.is_extrapolated)
+  }
+
   var rows: List<List<Text>> = [["level", "flow"]]
   for row in lookup.rows {
     rows.push([row.level.to_fixed(lookup.places), flow_cell(row.reading, lookup.digits)])
   }
 
-  "Lookup table\n" + unicode.format_table(rows, [:right])
+  rows
+}
+
+spec fn shows_flow(cell: Str, flow: F64, digits: Int, is_marked: Bool) -> Bool {
+  1 <= digits <= 17
+    and if is_marked {
+      cell == significant(flow, digits) + "  EXTRAPOLATED"
+    } else {
+      cell == significant(flow, digits)
+    }
 }
 
 // Every rated flow is written by this function, so that none can lose its mark.
