@@ -25,6 +25,15 @@ const usual_rows = 20.0
 pub const usual_digits = 4
 
 pub fn Lookup.of(curve: Curve, request: Request) -> Lookup {
+  // There are rows, and each has the curve's flow at its level, rounded as it's printed.
+  claim if succeeds { result.rows.size > 0 and 4 <= result.digits <= 17 }
+  claim if succeeds {
+    every row in result.rows {
+      significant(curve.read(row.level).flow, result.digits).to_float() is some(flow)
+        and identical(flow, row.reading.flow)
+    }
+  }
+
   claim if succeeds {
     every row in result.rows {
       row.reading.is_extrapolated == not (curve.lowest() <= row.level <= curve.highest())

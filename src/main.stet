@@ -12,6 +12,26 @@ import ./lookup { Lookup, Request, Step }
 import ./rating { Rating, RatingError }
 import ./report { report }
 
+// Apart from the help, all that's printed is one report. Its lookup table is from its own rating's
+// curve.
+claim never uses Stdout except [io.write_stdout, cli.read, cli.report]
+
+claim before io.write_stdout(output) {
+  io.write_stdout never called
+    and last Rating.of returned rated
+    and last Lookup.of(curve, _) returned table
+    and identical(curve, rated.curve)
+    and output == report(rated, table).bytes
+}
+
+// The rating is of all the gaugings that were read, with the same level at which flow stops.
+claim before Rating.of(given, zero_level) {
+  last gaugings.parse(text, zero_level) returned parsed
+    and identical(given, parsed[..])
+    and last read_text returned contents
+    and contents == text
+}
+
 // Fits a segmented rating curve to a CSV file of river levels and flows. FILE may be -.
 data Options {
   file: cli.FileOrDash,
@@ -54,6 +74,9 @@ fn rate(text: Str, zero_level: F64) -> Rating {
 }
 
 fn run(options: Options) {
+  claim before Rating.of(_, zero_level) { identical(zero_level, options.zero) }
+  claim if succeeds { io.write_stdout returned _ }
+
   rating = rate(read_text(options.file), options.zero)
   request = Request { from: options.from, to: options.to, step: options.step }
   lookup = Lookup.of(rating.curve, request) catch e {
