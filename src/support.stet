@@ -46,12 +46,18 @@ pub fn of_segments(rating: Rating) -> List<Support> {
     )
 
     Support {
-      count: groups[i].size,
+      count: gauging_count(rating, i),
       scatter: own.sqrt(),
       exponent_error: (assumed / sums.xx).sqrt(),
       flow_error: (assumed * leverage).sqrt(),
     }
   })
+}
+
+// This goes by the breakpoints as they're printed, since rounding can take one past a gauging.
+fn gauging_count(rating: Rating, segment: Size) -> Size {
+  breakpoints = rating.curve.breakpoints()
+  rating.used.count(gauging => breakpoints.count(level => level < gauging.level) == segment)
 }
 
 // Returns the two gauged levels between which this breakpoint very likely lies.

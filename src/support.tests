@@ -46,3 +46,14 @@ test "exact gaugings bracket a break between the two nearest" {
   expect bracket(rating, 0) == (rating.used[above - 1].level, rating.used[above].level)
   expect of_segments(rating).map(segment => segment.count) == [above, 20 - above]
 }
+
+// Rounding the first two of these knots to 1.8 would take them past the gauging that's beside them.
+test "a segment counts the gaugings up to and including its breakpoint, as that's printed" {
+  (bend, beside) = each((1.7996, 1.8), (1.8004, 1.8002), (1.8, 1.8))
+  river = rivers.River { ..rivers.flood, changes: [rivers.Change { level: bend, exponent: 3.2 }] }
+  rating =
+    Rating.of(river.gauge(20, 0.0, 1) + [river.gauging(21, beside, river.flow(beside))], river.zero)
+  [breakpoint] = rating.curve.breakpoints() else panic("there's one break")
+  below = rating.used.count(gauging => gauging.level <= breakpoint)
+  expect of_segments(rating).map(segment => segment.count) == [below, 21 - below]
+}
