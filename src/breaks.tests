@@ -71,3 +71,41 @@ test "a single curve that scatters five times as much at low water seldom gets a
 
   expect faked <= 3
 }
+
+// The F test as a textbook has it, by really fitting both curves again without each point. It
+// leaves out the allowance for the scatter near the knot, which can only raise a chance.
+fn plain_worst_chance(points: [Point], knot: F64) -> F64 {
+  freedom = F64(points.size - 5)
+  var worst = 0.0
+  for i in 0..points.size {
+    others = points[..i] + points[i + 1..]
+    bent = Joined.fit(others, [knot]).error
+    f = (Joined.fit(others, []).error - bent) / 2.0 / max(bent / freedom, 1e-4)
+    worst = max(worst, F64(points.size) * (1.0 + 2.0 * f / freedom).pow(-freedom / 2.0))
+  }
+
+  worst
+}
+
+// The claims and the code share `chance_without`, so only this would notice a slip in it.
+test "a gentle bend is a break only if it passes a plain F test without each gauging in turn" {
+  river = River { ..rivers.plain, changes: [rivers.Change { level: 1.0, exponent: 1.92 }] }
+  var break_count = 0, equal_count = 0
+  for seed in 0..100 {
+    points = points_of(river.gauge(20, 0.02, seed))
+    [found] = find(points) else continue
+    plain = plain_worst_chance(points, found.knot)
+    expect plain <= 0.01 and plain <= found.chance * (1.0 + 1e-6)
+    break_count += 1
+    if (plain / found.chance).is_near(1.0, 1e-6) { equal_count += 1 }
+  }
+
+  // About half of these bends are proved, and often the allowance makes no difference.
+  expect break_count == 42 and equal_count == 25
+}
+
+test "a break needs gaugings at eight levels" {
+  count = each(7, 8)
+  points = List.filled_by(count, i => Point { x: F64(i), y: max(F64(i), 3.0 * F64(i) - 7.0) })
+  expect knots_found(points).size == count - 7
+}

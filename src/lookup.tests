@@ -44,6 +44,7 @@ test "a fine step gets enough digits to show the rise" {
 test "a table that can't be made is refused" {
   expect levels(Request { from: 2.0, to: 1.0 }) fails LookupError.backward
   expect levels(Request { step: 1e-9 }) fails LookupError.too_long
+  expect levels(Request { from: 0.0, to: 1e6, step: 1.0 }) fails LookupError.too_long
   expect levels(Request {
     from: 1.0,
     to: 1.0.nextafter(2.0),

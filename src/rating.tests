@@ -85,3 +85,13 @@ test "a stray can't split a real break in two, on either side of a gap in the ga
   expect rating.breaks.size == river.changes.size
   expect rating.set_aside == [tripled]
 }
+
+// Looking for strays tries more curves, and each is one more chance for scatter to fake a break.
+test "a single curve gets a single segment, after the search for strays too"
+    with Regression = QuickRegression {} {
+  set_time_limit(120s)
+  var rng = random.new(each(0..1000))
+  visits = if rng.chance(0.5) { rng.between(4, 8) } else { 60 }
+  honest = rivers.plain.gauge_on_visits(visits, rng.between(8, 60), 0.1 * rng.float(), edit rng)
+  expect Rating.of(honest, rivers.plain.zero).curve.segment_count() == 1
+}

@@ -54,6 +54,11 @@ test "among four gaugings, none is called a stray" {
   expect rate(rivers.plain, gaugings).set_aside.is_empty()
 }
 
+test "four others are enough to show a stray" {
+  stray = rivers.plain.gauging(5, 1.0, 500.0)
+  expect rate(rivers.plain, rivers.plain.gauge(4, 0.0, 1) + [stray]).set_aside == [stray]
+}
+
 test "a few true gaugings beyond the rest keep the break that they show" {
   river = each(rivers.flood, rivers.weir_and_flood)
   usual = River { ..river, high: 1.75 }.gauge(30, each(0.0, 0.02), each(0..5))
