@@ -1,6 +1,8 @@
 // These tests run the real main, and the real Python, on a simulated machine.
+import random
 import server/scenarios { CommandResult, run_command }
 import ./regression { Line, Regression }
+import ./rivers
 
 // Flow is 3 (level - 1)^2.
 const square = "level,flow\n2,3\n3,12\n5,48\n"
@@ -121,4 +123,56 @@ test "a bad gauging beyond the others is listed as a stray, and adds no breakpoi
 
 test "a low-water break that six gaugings show is found" with scenarios {
   expect_report("real-low-water-break")
+}
+
+// Returns the words of each row of the table whose title ends like this. A row starts with a
+// number.
+fn table_in(output: Str, title: Str) -> List<List<Str>> {
+  lines = output.lines()
+  start = lines.find_where(line => line.ends_with(title)) else return []
+  rows = lines[start + 2..].map(line => line.words().list())
+  copy rows[..rows.find_where(row => row.is_empty() or row[0].to_float() is none) else rows.size]
+}
+
+fn number(word: Str) -> F64 { word.to_float() else panic("{word} isn't a number") }
+
+// The proofs start after the file is read, and stop before the tables are laid out. This goes from
+// text to text.
+test "the printed range, strays and marks agree with the file" with scenarios {
+  river = each(rivers.plain, rivers.compound)
+  var rng = random.new(each(0..10))
+  var pairs = river.gauge_on_visits(40, 40, 0.03, edit rng).map(each => (each.level, each.flow))
+  for share in [-0.1 - 0.2 * rng.float(), rng.float(), 1.1 + 0.2 * rng.float()] {
+    level = river.level_at(share)
+    pairs.push((level, river.flow(level) * 10.0.powi(pairs.size - 39)))
+  }
+
+  rng.shuffle(edit pairs)
+  file = pairs.map(((level, flow)) => "{level},{flow}\n").join("")
+  with_tool(() => {
+    output = run_command("- --zero {river.zero} --from -1 --to 5 --step 0.01", input: file).stdout
+    strays = table_in(output, "set aside")
+    used =
+      List.filled_by(pairs.size, i => i).filter(i => not strays.any(row => row[0] == "{i + 1}"))
+    levels = used.map(i => pairs[i].0).sorted_by(level => level)
+    (low, high) = (levels[0], levels[levels.size - 1])
+    expect output.starts_with("Rating from {used.size} gaugings")
+    expect strays.size > 0 and used.size + strays.size == pairs.size
+    expect output.contains("\nMeasured range: {low} to {high}. ")
+    for row in strays {
+      line = row[0].to_int() else panic("the row starts with its line")
+      expect (number(row[1]), number(row[2])) == pairs[line - 1]
+      expect (row.last() == "EXTRAPOLATED") == not (low <= number(row[1]) <= high)
+    }
+
+    lookup = table_in(output, "Lookup table")
+    expect lookup.size == 601
+    for row in lookup {
+      expect (row.last() == "EXTRAPOLATED") == not (low <= number(row[0]) <= high)
+    }
+
+    joins = table_in(output, "Breakpoints").map(row => number(row[0]))
+    expect table_in(output, "Equations").map(row => number(row[1])) == [low] + joins
+    expect table_in(output, "Equations").map(row => number(row[2])) == joins + [high]
+  })
 }
