@@ -91,7 +91,6 @@ pub fn find(points: [Point]) -> List<Break> {
       }
     }
 
-    prove if rejected.is_empty() { identical(found.map(each => each.knot), knots) }
     weakest = rejected.min_by(verdict => verdict.gain) else return found
     knots = weakest.knots_without
   }

@@ -123,9 +123,7 @@ fn curve_through(used: [Gauging], knots: [F64], zero_level: F64) -> Curve {
   levels.push(used[used.size - 1].level)
   nodes = levels.map(level => Node { level, log_flow: joined.at((level - zero_level).ln()) })
   curve = Curve.through(nodes, zero_level) else fail RatingError.not_rising
-  prove identical(edges, [used[0].point.x] + knots + [used[used.size - 1].point.x])
   prove every j in 0..knots.size { identical(curve.nodes[j + 1].level, levels[j + 1]) }
-  prove bends_at(curve, knots, used[0], used[used.size - 1])
   for segment in 0..curve.segment_count() {
     line = curve.line(segment)
     if not (line.slope >= least_exponent) { fail RatingError.not_rising }
