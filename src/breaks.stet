@@ -7,7 +7,7 @@ import ./search { least_segment_levels, settle, split_recursively }
 // `chance` is how likely scatter alone is to give such a bend, once the gauging that does most for
 // it has been left out.
 pub type Break { pub readonly knot: F64, pub readonly chance: Chance, trial: ProofOnly<Trial?> }
-  claim @chance <= significance
+  claim @chance <= 0.01  // This is written out, so that a change to `significance` can't loosen it.
 
 // The test that `knots[index]` was put to, which only proofs keep. `bent` and `rival` are fitted to
 // the nearby segments with and without that knot. Whichever of their points is left out, scatter
