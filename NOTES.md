@@ -1,7 +1,7 @@
 # Notes
 
 ## Open questions
-None.
+- Should four true flood or drought gaugings keep their break when they scatter far more than the rest? Today one of them can be taken for a stray, and then three are too few for a segment, so the break is lost. There rule 1 wins over rule 7, since that gauging can't be told from a bad one.
 
 ## Rules that must always hold
 1. One stray measurement never creates a breakpoint, wherever it lies and however many real breaks the river has. One more gauging may tip a bend that the others already nearly prove, but can't make one that they don't show.
