@@ -20,12 +20,18 @@ test "knots settle on the true breaks, from a poor start" {
   for i, knot in rivers.weir_and_flood.knots() { expect knots[i].is_near(knot, 1e-4) }
 }
 
-test "no place on a fine grid beats the best knot" (seed: u32) {
+test "no place on a fine grid beats the best knot" (seed: u32) { compare_with_grid(seed) }
+test "the best knot is found when two low gaugings share a level" { compare_with_grid(35_222_209) }
+
+// The grid covers the places that leave four levels on each side.
+fn compare_with_grid(seed: u32) {
   points = points_of(rivers.weir.gauge(16, 0.2, seed))
   best = best_knot(points, Sums {}) else panic("there's room for a knot")
   expect Joined.fit(points, [best.knot]).error.is_near(best.error, 1e-9)
+  var levels = points.map(point => point.x)
+  levels.dedup()
   for step in 0..200 {
-    knots = [points[3].x + (points[11].x - points[3].x) * F64(step) / 200.0]
+    knots = [levels[3] + (levels[levels.size - 5] - levels[3]) * F64(step) / 200.0]
     expect Joined.of(segment_sums(points, knots), knots).error >= best.error - 1e-9
   }
 }
