@@ -35,3 +35,11 @@ test refusal {
 
 expect parse("1e308,1", -1e308) fails BadLine { problem: :too_high, .. }
 expect parse("1,\"2", 0.0) fails csv.ParseError { .. }
+
+test "a column whose name only starts like the flow's is ignored" {
+  expect pairs("level,flow,flow meter\n1,2,A\n") == [(1.0, 2.0)]
+}
+
+test "a flow area isn't rated as if it were the flow" {
+  expect refusal("stage,flow area,Q\n1,2,3\n") == (1, :no_columns)
+}
