@@ -1,4 +1,5 @@
 import csv
+import random
 
 fn pairs(text: Str) -> List<(F64, F64)> { parse(text, 0.25).map(each => (each.level, each.flow)) }
 
@@ -42,4 +43,41 @@ test "a column whose name only starts like the flow's is ignored" {
 
 test "a flow area isn't rated as if it were the flow" {
   expect refusal("stage,flow area,Q\n1,2,3\n") == (1, :no_columns)
+}
+
+// Draws a title for a quantity, in one of the ways that people write them.
+fn draw_title(quantity: Str, units: [Str], edit rng: random.Rng) -> Text {
+  unit = units[rng.below(units.size)]
+  endings: List<Text> = ["", " ({unit})", "[{unit}]", " {unit}", " in {unit}"]
+  title = (quantity + endings[rng.below(endings.size)]).replace(" ", [" ", "_", "."][rng.below(3)])
+  if rng.chance(0.5) { title.upper_ascii() } else { title }
+}
+
+fn sheet_of(columns: [(Text, Int)]) -> Text {
+  columns.map(column => column.0).join(",") + "\n" + columns.map(column => "{column.1}").join(",")
+}
+
+test "no other column changes what's read, or stands in for one that's missing" (seed: u32) {
+  var rng = random.new(seed)
+  var columns: List<(Text, Int)> = [
+    (draw_title(each("level", "stage"), ["m", "cm", "mm", "ft", "mAOD"], edit rng), 1),
+    (
+      draw_title(
+        each("flow", "flow rate", "discharge"),
+        ["m3/s", "m³/s", "m3s", "l/s", "cfs"],
+        edit rng,
+      ),
+      2,
+    ),
+  ]
+  for name in ["level", "stage", "flow", "discharge"] {
+    for other in rng.sample([" area", " error", " change", " meter", " cd", " %", " 2", "ing"], 2) {
+      columns.push((draw_title(name + other, ["m", "m2", "m/s"], edit rng), 3))
+    }
+  }
+
+  rng.shuffle(edit columns)
+  expect pairs(sheet_of(columns)) == [(1.0, 2.0)]
+  missing = each(1, 2)
+  expect refusal(sheet_of(columns.filter(column => column.1 != missing))) == (1, :no_columns)
 }
