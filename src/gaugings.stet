@@ -66,16 +66,14 @@ pub fn parse(text: Str, zero_level: F64) -> List<Gauging> {
 
 fn find_columns(header: [Text]) -> Columns? {
   level = try only_column(header, ["level", "stage"])
-  flow = try only_column(header, ["flow", "discharge"])
+  flow = try only_column(header, ["flow", "flow rate", "discharge"])
   Columns { level, flow, count: header.size }
 }
 
-// A unit may follow the name, as in "level (m)" or "flow_m3s".
 fn only_column(header: [Text], names: [Str]) -> Size? {
   var found: Size? = none
   for column, title in header {
-    name = title[..title.skip(0, letters)]
-    if not names.has(name) { continue }
+    if not names.has(without_unit(title)) { continue }
     if found is not none { return none }
     found = column
   }
@@ -83,4 +81,21 @@ fn only_column(header: [Text], names: [Str]) -> Size? {
   found
 }
 
-const letters = ascii_set_where(c => c is 'a'..='z')
+// Both "flow (gallons a day)" and "flow_m3s" are "flow", but "flow area" is something else.
+fn without_unit(title: Str) -> Text {
+  before_bracket = title[..title.find_in(opening_brackets) else title.size]
+  plain = before_bracket.replace("\u{a0}", " ").replace("s-1", "s")
+  var words = plain.split_in(word_separators).filter(word => not word.is_empty())
+  while words.last() is some(last) and unit_words.words().has(last) { _ = words.pop() }
+  words.join(" ")
+}
+
+const opening_brackets = ascii_set("([")
+const word_separators = ascii_set(" \t\r\n_-.,:/")
+
+// In an older encoding, the ³ is read as U+FFFD.
+const unit_words = """
+  in per m cm mm ft meters metres feet inches aod asl maod masl
+  m3 m³ m\u{fffd} m^3 ft3 ft³ ft\u{fffd} ft^3 l ml s sec min h hr d day
+  m3s ls lps cms cfs cumecs cusecs gpm mgd
+  """

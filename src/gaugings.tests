@@ -45,6 +45,11 @@ test "a flow area isn't rated as if it were the flow" {
   expect refusal("stage,flow area,Q\n1,2,3\n") == (1, :no_columns)
 }
 
+test "a unit may follow a name, but can't come before it" {
+  unit = each(" m3/hr", " m3 s-1", " m\u{fffd}/s", "\u{a0}(gallons a day)", ":")
+  expect pairs("level_m_AOD,flow{unit},d_stage,in flow\n1,2,3,4\n") == [(1.0, 2.0)]
+}
+
 // Draws a title for a quantity, in one of the ways that people write them.
 fn draw_title(quantity: Str, units: [Str], edit rng: random.Rng) -> Text {
   unit = units[rng.below(units.size)]
