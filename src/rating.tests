@@ -95,3 +95,20 @@ test "a single curve gets a single segment, after the search for strays too"
   honest = rivers.plain.gauge_on_visits(visits, rng.between(8, 60), 0.1 * rng.float(), edit rng)
   expect Rating.of(honest, rivers.plain.zero).curve.segment_count() == 1
 }
+
+test "a stray that's entered twice puts no break in a single curve" {
+  honest = """
+    0.386,0.3891 0.447,0.6285 0.522,1.003 0.539,1.162 0.657,1.907 0.688,2.07 0.802,3.245 0.835,3.607
+    1.143,7.37 1.207,8.111 1.373,10.65 1.655,15.67 2.022,23.11 2.302,30.59 2.596,37.24 2.69,40.45
+    """.replace(" ", "\n")
+  rating = rate(honest + "\n0.295,0.3468".repeat(2), 0.2)
+  expect rating.curve.breakpoints().is_empty()
+  expect rating.set_aside.map(stray => stray.level) == [0.295]
+}
+
+test "flows that are rounded to the same few values put no break in a single curve" {
+  low = "0.26,0.01\n".repeat(6) + "0.27,0.02\n".repeat(2) + "0.28,0.02\n".repeat(4)
+  levels = List.filled_by(60, i => (0.2 + 0.09 * 1.06.powi(i)).round_to(2))
+  rest = levels.map(level => "{level},{(2.0 * (level - 0.2).pow(1.8)).to_fixed(2)}\n").join("")
+  expect rate(low + rest, 0.2).curve.breakpoints().is_empty()
+}
