@@ -17,10 +17,20 @@ pub type Rating {
   claim any gauging in @used { gauging.level == @curve.lowest() }
   claim any gauging in @used { gauging.level == @curve.highest() }
   claim every gauging in @used { @curve.lowest() <= gauging.level <= @curve.highest() }
+  // No measurement counts twice, so leaving one out leaves no twin behind to speak for it.
+  claim are_distinct(@used)
   // The curve bends just at breaks that earned their place among the gaugings that are used.
   claim are_earned(@breaks, @used.map(gauging => gauging.point))
   claim @used.size > 0
     and bends_at(@curve, @breaks.map(found => found.knot), @used[0], @used[@used.size - 1])
+
+spec fn are_distinct(gaugings: [Gauging]) -> Bool {
+  every j in 0..gaugings.size {
+    every i in 0..j {
+      gaugings[i].level != gaugings[j].level or gaugings[i].flow != gaugings[j].flow
+    }
+  }
+}
 
 // The curve has one breakpoint for each knot, and that's at the knot, apart from rounding.
 spec fn bends_at(curve: Curve, knots: [F64], lowest: Gauging, highest: Gauging) -> Bool {

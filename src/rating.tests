@@ -112,3 +112,18 @@ test "flows that are rounded to the same few values put no break in a single cur
   rest = levels.map(level => "{level},{(2.0 * (level - 0.2).pow(1.8)).to_fixed(2)}\n").join("")
   expect rate(low + rest, 0.2).curve.breakpoints().is_empty()
 }
+
+test "entering any of the gaugings again changes nothing in the rating"
+    with Regression = QuickRegression {} {
+  seed = each(0..100)
+  var rng = random.new(seed)
+  Record { river, honest, stray } = draw_record(seed)
+  gaugings = honest + [stray]
+  again = rng.sample(gaugings + gaugings + gaugings, rng.between(1, 2 * gaugings.size))
+    .map(first => river.gauging(first.line + 100, first.level, first.flow))
+  once = Rating.of(gaugings, river.zero)
+  repeated = Rating.of(gaugings + again, river.zero)
+  expect repeated.curve.nodes == once.curve.nodes
+  expect repeated.breaks.map(found => found.chance) == once.breaks.map(found => found.chance)
+  expect repeated.used == once.used and repeated.set_aside == once.set_aside
+}
