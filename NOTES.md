@@ -4,7 +4,7 @@
 - Should four true flood or drought gaugings keep their break when they scatter far more than the rest? Today one of them can be taken for a stray, and then three are too few for a segment, so the break is lost. There rule 1 wins over rule 7, since that gauging can't be told from a bad one.
 
 ## Rules that must always hold
-1. One stray measurement never creates a breakpoint, wherever it lies and however many real breaks the river has. One more gauging may tip a bend that the others already nearly prove, but can't make one that they don't show.
+1. One stray measurement never creates a breakpoint, wherever it lies, however often it's entered and however many real breaks the river has. One more gauging may tip a bend that the others already nearly prove, but can't make one that they don't show.
 2. Data that follows a single curve gets a single segment.
 3. Flow rises with the water.
 4. Flow doesn't jump at a join.
@@ -17,7 +17,7 @@
 - The others "nearly prove" a bend when scatter alone would fake it in them at most 5% of the time. A gauging that lies apart and makes any other break is a stray.
 - A gauging with no flow, or at or below the level at which flow stops, has no logarithm. The file is refused, with that line's number.
 - A rating needs gaugings at three different levels, a breakpoint needs eight, and setting a stray aside needs four others.
-- Gaugings' errors are taken to be independent, and at least 1%. So a bend of less than about 1% isn't a break, and a wrong gauging that's entered several times may not count as one stray.
+- Gaugings' errors are taken to be independent, and at least 1%. So a bend of less than about 1% isn't a break.
 - An exponent below 0.01 doesn't count as rising. A break beside such a segment is dropped, and if the whole curve is like that, the gaugings are refused.
 - A rating whose coefficient doesn't fit in a float is refused.
 - Support is good with 8 gaugings, scatter up to 10% and a standard error in flow up to 2.5%. It's fair with 5, 20% and 5%, and otherwise weak.

@@ -63,6 +63,15 @@ test "a stray is listed with its line, and its rated flow is marked if it's extr
   })
 }
 
+test "a repeated row is named, and counts only once" with scenarios {
+  with_tool(() => {
+    once = run_command("square.csv --zero 1").stdout
+    note = "Lines that repeat an earlier level and flow, and aren't counted again: 5, 6\n"
+    expect run_command("- --zero 1", input: square + "5.0,48\n2,3\n").stdout
+      == once.replace("is extrapolated.\n", "is extrapolated.\n" + note)
+  })
+}
+
 test "the lookup table marks each row that's beyond the measured range" with scenarios {
   with_tool(() => {
     expect run_command("square.csv --zero 1 --from 0 --to 6 --step 1").stdout.ends_with("""

@@ -7,11 +7,13 @@ import ./join { Joined, level_count }
 import ./strays
 
 // `used` is in order of level, and `breaks` has the evidence for each of the curve's breakpoints.
+// Each of the `repeats` has the same level and flow as a gauging that's used or set aside.
 pub type Rating {
   pub readonly curve: Curve,
   pub readonly breaks: List<Break>,
   pub readonly used: List<Gauging>,
   pub readonly set_aside: List<Gauging>,
+  pub readonly repeats: List<Gauging>,
 }
   // The measured range is just the span of the gaugings that are used, so no stray can stretch it.
   claim any gauging in @used { gauging.level == @curve.lowest() }
@@ -29,6 +31,12 @@ spec fn are_distinct(gaugings: [Gauging]) -> Bool {
     every i in 0..j {
       gaugings[i].level != gaugings[j].level or gaugings[i].flow != gaugings[j].flow
     }
+  }
+}
+
+spec fn are_repeats_of(repeats: [Gauging], counted: [Gauging]) -> Bool {
+  every repeat in repeats {
+    any twin in counted { twin.level == repeat.level and twin.flow == repeat.flow }
   }
 }
 
@@ -66,45 +74,87 @@ const least_levels = 3
 
 // Sets strays aside one at a time, and starts afresh after each, so they have no say in the curve.
 pub fn Rating.of(gaugings: [Gauging], zero_level: F64) -> Rating {
-  // Each gauging is either used or set aside, exactly once, and none is changed or made up.
-  claim if succeeds { is_permutation(result.used + result.set_aside, gaugings) }
+  // Each gauging is used, set aside or a repeat, exactly once, and none is changed or made up.
+  claim if succeeds {
+    is_permutation(result.used + result.set_aside + result.repeats, gaugings)
+  }
+
+  claim if succeeds {
+    are_repeats_of(result.repeats, result.used + result.set_aside)
+  }
+
   claim if succeeds { result.curve.zero_level == zero_level }
 
   // The range that isn't marked as extrapolated begins and ends at levels that were really gauged.
-  claim if succeeds {
-    any gauging in gaugings { gauging.level == result.curve.lowest() }
-  }
+  claim if succeeds { was_gauged(result.curve.lowest(), gaugings) }
+  claim if succeeds { was_gauged(result.curve.highest(), gaugings) }
 
-  claim if succeeds {
-    any gauging in gaugings { gauging.level == result.curve.highest() }
-  }
-
-  var used = gaugings.sorted_by(gauging => (gauging.level, gauging.flow))
-  var set_aside = List<Gauging>()
+  (distinct, repeats) = split_off_repeats(gaugings)
+  var used = copy distinct, set_aside = List<Gauging>()
   if level_count(used.map(gauging => gauging.point)) < least_levels { fail RatingError.too_few }
 
   loop {
-    invariant is_permutation(used + set_aside, gaugings)
+    invariant is_permutation(used + set_aside, distinct)
+    invariant are_distinct(used)
     invariant every j in 0..used.size {
       every i in 0..j { used[i].level <= used[j].level }
     }
 
-    invariant every kept in used {
-      any gauging in gaugings { identical(gauging, kept) }
-    }
+    invariant every kept in used { was_gauged(kept.level, gaugings) }
 
     points = used.map(gauging => gauging.point)
     found = breaks.find(points)
     knots = found.map(each => each.knot)
-    stray = strays.find_one(points, knots) else return Rating {
-      curve: curve_through(used, knots, zero_level),
-      breaks: found,
-      used,
-      set_aside,
+    stray = strays.find_one(points, knots) else {
+      curve = curve_through(used, knots, zero_level)
+      prove was_gauged(used[0].level, gaugings) and was_gauged(used[used.size - 1].level, gaugings)
+      prove was_gauged(curve.lowest(), gaugings) and was_gauged(curve.highest(), gaugings)
+      return Rating { curve, breaks: found, used, set_aside, repeats }
     }
 
     set_aside.push(used.remove(stray))
   }
+}
+
+spec fn was_gauged(level: F64, gaugings: [Gauging]) -> Bool {
+  opaque
+  any gauging in gaugings { gauging.level == level }
+}
+
+// Returns the first gauging with each level and flow, in order of those, and then all the others.
+fn split_off_repeats(gaugings: [Gauging]) -> (List<Gauging>, List<Gauging>) {
+  claim is_permutation(result.0 + result.1, gaugings)
+  claim are_ascending(result.0)
+  claim are_repeats_of(result.1, result.0)
+
+  sorted = gaugings.sorted_by(gauging => (gauging.level, gauging.flow))
+  var distinct = List<Gauging>(), repeats = List<Gauging>()
+  for at, gauging in sorted {
+    invariant is_permutation(distinct + repeats, sorted[..at])
+    invariant are_ascending(distinct)
+    invariant are_repeats_of(repeats, distinct)
+    invariant every kept in distinct {
+      every later in sorted[at..] { not is_before(later, kept) }
+    }
+
+    if distinct.last() is some(last) and last.level == gauging.level and last.flow == gauging.flow {
+      repeats.push(gauging)
+    } else {
+      distinct.push(gauging)
+    }
+  }
+
+  (distinct, repeats)
+}
+
+spec fn are_ascending(gaugings: [Gauging]) -> Bool {
+  every j in 0..gaugings.size {
+    every i in 0..j { is_before(gaugings[i], gaugings[j]) }
+  }
+}
+
+spec fn is_before(a: Gauging, b: Gauging) -> Bool {
+  a.level < b.level or (a.level == b.level and a.flow < b.flow)
 }
 
 pub fn Rating.points(self) -> List<Point> { @used.map(gauging => gauging.point) }

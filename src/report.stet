@@ -43,6 +43,13 @@ fn summary(rating: Rating) -> Text {
   "Rating from {rating.used.size} gaugings, with no flow at level {curve.zero_level}\n"
     + range
     + "Any flow outside it is extrapolated.\n"
+    + repeats(rating)
+}
+
+fn repeats(rating: Rating) -> Text {
+  if rating.repeats.is_empty() { return "" }
+  lines = in_file_order(rating.repeats).map(repeat => "{repeat.line}").join(", ")
+  "Lines that repeat an earlier level and flow, and aren't counted again: {lines}\n"
 }
 
 fn breakpoints(rating: Rating) -> Text {
