@@ -186,3 +186,10 @@ test "a bad drought gauging adds no break where low water scatters five times as
   // In these two, the lowest true gaugings happen to bend toward the stray, and nearly prove it.
   expect has_extra == (seed == 130 or seed == 363)
 }
+
+test "two flood gaugings don't get the true gaugings below them listed as strays" {
+  river = rivers.flood
+  usual: List<F64> = [0.352, 0.415, 0.455, 0.5, 0.644, 0.807, 0.912, 0.976, 1.206, 1.303, 1.585]
+  exact = (usual + [4.326, 4.955]).map(level => river.gauging(1, level, river.flow(level)))
+  expect rate(river, exact).set_aside.filter(stray => stray.level < 1.8) == []
+}
