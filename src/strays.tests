@@ -193,3 +193,20 @@ test "two flood gaugings don't get the true gaugings below them listed as strays
   exact = (usual + [4.326, 4.955]).map(level => river.gauging(1, level, river.flow(level)))
   expect rate(river, exact).set_aside.filter(stray => stray.level < 1.8) == []
 }
+
+test "too few flood or drought gaugings for a segment make no usual gauging a stray"
+    with Regression = QuickRegression {} {
+  set_time_limit(120s)
+  Extreme { usual, beyond } = each(
+    in_flood(rivers.flood),
+    in_flood(rivers.weir_and_flood),
+    in_drought(rivers.weir),
+    in_drought(rivers.weir_and_flood),
+  )
+  var rng = random.new(each(0..100))
+  count = rng.between(1, 3)
+  many = usual.gauge_on_visits(40, rng.between(20, 40), 0.02 * rng.float(), edit rng)
+  few = beyond.gauge_on_visits(count, count, 0.02, edit rng)
+  listed = rate(usual, many + few).set_aside.filter(stray => many.has(stray))
+  expect listed.all(stray => rate(usual, many).set_aside.has(stray))
+}
