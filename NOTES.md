@@ -14,6 +14,7 @@
 
 ## Other rules
 - A stray is set aside and listed, and doesn't count toward the measured range. A few true flood or drought gaugings beyond an unproven break may be set aside this way, and the report then says to gauge there again.
+- A segment that has only two or three flood or drought levels of its own borrows the rest from across the real break. A borrowed gauging isn't a stray if it follows the curve on its own side.
 - The others "nearly prove" a bend when scatter alone would fake it in them at most 5% of the time. A gauging that lies apart and makes any other break is a stray.
 - A gauging with no flow, or at or below the level at which flow stops, has no logarithm. The file is refused, with that line's number.
 - A rating needs gaugings at three different levels, a breakpoint needs eight, and setting a stray aside needs four others.

@@ -4,7 +4,7 @@ import ./breaks { suspect_count }
 import ./chance { chance_of_gain, in_any_of, significance, variance }
 import ./fit { Point }
 import ./join { Joined, isolated, level_count }
-import ./search { split_recursively }
+import ./search { least_segment_levels, split_recursively }
 
 // Returns the index of one stray, given the knots of the breaks that were found with it left in.
 pub fn find_one(points: [Point], knots: [F64]) -> Size? {
@@ -59,19 +59,50 @@ fn spoils_fit(points: [Point], knots: [F64], without_one: Joined) -> Bool {
 // With fewer others than this, it's unclear which gauging is the odd one out.
 const least_other_levels = 4
 
-// Asks whether a point is further from the other points' curve than their scatter can explain. That
-// tests one parameter where `chance_of_gain` allows for two, which errs toward keeping the point.
+// Asks whether a point is further from the other points' curve than their scatter can explain.
 fn is_stray(points: [Point], index: Size, knots: [F64]) -> Bool {
   others = points[..index] + points[index + 1..]
   if level_count(others) < least_other_levels { return false }
 
-  point = points[index]
+  miss = Miss.of(points[index], others, knots)
+  if not miss.is_too_far(points.size) { return false }
+
+  // Inner points that fit much worse without the knot hide a break, so their curve is no excuse.
+  inner = miss_if_borrowed(points, index, knots) else return true
+  inner.overall > 2.0 * miss.overall or inner.is_too_far(points.size)
+}
+
+// Two or three flood or drought levels are too few for a segment, so theirs borrows points from
+// across the real break, and fits those badly. If this could be such a point, returns how far it is
+// from the curve of the points on its inner side.
+fn miss_if_borrowed(points: [Point], index: Size, knots: [F64]) -> Miss? {
+  if knots.is_empty() { return none }
+  (below, point, above) = (points[..index], points[index], points[index + 1..])
+  if point.x > knots[knots.size - 1] and 2 <= level_count(above) < least_segment_levels {
+    Miss.of(point, below, knots[..knots.size - 1])
+  } else if point.x <= knots[0] and 2 <= level_count(below) < least_segment_levels {
+    Miss.of(point, above, knots[1..])
+  } else {
+    none
+  }
+}
+
+// `gain` is how much a point would add to the error of some other points' curve. `overall` is their
+// variance, with `freedom` degrees of freedom, and `nearby` is that of the point's neighbors.
+type Miss { gain: F64, overall: F64, freedom: Int, nearby: F64 }
+
+fn Miss.of(point: Point, others: [Point], knots: [F64]) -> Miss {
   joined = Joined.fit(others, knots)
   gain =
     (point.y - joined.at(point.x)).powi(2) / (1.0 + joined.segment_at(point.x).leverage(point.x))
   freedom = others.size - joined.parameter_count()
-  scatter = max(variance(joined.error, freedom), variance_near(others, index, joined))
-  in_any_of(points.size, chance_of_gain(gain, scatter, freedom)) <= significance
+  overall = variance(joined.error, freedom)
+  Miss { gain, overall, freedom, nearby: variance_near(others, point, joined) }
+}
+
+// This tests one parameter where `chance_of_gain` allows for two, so it errs toward keeping points.
+fn Miss.is_too_far(self, point_count: Size) -> Bool {
+  in_any_of(point_count, chance_of_gain(@gain, max(@overall, @nearby), @freedom)) <= significance
 }
 
 const neighbors_each_side = 5
@@ -81,7 +112,8 @@ const normal_median = 0.6745
 
 // Gaugings at low water or in floods often scatter more than the rest, without being strays. The
 // median keeps a second stray nearby from counting as scatter.
-fn variance_near(points: [Point], index: Size, joined: Joined) -> F64 {
+fn variance_near(points: [Point], middle: Point, joined: Joined) -> F64 {
+  index = points.partition_point(point => (point.x, point.y) < (middle.x, middle.y))
   neighbors = points[..index].last_items(neighbors_each_side)
     + points[index..].first_items(neighbors_each_side)
   misses = neighbors.map(point => (point.y - joined.at(point.x)).abs()).sorted_by(miss => miss)
