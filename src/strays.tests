@@ -210,3 +210,14 @@ test "too few flood or drought gaugings for a segment make no usual gauging a st
   listed = rate(usual, many + few).set_aside.filter(stray => many.has(stray))
   expect listed.all(stray => rate(usual, many).set_aside.has(stray))
 }
+
+test "a flow that's 30% low, alone in a wide gap, doesn't hide the break that's there" {
+  honest = """
+    0.396,0.4289 0.439,0.6125 0.486,0.8388 0.502,0.9359 0.519,1.032 0.524,1.023 0.559,1.247
+    0.564,1.327 0.588,1.498 0.596,1.52 0.607,1.498 1.513,9.179 1.52,9.5 1.531,9.17 1.558,9.566
+    1.567,9.79 1.611,9.776 1.793,11.32 1.931,12.24
+    """.replace(" ", "\n")
+  rating = rate(rivers.weir, gaugings.parse(honest + "\n1.176,4.664", rivers.weir.zero))
+  expect rating.curve.breakpoints() == [1.067]
+  expect rating.set_aside.map(stray => stray.level) == [1.176]
+}
