@@ -221,3 +221,15 @@ test "a flow that's 30% low, alone in a wide gap, doesn't hide the break that's 
   expect rating.curve.breakpoints() == [1.067]
   expect rating.set_aside.map(stray => stray.level) == [1.176]
 }
+
+test "a bad gauging between two bunches never costs the river a break"
+    with Regression = QuickRegression {} {
+  set_time_limit(120s)
+  var rng = random.new(each(0..300))
+  river = bending_at(0.7, each(1.1, 2.6))
+  honest = River { ..river, high: 0.66 }.gauge_on_visits(30, rng.between(8, 24), 0.02, edit rng)
+    + River { ..river, low: 1.9, high: 2.0 }.gauge_on_visits(30, rng.between(5, 10), 0.02, edit rng)
+  level = (0.7 + 1.1 * rng.float()).round_to(3)
+  stray = river.gauging(99, level, river.flow(level) * [0.33, 0.5, 2.0, 3.0][rng.below(4)])
+  expect rate(river, honest + [stray]).breaks.size >= rate(river, honest).breaks.size
+}
