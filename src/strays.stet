@@ -19,10 +19,11 @@ pub fn find_one(points: [Point], knots: [F64]) -> Size? {
   }
 
   // A stray and a break can hide each other, since each makes the scatter look larger. A lone
-  // stray at either end can fit well, because a knot has been proposed just to meet it.
+  // stray can fit well, because a knot has been proposed just to meet it.
   proposed = split_recursively(points)
-  lone_ends = isolated(points, proposed).filter(i => i == 0 or i == points.size - 1)
-  for suspect in suspects(points, proposed) + lone_ends {
+  lone = isolated(points, proposed)
+  loneliest_and_ends = lone.filter(i => i == lone[0] or i == 0 or i == points.size - 1)
+  for suspect in suspects(points, proposed) + loneliest_and_ends {
     revealed = knots_of(points[..suspect] + points[suspect + 1..])
     if revealed.size > knots.size and is_stray(points, suspect, revealed) { return suspect }
   }
