@@ -1,4 +1,5 @@
 import random
+import ./curve { Node }
 import ./gaugings { Gauging }
 import ./lookup { LookupError, Request }
 import ./rating { RatingError }
@@ -16,13 +17,25 @@ fn printed_flow(row: Str, level: F64) -> F64 {
 
 test "the equations, as they're printed, meet at the printed breakpoints" (seed: u32) {
   river = each(rivers.weir_and_flood, rivers.compound)
-  rating = Rating.of(river.gauge(60, 0.02, seed), river.zero)
-  text = equations(rating.curve)
+  expect_equations_meet(Rating.of(river.gauge(60, 0.02, seed), river.zero).curve)
+}
+
+test "a steep flood segment's equation meets the one below, with levels in millimeters" {
+  nodes: List<Node> = [
+    Node { level: 356.0, log_flow: -1.3 },
+    Node { level: 1800.0, log_flow: 2.9 },
+    Node { level: 3295.0, log_flow: 10.9 },
+  ]
+  expect_equations_meet(Curve.through(nodes, 200.0) else panic("it rises"))
+}
+
+fn expect_equations_meet(curve: Curve) {
+  text = equations(curve)
   rows = text.lines().filter(line => line.contains("flow ="))
   for i in 1..rows.size {
     level = number(rows[i].words().list()[1])
     expect (printed_flow(rows[i - 1], level) / printed_flow(rows[i], level)).is_near(1.0, 1e-4)
-    expect (printed_flow(rows[i], level) / rating.curve.read(level).flow).is_near(1.0, 1e-4)
+    expect (printed_flow(rows[i], level) / curve.read(level).flow).is_near(1.0, 1e-4)
   }
 }
 
