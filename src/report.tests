@@ -29,6 +29,19 @@ test "a steep flood segment's equation meets the one below, with levels in milli
   expect_equations_meet(Curve.through(nodes, 200.0) else panic("it rises"))
 }
 
+test "the printed equations meet, in any units and however steep they are" (seed: u32) {
+  var rng = random.new(seed), depth = 10.0.pow(8.0 * rng.float() - 4.0)
+  var nodes: List<Node> = [Node { level: 1.0 + depth, log_flow: 5.0 * rng.normal() }]
+  for i in 0..rng.between(2, 4) {
+    rise = 0.1 + rng.float()
+    exponent = 0.1 * 300.0.pow(rng.float())
+    depth *= rise.exp()
+    nodes.push(Node { level: 1.0 + depth, log_flow: nodes[i].log_flow + exponent * rise })
+  }
+
+  expect_equations_meet(Curve.through(nodes, 1.0) else panic("it rises"))
+}
+
 fn expect_equations_meet(curve: Curve) {
   text = equations(curve)
   rows = text.lines().filter(line => line.contains("flow ="))
