@@ -25,5 +25,6 @@
 - "Likely between" gives the gauged levels on either side of all the places that fit within two standard errors of the best.
 - A gauging that's exactly on a breakpoint counts toward the segment below.
 - By default the lookup table covers the measured range in round steps, so its first and last rows are usually extrapolated. It has at most a million rows.
+- An equation has six significant digits, or more where it takes more to meet its neighbors.
 - Flows have four significant digits, or more where it takes more to show the rise. At or below the level at which flow stops, the flow is 0, and is marked as extrapolated.
 - The plot shows only the measured range. A stray beyond it is listed but not drawn, and one that's off the side is drawn at the edge.

@@ -7,6 +7,7 @@ import ./lookup { Lookup, usual_digits }
 import ./numbers { significant }
 import ./plot { plot }
 import ./rating { Rating }
+import ./regression { Line }
 import ./search { least_segment_levels }
 import ./support
 
@@ -81,8 +82,22 @@ fn breakpoint_rows(rating: Rating) -> List<List<Text>> {
   rows
 }
 
-// With this many digits, the equations as printed agree at a join to about 1 part in 100,000.
-const equation_digits = 6
+// Each equation as printed is this close to the curve, so two agree at their join to 0.01%.
+const most_equation_error = 4.9e-5
+
+// Six digits are usually enough, but an extreme depth magnifies the exponent's rounding.
+fn equation_digits(curve: Curve, segment: Size) -> Int {
+  line = curve.line(segment)
+  ends = curve.nodes[segment..segment + 2].map(node => curve.log_depth(node.level))
+  for digits in 6..17 {
+    coefficient = significant(line.intercept.exp(), digits).to_float() else continue
+    exponent = significant(line.slope, digits).to_float() else continue
+    printed = Line { slope: exponent, intercept: coefficient.ln() }
+    if ends.all(x => printed.at(x).is_near(line.at(x), most_equation_error)) { return digits }
+  }
+
+  17
+}
 
 fn equations(curve: Curve) -> Text {
   "Equations\n" + unicode.format_table(equation_rows(curve), [])
@@ -99,8 +114,9 @@ fn equation_rows(curve: Curve) -> List<List<Text>> {
   var rows: List<List<Text>> = [["segment", "from", "to", "equation"]]
   for segment in 0..curve.segment_count() {
     line = curve.line(segment)
-    coefficient = significant(line.intercept.exp(), equation_digits)
-    exponent = significant(line.slope, equation_digits)
+    digits = equation_digits(curve, segment)
+    coefficient = significant(line.intercept.exp(), digits)
+    exponent = significant(line.slope, digits)
     rows.push([
       "{segment + 1}",
       "{curve.nodes[segment].level}",
