@@ -68,9 +68,10 @@ fn is_stray(points: [Point], index: Size, knots: [F64]) -> Bool {
   miss = Miss.of(points[index], others, knots)
   if not miss.is_too_far(points.size) { return false }
 
-  // Inner points that fit much worse without the knot hide a break, so their curve is no excuse.
+  // The inner points may bend too, and the scatter that they get from losing the knot is no excuse.
   inner = miss_if_borrowed(points, index, knots) else return true
-  inner.overall > 2.0 * miss.overall or inner.is_too_far(points.size)
+  inner.overall > 2.0 * miss.overall
+    or Miss { ..inner, nearby: min(inner.nearby, miss.nearby) }.is_too_far(points.size)
 }
 
 // Two or three flood or drought levels are too few for a segment, so theirs borrows points from

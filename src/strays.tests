@@ -233,3 +233,16 @@ test "a bad gauging between two bunches never costs the river a break"
   stray = river.gauging(99, level, river.flow(level) * [0.33, 0.5, 2.0, 3.0][rng.below(4)])
   expect rate(river, honest + [stray]).breaks.size >= rate(river, honest).breaks.size
 }
+
+test "a halved flow among five true flood gaugings isn't excused as borrowed" {
+  river = rivers.flood
+  floods =
+    [2.0, 2.011, 2.037, 2.282, 3.358].map(level => river.gauging(1, level, river.flow(level)))
+  seed = each(0..10)
+  honest = River { ..river, high: 1.4 }.gauge(35, 0.04, seed) + floods
+  stray = river.gauging(99, 2.176, river.flow(2.176) / 2.0)
+
+  // In one record the true gaugings don't prove the break, and the floods' misfit hides the stray.
+  expect rate(river, honest).breaks.is_empty() == (seed == 7)
+  expect rate(river, honest + [stray]).set_aside.has(stray) == (seed != 7)
+}
