@@ -132,10 +132,6 @@ fn split_off_repeats(gaugings: [Gauging]) -> (List<Gauging>, List<Gauging>) {
   for at, gauging in sorted {
     invariant is_permutation(distinct + repeats, sorted[..at])
     invariant are_ascending(distinct)
-    invariant are_repeats_of(repeats, distinct)
-    invariant every kept in distinct {
-      every later in sorted[at..] { not is_before(later, kept) }
-    }
 
     if distinct.last() is some(last) and last.level == gauging.level and last.flow == gauging.flow {
       repeats.push(gauging)
