@@ -2,6 +2,11 @@
 
 ## Open questions
 - Should four true flood or drought gaugings keep their break when they scatter far more than the rest? Today one of them can be taken for a stray, and then three are too few for a segment, so the break is lost. There rule 1 wins over rule 7, since that gauging can't be told from a bad one.
+- What should become of just two or three true gaugings beyond a break? A segment needs four levels. So today they're set aside, or they tilt a single segment, or their segment borrows levels from across the break, which misplaces it. The last two can put the table out by over 15% at well-gauged levels. The alternatives are to set them aside every time, or to allow a shorter segment at each end.
+- Are gaugings from one visit independent? Today they're taken to be, so an error that they share can look like a break. The alternative is to read a date, and count each visit once. And two rows with just the same level and flow count once, even if both were really gauged.
+- Should the program check the level at which flow stops? Today it's trusted, and one that's 2 cm out often gives a single curve a break. The alternative is to warn when another level fits without that break.
+- Should a lone gauging in a wide gap be allowed to place a break? Today it is, if a curve can meet it, since nothing else says that it's bad. The alternative is to place the break without it, and so ignore it when it's true.
+- What should the report say when flow stops rising above some level, as under backwater? Today that break is dropped without a word, which can move or hide a real one below it. The alternatives are to warn, or to rate only the levels below.
 
 ## Rules that must always hold
 1. One stray measurement never creates a breakpoint, wherever it lies, however often it's entered and however many real breaks the river has. One more gauging may tip a bend that the others already nearly prove, but can't make one that they don't show.
@@ -17,7 +22,7 @@
 - A segment that has only two or three flood or drought levels of its own borrows the rest from across the real break. A borrowed gauging isn't a stray if it follows the curve on its own side.
 - The others "nearly prove" a bend when scatter alone would fake it in them at most 5% of the time. A gauging that lies apart and makes any other break is a stray.
 - A gauging with no flow, or at or below the level at which flow stops, has no logarithm. The file is refused, with that line's number.
-- A rating needs gaugings at three different levels, a breakpoint needs eight, and setting a stray aside needs four others.
+- A rating needs gaugings at three different levels, and a breakpoint needs eight. Setting a stray aside needs other gaugings at four levels, however many there are at each.
 - Gaugings' errors are taken to be independent, and at least 1%. So a bend of less than about 1% isn't a break.
 - An exponent below 0.01 doesn't count as rising. A break beside such a segment is dropped, and if the whole curve is like that, the gaugings are refused.
 - A rating whose coefficient doesn't fit in a float is refused.
@@ -27,4 +32,4 @@
 - By default the lookup table covers the measured range in round steps, so its first and last rows are usually extrapolated. It has at most a million rows.
 - An equation has six significant digits, or more where it takes more to meet its neighbors.
 - Flows have four significant digits, or more where it takes more to show the rise. At or below the level at which flow stops, the flow is 0, and is marked as extrapolated.
-- The plot shows only the measured range. A stray beyond it is listed but not drawn, and one that's off the side is drawn at the edge.
+- The plot shows only the measured range. A stray beyond it is listed but not drawn, and one that's off the side is drawn at the edge. If breakpoints share a row, only the highest is labeled.
