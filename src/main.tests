@@ -134,6 +134,8 @@ test "a low-water break that six gaugings show is found" with scenarios {
   expect_report("real-low-water-break")
 }
 
+test "a column named stage height is the level" with scenarios { expect_report("stage-height") }
+
 // Returns the words of each row of the table whose title ends like this. A row starts with a
 // number.
 fn table_in(output: Str, title: Str) -> List<List<Str>> {
