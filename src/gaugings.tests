@@ -65,7 +65,10 @@ fn sheet_of(columns: [(Text, Int)]) -> Text {
 test "no other column changes what's read, or stands in for one that's missing" (seed: u32) {
   var rng = random.new(seed)
   var columns: List<(Text, Int)> = [
-    (draw_title(each("level", "stage"), ["m", "cm", "mm", "ft", "mAOD"], edit rng), 1),
+    (
+      draw_title(each("level", "stage", "stage height"), ["m", "cm", "mm", "ft", "mAOD"], edit rng),
+      1,
+    ),
     (
       draw_title(
         each("flow", "flow rate", "discharge"),
@@ -75,7 +78,7 @@ test "no other column changes what's read, or stands in for one that's missing" 
       2,
     ),
   ]
-  for name in ["level", "stage", "flow", "discharge"] {
+  for name in ["level", "stage", "stage height", "flow", "discharge"] {
     for other in rng.sample([" area", " error", " change", " meter", " cd", " %", " 2", "ing"], 2) {
       columns.push((draw_title(name + other, ["m", "m2", "m/s"], edit rng), 3))
     }
