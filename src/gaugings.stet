@@ -65,7 +65,7 @@ pub fn parse(text: Str, zero_level: F64) -> List<Gauging> {
 }
 
 fn find_columns(header: [Text]) -> Columns? {
-  level = try only_column(header, ["level", "stage"])
+  level = try only_column(header, ["level", "stage", "stage height"])
   flow = try only_column(header, ["flow", "flow rate", "discharge"])
   Columns { level, flow, count: header.size }
 }
