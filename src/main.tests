@@ -134,6 +134,13 @@ test "a low-water break that six gaugings show is found" with scenarios {
   expect_report("real-low-water-break")
 }
 
+test "two or three flood or drought gaugings that would spoil the rating are listed as strays"
+    with scenarios {
+  expect_report(each("two-floods", "three-floods", "two-droughts"))
+}
+
+test "four floods keep their break" with scenarios { expect_report("four-floods") }
+
 test "a column named stage height is the level" with scenarios { expect_report("stage-height") }
 
 // Returns the words of each row of the table whose title ends like this. A row starts with a
