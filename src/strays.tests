@@ -211,6 +211,64 @@ test "too few flood or drought gaugings for a segment make no usual gauging a st
   expect listed.all(stray => rate(usual, many).set_aside.has(stray))
 }
 
+// Returns true gaugings at two or three of the river's levels, with one to three at each.
+fn too_few_for_a_segment(river: River, edit rng: random.Rng) -> List<Gauging> {
+  var gaugings = List<Gauging>()
+  for _ in 0..rng.between(2, 3) {
+    level = river.level_at(rng.float())
+    for _ in 0..[1, 1, 2, 3][rng.below(4)] {
+      gaugings.push(river.gauging(1, level, river.flow(level) * (0.02 * rng.normal()).exp()))
+    }
+  }
+
+  gaugings
+}
+
+// The few may be used or listed, so long as the well-gauged levels are rated as they are without
+// them, to within 5%. Where a segment borrows a level, that one may be 10% out.
+fn expect_unspoiled(river: River, many: [Gauging], few: [Gauging]) {
+  without = rate(river, many)
+  rating = rate(river, many + few)
+  expect rating.breaks.size >= without.breaks.size
+  shifts = without.used
+    .map(kept => (rating.curve.log_flow(kept.level) - without.curve.log_flow(kept.level)).abs())
+    .sorted_by(shift => -shift)
+  expect shifts[0] <= 0.1 and shifts[1] <= 0.05
+  if few.all(gauging => rating.set_aside.has(gauging)) {
+    expect rating.curve.nodes == without.curve.nodes
+  }
+}
+
+test "flood or drought gaugings that are too few for a segment don't spoil the usual levels"
+    with Regression = QuickRegression {} {
+  set_time_limit(120s)
+  Extreme { usual, beyond } = each(
+    in_flood(rivers.flood),
+    in_flood(rivers.weir_and_flood),
+    in_drought(rivers.weir),
+    in_drought(rivers.weir_and_flood),
+  )
+  seed = each(0..100)
+  var rng = random.new(seed), many = usual.gauge(rng.between(20, 40), 0.02, seed)
+  if rng.chance(0.3) {
+    level = usual.level_at(rng.float())
+    many.push(usual.gauging(99, level, usual.flow(level) * if rng.chance(0.5) { 0.5 } else { 2.0 }))
+  }
+
+  expect_unspoiled(usual, many, too_few_for_a_segment(beyond, edit rng))
+}
+
+test "a few floods and a few droughts together don't spoil the usual levels"
+    with Regression = QuickRegression {} {
+  set_time_limit(120s)
+  river = rivers.weir_and_flood
+  seed = each(0..100)
+  var rng = random.new(seed)
+  many = River { ..river, low: 0.75, high: 1.75 }.gauge(rng.between(20, 40), 0.02, seed)
+  droughts = too_few_for_a_segment(in_drought(river).beyond, edit rng)
+  expect_unspoiled(river, many, droughts + too_few_for_a_segment(in_flood(river).beyond, edit rng))
+}
+
 test "a flow that's 30% low, alone in a wide gap, doesn't hide the break that's there" {
   honest = """
     0.396,0.4289 0.439,0.6125 0.486,0.8388 0.502,0.9359 0.519,1.032 0.524,1.023 0.559,1.247
