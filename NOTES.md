@@ -2,7 +2,6 @@
 
 ## Open questions
 - Should four true flood or drought gaugings keep their break when they scatter far more than the rest? Today one of them can be taken for a stray, and then three are too few for a segment, so the break is lost. There rule 1 wins over rule 7, since that gauging can't be told from a bad one.
-- What should become of just two or three true gaugings beyond a break? A segment needs four levels. So today they're set aside, or they tilt a single segment, or their segment borrows levels from across the break, which misplaces it. The last two can put the table out by over 15% at well-gauged levels. The alternatives are to set them aside every time, or to allow a shorter segment at each end.
 - Are gaugings from one visit independent? Today they're taken to be, so an error that they share can look like a break. The alternative is to read a date, and count each visit once. And two rows with just the same level and flow count once, even if both were really gauged.
 - Should the program check the level at which flow stops? Today it's trusted, and one that's 2 cm out often gives a single curve a break. The alternative is to warn when another level fits without that break.
 - Should a lone gauging in a wide gap be allowed to place a break? Today it is, if a curve can meet it, since nothing else says that it's bad. The alternative is to place the break without it, and so ignore it when it's true.
@@ -16,10 +15,12 @@
 5. Any value beyond the measured range is plainly marked as extrapolated.
 6. No line from Python is used unless its coefficients are finite and its residuals sum to zero, within rounding.
 7. A real break that several gaugings show is still found.
+8. Flood or drought gaugings that are too few for a segment don't spoil the rating at the well-gauged levels.
 
 ## Other rules
 - A stray is set aside and listed, and doesn't count toward the measured range. A few true flood or drought gaugings beyond an unproven break may be set aside this way, and the report then says to gauge there again.
-- A segment that has only two or three flood or drought levels of its own borrows the rest from across the real break. A borrowed gauging isn't a stray if it follows the curve on its own side.
+- The gaugings at the two or three highest or lowest levels, or several at just one, lie "clearly off" the rest's curve when one is far enough to be a stray, and scatter alone would put each of the others as far at most 5% of the time. If they spoil the fit to the rest, the rating is just what it would be without them in the file.
+- If they spoil nothing, a segment that has only two or three flood or drought levels of its own borrows the rest from across the real break. A borrowed gauging isn't a stray if it follows the curve on its own side.
 - The others "nearly prove" a bend when scatter alone would fake it in them at most 5% of the time. A gauging that lies apart and makes any other break is a stray.
 - A gauging with no flow, or at or below the level at which flow stops, has no logarithm. The file is refused, with that line's number.
 - A rating needs gaugings at three different levels, and a breakpoint needs eight. Setting a stray aside needs other gaugings at four levels, however many there are at each.

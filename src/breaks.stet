@@ -1,5 +1,5 @@
 // Judges which of the proposed knots earn their place. Points are always in order of x.
-import ./chance { Chance, chance_of_gain, in_any_of, significance, variance }
+import ./chance { Chance, chance_of_gain, in_any_of, nearly_significant, significance, variance }
 import ./fit { Point }
 import ./join { Joined, between }
 import ./search { least_segment_levels, settle, split_recursively }
@@ -137,9 +137,6 @@ fn judge(points: [Point], knots: [F64], index: Size) -> Verdict {
 
 // A stray in the shortest segment spoils the fit of all its points, so any of them may look worst.
 pub const suspect_count = least_segment_levels
-
-// A bend is nearly proved when scatter alone would fake it at most this often.
-const nearly_significant = 0.05
 
 // Asks whether the points nearly prove each of some knots that were found with one more point. The
 // knots have to beat each curve with one of them dropped, and the `fewer` found without that point.

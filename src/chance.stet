@@ -4,11 +4,14 @@ pub type Chance = F64 where 0.0 <= it <= 1.0
 
 // No gauging is taken to be better than 1%. Otherwise, in very tidy data, the rounding of the last
 // digit would look like a break or a stray.
-const least_scatter = 0.01
+pub const least_scatter = 0.01
 
 // A break or a stray is believed when scatter alone would fake it at most this often, counting all
 // the places where it was looked for.
 pub const significance = 0.01
+
+// Something is nearly proved when scatter alone would fake it at most this often.
+pub const nearly_significant = 0.05
 
 // The variance of a gauging's ln(flow), from a fit's error and its degrees of freedom.
 pub fn variance(error: F64, freedom: Int) -> F64 {

@@ -1,6 +1,7 @@
 // Turns gaugings into a rating curve.
 import ./breaks { Break, are_earned, least_exponent }
 import ./curve { Curve, Node }
+import ./ends
 import ./fit { Point }
 import ./gaugings { Gauging }
 import ./join { Joined, level_count }
@@ -90,7 +91,7 @@ pub fn Rating.of(gaugings: [Gauging], zero_level: F64) -> Rating {
   claim if succeeds { was_gauged(result.curve.highest(), gaugings) }
 
   (distinct, repeats) = split_off_repeats(gaugings)
-  var used = copy distinct, set_aside = List<Gauging>()
+  var used = copy distinct, set_aside = List<Gauging>(), start = 0, end = distinct.size
   if level_count(used.map(gauging => gauging.point)) < least_levels { fail RatingError.too_few }
 
   loop {
@@ -105,14 +106,20 @@ pub fn Rating.of(gaugings: [Gauging], zero_level: F64) -> Rating {
     points = used.map(gauging => gauging.point)
     found = breaks.find(points)
     knots = found.map(each => each.knot)
-    stray = strays.find_one(points, knots) else {
+    if strays.find_one(points, knots) is some(stray) {
+      set_aside.push(used.remove(stray))
+    } else if ends.find_spoilers(points, knots) is some(bounds) {
+      // The spoilers may have made true gaugings look like strays, so those get another hearing.
+      start = max(start, distinct.partition_point(gauging => gauging.point.x <= bounds.below))
+      end = min(end, distinct.partition_point(gauging => gauging.point.x < bounds.above))
+      used = copy distinct[start..end]
+      set_aside = distinct[..start] + distinct[end..]
+    } else {
       curve = curve_through(used, knots, zero_level)
       prove was_gauged(used[0].level, gaugings) and was_gauged(used[used.size - 1].level, gaugings)
       prove was_gauged(curve.lowest(), gaugings) and was_gauged(curve.highest(), gaugings)
       return Rating { curve, breaks: found, used, set_aside, repeats }
     }
-
-    set_aside.push(used.remove(stray))
   }
 }
 

@@ -127,3 +127,28 @@ test "entering any of the gaugings again changes nothing in the rating"
   expect repeated.breaks.map(found => found.chance) == once.breaks.map(found => found.chance)
   expect repeated.used == once.used and repeated.set_aside == once.set_aside
 }
+
+// Without its lowest four, the two that are left of the six would bend the curve by themselves.
+test "setting droughts aside puts no break in a single curve that scatters at low water" {
+  gaugings = """
+    0.339,0.234 0.341,0.2511 0.342,0.2024 0.345,0.2374 0.388,0.4968 0.445,0.7387 0.6,1.539
+    0.609,1.687 0.732,2.552 0.744,2.67 0.79,3.106 0.894,4.047 0.947,4.809 0.964,4.899 1.077,6.192
+    1.081,6.363 1.165,7.801 1.281,9.142 1.412,11.36 1.443,11.58 1.495,12.88 1.541,13.46 1.79,18.81
+    1.86,20.12 1.989,22.45 1.997,23.62 2.04,23.97 2.102,24.47 2.286,30.39 2.383,32.18 2.542,36.08
+    2.648,40.24 2.653,39.66 3.154,55.59 3.362,63.17 3.469,69.57
+    """.replace(" ", "\n")
+  expect rate(gaugings, 0.2).curve.breakpoints().is_empty()
+}
+
+// The lowest flood is 10% low, so it's on the curve below, and all five above it are off that.
+test "six floods that scatter widely aren't set aside three at a time" {
+  gaugings = """
+    0.36,0.2911 0.364,0.3125 0.377,0.3489 0.395,0.428 0.396,0.4304 0.402,0.4463 0.415,0.5074
+    0.445,0.6343 0.455,0.7051 0.49,0.8869 0.492,0.9082 0.538,1.153 0.613,1.669 0.64,1.847
+    0.641,1.912 0.697,2.267 0.721,2.397 0.789,3.158 0.816,3.335 0.822,3.439 0.838,3.638
+    1.163,7.595 1.233,8.607 1.248,8.763 1.269,8.941 1.273,8.96 1.364,10.45 1.416,11.6 1.56,13.6
+    1.674,16.12 1.934,21.63 2.206,37.26 2.27,44.73 2.885,98.68 3.802,266.6 4.554,465.6
+    """.replace(" ", "\n")
+  rating = rate(gaugings, 0.2)
+  expect rating.curve.breakpoints() == [1.858] and rating.set_aside.is_empty()
+}

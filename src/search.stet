@@ -2,7 +2,7 @@
 // What it proposes still has to be judged. Points are always in order of x.
 import ./chance { chance_of_gain, variance }
 import ./fit { Point }
-import ./join { Joined, between, pulls_from_above }
+import ./join { Joined, between, level_count, pulls_from_above }
 import ./sums { Sums }
 
 // A segment needs two levels for its line, one to test the line, and one that may be a stray.
@@ -69,6 +69,17 @@ pub fn plausible_knots(points: [Point], knot: F64) -> (F64, F64) {
   }
 
   (low, high)
+}
+
+// Counts the levels that are below one of the knots, and above it, wherever it plausibly is. A
+// segment with too few of those has borrowed the rest from across the real break.
+pub fn own_levels(points: [Point], knots: [F64], index: Size) -> (Size, Size) {
+  nearby = between(points, knots, index, index + 1)
+  (low, high) = plausible_knots(nearby, knots[index])
+  (
+    level_count(nearby.filter(point => point.x < low)),
+    level_count(nearby.filter(point => point.x > high)),
+  )
 }
 
 fn segment_sums(points: [Point], knots: [F64]) -> List<Sums> {

@@ -1,7 +1,7 @@
 // Finds stray gaugings. Left in, a stray would bend the equations and could hide a real break, or
 // even make a false one if it lies apart. Points are always in order of x.
 import ./breaks { suspect_count }
-import ./chance { chance_of_gain, in_any_of, significance, variance }
+import ./chance { Chance, chance_of_gain, in_any_of, significance, variance }
 import ./fit { Point }
 import ./join { Joined, isolated, level_count }
 import ./search { least_segment_levels, split_recursively }
@@ -35,7 +35,7 @@ fn suspects(points: [Point], knots: [F64]) -> List<Int> {
   Joined.fit(points, knots).worst_fitted(points).first_items(suspect_count)
 }
 
-fn knots_of(points: [Point]) -> List<F64> { breaks.find(points).map(found => found.knot) }
+pub fn knots_of(points: [Point]) -> List<F64> { breaks.find(points).map(found => found.knot) }
 
 // Compares the knots with those that the other points find by themselves. One more point may tip a
 // bend that they nearly prove, but it can't make one that they don't show, or spoil their curve.
@@ -58,14 +58,14 @@ fn spoils_fit(points: [Point], knots: [F64], without_one: Joined) -> Bool {
 }
 
 // With fewer others than this, it's unclear which gauging is the odd one out.
-const least_other_levels = 4
+pub const least_other_levels = 4
 
 // Asks whether a point is further from the other points' curve than their scatter can explain.
 fn is_stray(points: [Point], index: Size, knots: [F64]) -> Bool {
   others = points[..index] + points[index + 1..]
   if level_count(others) < least_other_levels { return false }
 
-  miss = Miss.of(points[index], others, knots)
+  miss = Miss.of(points[index], others, Joined.fit(others, knots))
   if not miss.is_too_far(points.size) { return false }
 
   // The inner points may bend too, and the scatter that they get from losing the knot is no excuse.
@@ -81,9 +81,9 @@ fn miss_if_borrowed(points: [Point], index: Size, knots: [F64]) -> Miss? {
   if knots.is_empty() { return none }
   (below, point, above) = (points[..index], points[index], points[index + 1..])
   if point.x > knots[knots.size - 1] and 2 <= level_count(above) < least_segment_levels {
-    Miss.of(point, below, knots[..knots.size - 1])
+    Miss.of(point, below, Joined.fit(below, knots[..knots.size - 1]))
   } else if point.x <= knots[0] and 2 <= level_count(below) < least_segment_levels {
-    Miss.of(point, above, knots[1..])
+    Miss.of(point, above, Joined.fit(above, knots[1..]))
   } else {
     none
   }
@@ -91,10 +91,9 @@ fn miss_if_borrowed(points: [Point], index: Size, knots: [F64]) -> Miss? {
 
 // `gain` is how much a point would add to the error of some other points' curve. `overall` is their
 // variance, with `freedom` degrees of freedom, and `nearby` is that of the point's neighbors.
-type Miss { gain: F64, overall: F64, freedom: Int, nearby: F64 }
+pub type Miss { gain: F64, overall: F64, freedom: Int, nearby: F64 }
 
-fn Miss.of(point: Point, others: [Point], knots: [F64]) -> Miss {
-  joined = Joined.fit(others, knots)
+pub fn Miss.of(point: Point, others: [Point], joined: Joined) -> Miss {
   gain =
     (point.y - joined.at(point.x)).powi(2) / (1.0 + joined.segment_at(point.x).leverage(point.x))
   freedom = others.size - joined.parameter_count()
@@ -103,21 +102,27 @@ fn Miss.of(point: Point, others: [Point], knots: [F64]) -> Miss {
 }
 
 // This tests one parameter where `chance_of_gain` allows for two, so it errs toward keeping points.
-fn Miss.is_too_far(self, point_count: Size) -> Bool {
-  in_any_of(point_count, chance_of_gain(@gain, max(@overall, @nearby), @freedom)) <= significance
+pub fn Miss.chance(self) -> Chance { chance_of_gain(@gain, max(@overall, @nearby), @freedom) }
+
+pub fn Miss.is_too_far(self, point_count: Size) -> Bool {
+  in_any_of(point_count, @chance()) <= significance
 }
 
 const neighbors_each_side = 5
 
-// The median size of a normal variable, in standard deviations.
-const normal_median = 0.6745
-
-// Gaugings at low water or in floods often scatter more than the rest, without being strays. The
-// median keeps a second stray nearby from counting as scatter.
+// Gaugings at low water or in floods often scatter more than the rest, without being strays.
 fn variance_near(points: [Point], middle: Point, joined: Joined) -> F64 {
   index = points.partition_point(point => (point.x, point.y) < (middle.x, middle.y))
   neighbors = points[..index].last_items(neighbors_each_side)
     + points[index..].first_items(neighbors_each_side)
-  misses = neighbors.map(point => (point.y - joined.at(point.x)).abs()).sorted_by(miss => miss)
-  (misses[misses.size / 2] / normal_median).powi(2)
+  typical_miss(neighbors, joined).powi(2)
+}
+
+// The median size of a normal variable, in standard deviations.
+const normal_median = 0.6745
+
+// The points' standard deviation about a curve. The median keeps a stray from counting as scatter.
+pub fn typical_miss(points: [Point], joined: Joined) -> F64 {
+  misses = points.map(point => (point.y - joined.at(point.x)).abs()).sorted_by(miss => miss)
+  misses[misses.size / 2] / normal_median
 }

@@ -1,0 +1,122 @@
+// Finds flood and drought gaugings that spoil the fit to the rest. Two or three levels beyond a
+// break are too few for a segment, and they vouch for each other, so none of them looks like a
+// stray by itself. Points are always in order of x.
+import ./chance { chance_of_gain, least_scatter, nearly_significant, significance, variance }
+import ./fit { Point }
+import ./join { Joined, level_count }
+import ./search { least_segment_levels, own_levels, split_recursively }
+import ./strays { Miss, knots_of, least_other_levels, typical_miss }
+
+// The points to keep lie strictly between these values of x.
+pub data Bounds { below: F64, above: F64 }
+
+// One more level could be a segment.
+const most_levels = least_segment_levels - 1
+
+// Tries the curve without each choice of the lowest and highest levels. Of the choices that lie
+// clearly off that curve and would spoil it, returns the one that leaves the best fit.
+pub fn find_spoilers(points: [Point], knots: [F64]) -> Bounds? {
+  with_all = Joined.fit(points, knots)
+  (most_low, most_high) = levels_to_try(points)
+  var choices = List<(F64, Bounds)>()
+  for low in reverse 0..=most_low {
+    for high in reverse 0..=most_high {
+      cut = Cut.of(points, low, high) else continue
+      if cut.low.size + cut.high.size < 2 { continue }  // One alone is for `strays.find_one`.
+      rest = Rest.of(cut.middle)
+      if rest.borrows_beside(cut) or rest.lacks_a_segment_of(points, knots) { continue }
+      if rest.is_clear_of(cut.low) and rest.is_clear_of(cut.high) and rest.is_spoiled_in(with_all) {
+        choices.push((rest.cost(points.size), cut.bounds()))
+      }
+    }
+  }
+
+  (try choices.min_by(choice => choice.0)).1
+}
+
+// Trying every choice is slow, so an end is skipped if it's near a rough curve through the middle.
+fn levels_to_try(points: [Point]) -> (Size, Size) {
+  cut = Cut.of(points, most_levels, most_levels) else return (most_levels, most_levels)
+  rough = Joined.fit(cut.middle, split_recursively(cut.middle))
+  tolerance = 3.0 * max(typical_miss(cut.middle, rough), least_scatter)
+  (
+    if are_near(cut.low, rough, tolerance) { 0 } else { most_levels },
+    if are_near(cut.high, rough, tolerance) { 0 } else { most_levels },
+  )
+}
+
+fn are_near(points: [Point], joined: Joined, tolerance: F64) -> Bool {
+  points.all(point => point.y.is_near(joined.at(point.x), tolerance))
+}
+
+type Cut { low: List<Point>, middle: List<Point>, high: List<Point> }
+
+// Cuts off this many levels at each end, unless that leaves too few to judge them by.
+fn Cut.of(points: [Point], low: Size, high: Size) -> Cut? {
+  levels = points.chunks_by(point => point.x.bits())
+  if levels.size - low - high < least_other_levels { return none }
+  start = levels[..low].sum(level => level.size)
+  end = points.size - levels.last_items(high).sum(level => level.size)
+  Cut { low: points[..start], middle: points[start..end], high: points[end..] }
+}
+
+fn Cut.bounds(self) -> Bounds {
+  Bounds { below: @low.last()?.x else -F64.infinity(), above: @high.first()?.x else F64.infinity() }
+}
+
+// The points that a cut leaves, without their own strays, and their curve.
+type Rest { points: List<Point>, joined: Joined }
+
+fn Rest.of(take middle: List<Point>) -> Rest {
+  var points = middle
+  loop {
+    knots = knots_of(points)
+    stray = strays.find_one(points, knots)
+      else return Rest { joined: Joined.fit(points, knots), points }
+
+    _ = points.remove(stray)
+  }
+}
+
+fn Rest.freedom(self) -> Int { @points.size - @joined.parameter_count() }
+fn Rest.scatter(self) -> F64 { variance(@joined.error, @freedom()) }
+
+// A cut can leave a few gaugings to make a break of their own, by taking away those that gainsay
+// it.
+fn Rest.borrows_beside(self, cut: Cut) -> Bool {
+  knots = @joined.knots
+  if knots.is_empty() { return false }
+  (lowest, _) = own_levels(@points, knots, 0)
+  (_, highest) = own_levels(@points, knots, knots.size - 1)
+  (not cut.low.is_empty() and lowest < least_segment_levels)
+    or (not cut.high.is_empty() and highest < least_segment_levels)
+}
+
+// After a cut, the levels beside it may be strays too. If that makes enough for a segment, then the
+// break that they show stands.
+fn Rest.lacks_a_segment_of(self, points: [Point], knots: [F64]) -> Bool {
+  below = points.filter(point => point.x < @points[0].x)
+  above = points.filter(point => point.x > @points[@points.size - 1].x)
+  @joined.knots.size < knots.size and max(level_count(below), level_count(above)) > most_levels
+}
+
+// One of an end's points has to be far enough off to be a stray, and the others nearly so.
+fn Rest.is_clear_of(self, end: [Point]) -> Bool {
+  misses = end.map(point => Miss.of(point, @points, @joined))
+  end.is_empty()
+    or (misses.any(miss => miss.is_too_far(@points.size + end.size))
+      and misses.all(miss => miss.chance() <= nearly_significant))
+}
+
+// Asks whether the other curve fits these points worse than their own by more than scatter
+// explains.
+fn Rest.is_spoiled_in(self, other: Joined) -> Bool {
+  gain = @points.sum(point => (point.y - other.at(point.x)).powi(2)) - @joined.error
+  chance_of_gain(gain, @scatter(), @freedom()) <= significance
+}
+
+// Less scatter is better, but each level that's given up has to pay for itself as a stray does.
+fn Rest.cost(self, point_count: Size) -> F64 {
+  count = F64(point_count)
+  count / 2.0 * @scatter().ln() - F64(level_count(@points)) * (count / significance).ln()
+}
