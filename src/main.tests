@@ -103,7 +103,7 @@ test "the example rivers get the breaks that they were given" with scenarios {
   })
 }
 
-// Each NAME.csv has its whole report in NAME.txt.
+// Each NAME.csv that can be rated has its whole report in NAME.txt.
 const reports = embed "../test/reports/"
 
 fn report_file(name: Str) -> Text {
@@ -140,6 +140,14 @@ test "two or three flood or drought gaugings that would spoil the rating are lis
 }
 
 test "four floods keep their break" with scenarios { expect_report("four-floods") }
+
+test "flow that falls or stays flat at the six highest levels is refused" with scenarios {
+  (river, level) = each(("backwater-falling", 1.824), ("backwater-flat", 1.608))
+  with_tool(() => {
+    expect run_command("- --zero 0.2", input: report_file("{river}.csv"))
+      == refused(1, "flow stops rising above about level {level}, so rate the gaugings below that")
+  })
+}
 
 test "a column named stage height is the level" with scenarios { expect_report("stage-height") }
 
