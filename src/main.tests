@@ -1,8 +1,9 @@
 // These tests run the real main, and the real Python, on a simulated machine.
 import random
 import server/scenarios { CommandResult, run_command }
+import ./gaugings { Gauging }
 import ./regression { Line, Regression }
-import ./rivers
+import ./rivers { Change, QuickRegression, River }
 
 // Flow is 3 (level - 1)^2.
 const square = "level,flow\n2,3\n3,12\n5,48\n"
@@ -201,4 +202,69 @@ test "the printed range, strays and marks agree with the file" with scenarios {
     expect table_in(output, "Equations").map(row => number(row[1])) == [low] + joins
     expect table_in(output, "Equations").map(row => number(row[2])) == joins + [high]
   })
+}
+
+// Returns the level above which flow is said to stop rising, or none if the gaugings are rated.
+fn refused_above(gaugings: [Gauging]) -> F64? {
+  file = gaugings.map(gauging => "{gauging.level},{gauging.flow}\n").join("")
+  _ = rate(file, rivers.plain.zero) catch failure {
+    expect failure.message.starts_with("flow stops rising above about level ")
+    return number(failure.message.words().list()[6].trim_suffix(","))
+  }
+
+  none
+}
+
+// Above 1.8, the river's flow follows this exponent. It may have a weir's break lower down.
+fn backed_up(exponent: F64, edit rng: random.Rng) -> River {
+  river = if rng.chance(0.5) { rivers.plain } else { rivers.weir }
+  River { ..river, changes: river.changes + [Change { level: 1.8, exponent }] }
+}
+
+// Gauges the usual levels, and `count` high ones. Half of the records also have a stray.
+fn gauge_to_top(river: River, count: Size, edit rng: random.Rng) -> List<Gauging> {
+  usual = River { ..river, high: 1.75 }.gauge(rng.between(20, 40), 0.015, rng.below(1_000_000))
+  top = River { ..river, low: 2.1, high: 5.0 }.gauge(count, 0.015, rng.below(1_000_000))
+  if rng.chance(0.5) { return usual + top }
+  level = river.level_at(0.5 + 0.7 * rng.float())
+  factor = [0.1, 0.5, 2.0, 10.0][rng.below(4)]
+  usual + top + [river.gauging(99, level, river.flow(level) * factor)]
+}
+
+test "flow that stops rising at four or more of the highest levels is refused, near that bend"
+    with Regression = QuickRegression {} {
+  set_time_limit(120s)
+  var rng = random.new(each(0..100))
+  river = backed_up(each(0.0, -0.1, -0.6), edit rng)
+  level = refused_above(gauge_to_top(river, rng.between(4, 10), edit rng))
+  expect level is some(bend) and bend.is_near(1.8, 0.2)
+}
+
+test "flow that still rises, however slowly, isn't refused, even with a stray"
+    with Regression = QuickRegression {} {
+  set_time_limit(120s)
+  var rng = random.new(each(0..100))
+  river = backed_up(each(0.25, 0.5, 1.1), edit rng)
+  expect refused_above(gauge_to_top(river, rng.between(4, 10), edit rng)) is none
+}
+
+test "flow that stops rising at only two or three levels isn't refused"
+    with Regression = QuickRegression {} {
+  seed = each(0..50)
+  var rng = random.new(seed)
+  river = backed_up(each(0.0, -0.6), edit rng)
+  top = River { ..river, low: 2.1, high: 5.0 }.gauge(rng.between(2, 3), 0.015, seed)
+  expect refused_above(River { ..river, high: 1.75 }.gauge(30, 0.015, seed) + top) is none
+}
+
+test "a flat stretch isn't refused if flow rises again at four or more levels above it"
+    with Regression = QuickRegression {} {
+  seed = each(0..50)
+  river = River {
+    ..rivers.plain,
+    changes: [Change { level: 1.2, exponent: 0.0 }, Change { level: 2.0, exponent: 2.5 }],
+  }
+
+  top = River { ..river, low: 2.2, high: 5.0 }.gauge(each(4, 5, 6), 0.015, seed)
+  expect refused_above(River { ..river, high: 2.0 }.gauge(30, 0.015, seed) + top) is none
 }
