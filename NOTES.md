@@ -5,7 +5,6 @@
 - Are gaugings from one visit independent? Today they're taken to be, so an error that they share can look like a break. The alternative is to read a date, and count each visit once. And two rows with just the same level and flow count once, even if both were really gauged.
 - Should the program check the level at which flow stops? Today it's trusted, and one that's 2 cm out often gives a single curve a break. The alternative is to warn when another level fits without that break.
 - Should a lone gauging in a wide gap be allowed to place a break? Today it is, if a curve can meet it, since nothing else says that it's bad. The alternative is to place the break without it, and so ignore it when it's true.
-- What should the report say when flow stops rising above some level, as under backwater? Today that break is dropped without a word, which can move or hide a real one below it. The alternatives are to warn, or to rate only the levels below.
 
 ## Rules that must always hold
 1. One stray measurement never creates a breakpoint, wherever it lies, however often it's entered and however many real breaks the river has. One more gauging may tip a bend that the others already nearly prove, but can't make one that they don't show.
@@ -25,7 +24,8 @@
 - A gauging with no flow, or at or below the level at which flow stops, has no logarithm. The file is refused, with that line's number.
 - A rating needs gaugings at three different levels, and a breakpoint needs eight. Setting a stray aside needs other gaugings at four levels, however many there are at each.
 - Gaugings' errors are taken to be independent, and at least 1%. So a bend of less than about 1% isn't a break.
-- An exponent below 0.01 doesn't count as rising. A break beside such a segment is dropped, and if the whole curve is like that, the gaugings are refused.
+- An exponent below 0.01 doesn't count as rising. A break beside such a segment is dropped if flow rises again above it, and if the whole curve is like that, the gaugings are refused.
+- Flow "stops rising" above a bend that passes a breakpoint's test when four or more levels are above wherever that bend may be, and their exponent is below 0.1. With any one of them left out, it has to stay below 0.25, be clearly below 1, and not be clearly above 0.01. Strays are set aside first, so up to three levels that rise again may not save the file from being refused.
 - A rating whose coefficient doesn't fit in a float is refused.
 - Support is good with 8 gaugings, scatter up to 10% and a standard error in flow up to 2.5%. It's fair with 5, 20% and 5%, and otherwise weak.
 - "Likely between" gives the gauged levels on either side of all the places that fit within two standard errors of the best.

@@ -2,6 +2,7 @@
 import ./chance { Chance, chance_of_gain, in_any_of, nearly_significant, significance, variance }
 import ./fit { Point }
 import ./join { Joined, between }
+import ./plateau { least_exponent }
 import ./search { least_segment_levels, settle, split_recursively }
 
 // `chance` is how likely scatter alone is to give such a bend, once the gauging that does most for
@@ -58,16 +59,13 @@ spec fn is_trial_of(kept: Trial?, points: [Point], knots: [F64], index: Int, cha
     and trial.chance == chance
 }
 
-// Below this, flow is as good as flat: it gains less than 1% when the depth doubles.
-pub const least_exponent = 0.01
-
 // `gain` is how much the knot cuts the error, and `knots_without` is where the others go without
 // it.
 type Verdict { chance: Chance, gain: F64, knots_without: List<F64>, trial: ProofOnly<Trial?> }
 
 // Of the knots that don't earn their place, drops the one that will be missed least, until there
 // are none. They go one at a time because a real break fails too while a spare knot could replace
-// it.
+// it. Flow has to rise on both sides of a break, except where it stops rising for good.
 pub fn find(points: [Point]) -> List<Break> {
   claim if succeeds { are_earned(result, points) }
 
@@ -75,6 +73,7 @@ pub fn find(points: [Point]) -> List<Break> {
   loop {
     knots = settle(points, knots)
     joined = Joined.fit(points, knots)
+    first_flat = plateau.first_knot(points, joined) else knots.size
     var found = List<Break>(), rejected = List<Verdict>()
     for i, knot in knots {
       invariant found.size + rejected.size == i
@@ -84,7 +83,8 @@ pub fn find(points: [Point]) -> List<Break> {
       }
 
       verdict = judge(points, knots, i)
-      if verdict.chance <= significance and rises(joined, i) and rises(joined, i + 1) {
+      is_wanted = i >= first_flat or (rises(joined, i) and rises(joined, i + 1))
+      if verdict.chance <= significance and is_wanted {
         found.push(Break { knot, chance: verdict.chance, trial: verdict.trial })
       } else {
         rejected.push(verdict)

@@ -53,13 +53,26 @@ test "a spare knot doesn't take a real break with it" {
   expect has_breaks_of(river, points_of(river.gauge(200, 0.01, each(0..20))), 0.05)
 }
 
-test "there's no break beside a stretch where flow doesn't rise" {
+test "there's no break beside a stretch where flow doesn't rise, if it rises again above" {
+  river = River {
+    ..rivers.plain,
+    changes: [
+      rivers.Change { level: 1.0, exponent: each(0.0, -0.5) },
+      rivers.Change { level: 2.0, exponent: 1.8 },
+    ],
+  }
+
+  found = knots_found(points_of(river.gauge(40, 0.0, 1)))
+  expect not found.any(knot => river.knots().any(known => known.is_near(knot, 1e-4)))
+}
+
+test "the bend where flow stops rising for good is found" {
   river = River {
     ..rivers.plain,
     changes: [rivers.Change { level: 2.0, exponent: each(0.0, -0.5) }],
   }
 
-  expect knots_found(points_of(river.gauge(40, 0.0, 1))).is_empty()
+  expect has_breaks_of(river, points_of(river.gauge(40, 0.0, 1)), 1e-4)
 }
 
 test "a single curve that scatters five times as much at low water seldom gets a break" {

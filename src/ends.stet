@@ -4,6 +4,7 @@
 import ./chance { chance_of_gain, least_scatter, nearly_significant, significance, variance }
 import ./fit { Point }
 import ./join { Joined, level_count }
+import ./plateau
 import ./search { least_segment_levels, own_levels, split_recursively }
 import ./strays { Miss, knots_of, least_other_levels, typical_miss }
 
@@ -15,7 +16,8 @@ const most_levels = least_segment_levels - 1
 
 // Tries the curve without each choice of the lowest and highest levels. Of the choices that lie
 // clearly off that curve and would spoil it, returns the one that leaves the best fit.
-pub fn find_spoilers(points: [Point], knots: [F64]) -> Bounds? {
+// `gauged` also has the strays that are already listed.
+pub fn find_spoilers(points: [Point], knots: [F64], gauged: [Point]) -> Bounds? {
   with_all = Joined.fit(points, knots)
   (most_low, most_high) = levels_to_try(points)
   var choices = List<(F64, Bounds)>()
@@ -25,6 +27,7 @@ pub fn find_spoilers(points: [Point], knots: [F64]) -> Bounds? {
       if cut.low.size + cut.high.size < 2 { continue }  // One alone is for `strays.find_one`.
       rest = Rest.of(cut.middle)
       if rest.borrows_beside(cut) or rest.lacks_a_segment_of(points, knots) { continue }
+      if high > 0 and rest.hides_a_rise_in(gauged) { continue }
       if rest.is_clear_of(cut.low) and rest.is_clear_of(cut.high) and rest.is_spoiled_in(with_all) {
         choices.push((rest.cost(points.size), cut.bounds()))
       }
@@ -95,9 +98,17 @@ fn Rest.borrows_beside(self, cut: Cut) -> Bool {
 // After a cut, the levels beside it may be strays too. If that makes enough for a segment, then the
 // break that they show stands.
 fn Rest.lacks_a_segment_of(self, points: [Point], knots: [F64]) -> Bool {
-  below = points.filter(point => point.x < @points[0].x)
-  above = points.filter(point => point.x > @points[@points.size - 1].x)
-  @joined.knots.size < knots.size and max(level_count(below), level_count(above)) > most_levels
+  levels_below = level_count(points.filter(point => point.x < @points[0].x))
+  @joined.knots.size < knots.size and max(levels_below, @levels_above(points)) > most_levels
+}
+
+// A flat stretch isn't the top of the range if there are enough levels above it for a segment.
+fn Rest.hides_a_rise_in(self, gauged: [Point]) -> Bool {
+  plateau.first_knot(@points, @joined) is not none and @levels_above(gauged) > most_levels
+}
+
+fn Rest.levels_above(self, points: [Point]) -> Size {
+  level_count(points.filter(point => point.x > @points[@points.size - 1].x))
 }
 
 // One of an end's points has to be far enough off to be a stray, and the others nearly so.

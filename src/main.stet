@@ -9,7 +9,7 @@ import system
 import ./fit
 import ./gaugings
 import ./lookup { Lookup, Request, Step }
-import ./rating { Rating, RatingError }
+import ./rating { Rating, RatingError, StopsRising }
 import ./report { report }
 
 // Apart from the help, all that's printed is one report. Its lookup table is from its own rating's
@@ -67,6 +67,8 @@ fn rate(text: Str, zero_level: F64) -> Rating {
       gaugings.BadLine(bad) => "line {bad.line}: {bad.problem.message}"
       fit.FitError(problem) => problem.message
       RatingError(problem) => problem.message
+      StopsRising(top) =>
+        "flow stops rising above about level {top.level}, so rate the gaugings below that"
     }
 
     fail Failure { exit_code: 1, message }

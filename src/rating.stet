@@ -1,10 +1,11 @@
 // Turns gaugings into a rating curve.
-import ./breaks { Break, are_earned, least_exponent }
+import ./breaks { Break, are_earned }
 import ./curve { Curve, Node }
 import ./ends
 import ./fit { Point }
 import ./gaugings { Gauging }
 import ./join { Joined, level_count }
+import ./plateau { least_exponent }
 import ./strays
 
 // `used` is in order of level, and `breaks` has the evidence for each of the curve's breakpoints.
@@ -70,6 +71,9 @@ pub table RatingError | message: Str {
   out_of_range        | "the equations are too extreme to write down, so check the level at which flow stops"
 }
 
+// Flow stops rising above about this level, and doesn't start again.
+pub data StopsRising { level: F64 }
+
 // Two levels give a line, and it takes a third to say how good the line is.
 const least_levels = 3
 
@@ -92,7 +96,8 @@ pub fn Rating.of(gaugings: [Gauging], zero_level: F64) -> Rating {
 
   (distinct, repeats) = split_off_repeats(gaugings)
   var used = copy distinct, set_aside = List<Gauging>(), start = 0, end = distinct.size
-  if level_count(used.map(gauging => gauging.point)) < least_levels { fail RatingError.too_few }
+  gauged = distinct.map(gauging => gauging.point)
+  if level_count(gauged) < least_levels { fail RatingError.too_few }
 
   loop {
     invariant is_permutation(used + set_aside, distinct)
@@ -108,7 +113,7 @@ pub fn Rating.of(gaugings: [Gauging], zero_level: F64) -> Rating {
     knots = found.map(each => each.knot)
     if strays.find_one(points, knots) is some(stray) {
       set_aside.push(used.remove(stray))
-    } else if ends.find_spoilers(points, knots) is some(bounds) {
+    } else if ends.find_spoilers(points, knots, gauged) is some(bounds) {
       // The spoilers may have made true gaugings look like strays, so those get another hearing.
       start = max(start, distinct.partition_point(gauging => gauging.point.x <= bounds.below))
       end = min(end, distinct.partition_point(gauging => gauging.point.x < bounds.above))
@@ -182,6 +187,8 @@ fn curve_through(used: [Gauging], knots: [F64], zero_level: F64) -> Curve {
 
     levels.push(tidy_level(knot, min(knot - edges[i], edges[i + 2] - knot) / 1000.0, zero_level))
   }
+
+  if plateau.first_knot(points, joined) is some(i) { fail StopsRising { level: levels[i + 1] } }
 
   levels.push(used[used.size - 1].level)
   nodes = levels.map(level => Node { level, log_flow: joined.at((level - zero_level).ln()) })

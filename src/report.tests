@@ -2,7 +2,7 @@ import random
 import ./curve { Node }
 import ./gaugings { Gauging }
 import ./lookup { LookupError, Request }
-import ./rating { RatingError }
+import ./rating { RatingError, StopsRising }
 import ./rivers
 
 fn number(word: Str) -> F64 { word.to_float() else panic("{word} isn't a number") }
@@ -106,7 +106,7 @@ fn try_odd_gaugings(seed: u32) {
     }
 
     text = report_on(gaugings, 0.0) catch e {
-      expect e is RatingError(_) | LookupError(_)
+      expect e is RatingError(_) | StopsRising(_) | LookupError(_)
       continue
     }
 
