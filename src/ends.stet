@@ -41,7 +41,10 @@ pub fn find_spoilers(points: [Point], knots: [F64], gauged: [Point]) -> Bounds? 
 fn levels_to_try(points: [Point]) -> (Size, Size) {
   cut = Cut.of(points, most_levels, most_levels) else return (most_levels, most_levels)
   rough = Joined.fit(cut.middle, split_recursively(cut.middle))
-  tolerance = 3.0 * max(typical_miss(cut.middle, rough), least_scatter)
+
+  // This is about 70% of the standard deviations that it takes to be a stray among so many points.
+  deviations = (F64(points.size) / significance).ln().sqrt()
+  tolerance = deviations * max(typical_miss(cut.middle, rough), least_scatter)
   (
     if are_near(cut.low, rough, tolerance) { 0 } else { most_levels },
     if are_near(cut.high, rough, tolerance) { 0 } else { most_levels },
