@@ -112,9 +112,9 @@ fn report_file(name: Str) -> Text {
   bytes.utf8_lossy()
 }
 
-fn expect_report(river: Str) {
+fn expect_report(river: Str, zero_level: F64 = 0.2) {
   with_tool(() => {
-    expect run_command("- --zero 0.2", input: report_file("{river}.csv"))
+    expect run_command("- --zero {zero_level}", input: report_file("{river}.csv"))
       == CommandResult { exit_code: 0, stdout: report_file("{river}.txt") }
   })
 }
@@ -148,6 +148,10 @@ test "flow that falls or stays flat at the six highest levels is refused" with s
     expect run_command("- --zero 0.2", input: report_file("{river}.csv"))
       == refused(1, "flow stops rising above about level {level}, so rate the gaugings below that")
   })
+}
+
+test "a breakpoint that comes from a wrong zero level gets a warning" with scenarios {
+  expect_report("wrong-zero", 0.18)
 }
 
 test "a column named stage height is the level" with scenarios { expect_report("stage-height") }
