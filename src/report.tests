@@ -3,7 +3,8 @@ import ./curve { Node }
 import ./gaugings { Gauging }
 import ./lookup { LookupError, Request }
 import ./rating { RatingError, StopsRising }
-import ./rivers
+import ./regression { Regression }
+import ./rivers { QuickRegression, River }
 
 fn number(word: Str) -> F64 { word.to_float() else panic("{word} isn't a number") }
 
@@ -62,6 +63,57 @@ test "the order of the gaugings makes no difference" (seed: u32) {
 fn report_on(gaugings: [Gauging], zero_level: F64) -> Text {
   rating = Rating.of(gaugings, zero_level)
   report(rating, Lookup.of(rating.curve, Request {}))
+}
+
+const zero_warning_start =
+  "Check --zero: fewer breakpoints fit these gaugings about as well if flow stops at level "
+
+// Rates the gaugings afresh with this zero level. Returns how many breakpoints the report has, and
+// the level that it suggests instead.
+fn breaks_and_advice(gaugings: [Gauging], zero_level: F64) -> (Size, F64?) {
+  given = gaugings.map(each => Gauging(each.line, each.level, each.flow, zero_level))
+  rating = Rating.of(given, zero_level)
+  text = report(rating, Lookup.of(rating.curve, Request {}))
+  expect text.contains("with no flow at level {zero_level}\n")
+  (_, after) = text.cut_text(zero_warning_start)
+  (rating.breaks.size, after.map(rest => number(rest.cut_text(".\n\nEquations").0)))
+}
+
+// Returns how many of 100 records get a false break from a zero level that's 1 to 8 cm out, and the
+// seeds of those among them that get no warning.
+fn faked_and_missed(river: River) -> (Int, List<Int>) {
+  var faked = 0, missed = List<Int>()
+  for seed in 0..100 {
+    var rng = random.new(seed)
+    gaugings = river.gauge(rng.between(20, 40), 0.02 * rng.float(), seed)
+    error = F64(rng.between(1, 8) * if rng.chance(0.5) { 1 } else { -1 }) / 100.0
+    (count, advice) = breaks_and_advice(gaugings, river.zero + error)
+    if count <= river.changes.size { continue }
+    faked += 1
+    if advice is some(level) {
+      expect level.is_near(river.zero, 0.02)
+      expect breaks_and_advice(gaugings, level).0 == river.changes.size
+    } else {
+      missed.push(seed)
+    }
+  }
+
+  (faked, missed)
+}
+
+test "a false break from a wrong zero level gets a warning, whose level takes the break away"
+    with Regression = QuickRegression {} {
+  set_time_limit(120s)
+  expect faked_and_missed(rivers.plain) == (90, [35, 36])
+  expect faked_and_missed(rivers.weir) == (36, [35, 36])
+  expect faked_and_missed(rivers.flood) == (68, [])
+}
+
+test "clear real breaks get no warning" with Regression = QuickRegression {} {
+  set_time_limit(120s)
+  river = each(rivers.weir, rivers.flood, rivers.weir_and_flood, rivers.compound)
+  gaugings = river.gauge(40, each(0.0, 0.02), each(0..20))
+  expect breaks_and_advice(gaugings, river.zero) == (river.changes.size, none)
 }
 
 // Ways to get from one gauging to the next.
