@@ -10,6 +10,7 @@ import ./rating { Rating }
 import ./regression { Line }
 import ./search { least_segment_levels }
 import ./support
+import ./zero
 
 pub fn report(rating: Rating, lookup: Lookup) -> Text {
   // Each table's cells have their own claims. Lining them up is the library's job, and only tested.
@@ -55,12 +56,17 @@ fn repeats(rating: Rating) -> Text {
 
 fn breakpoints(rating: Rating) -> Text {
   if not rating.breaks.is_empty() {
-    "Breakpoints\n" + unicode.format_table(breakpoint_rows(rating), [])
+    "Breakpoints\n" + unicode.format_table(breakpoint_rows(rating), []) + zero_warning(rating)
   } else if level_count(rating.points()) < 2 * least_segment_levels {
     "No breakpoints. Finding one takes gaugings at {2 * least_segment_levels} or more levels.\n"
   } else {
     "No breakpoints. No split earned its place.\n"
   }
+}
+
+fn zero_warning(rating: Rating) -> Text {
+  level = zero.rival_level(rating) else return ""
+  "Check --zero: fewer breakpoints fit these gaugings about as well if flow stops at level {level}.\n"
 }
 
 fn breakpoint_rows(rating: Rating) -> List<List<Text>> {

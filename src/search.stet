@@ -82,7 +82,7 @@ pub fn own_levels(points: [Point], knots: [F64], index: Size) -> (Size, Size) {
   )
 }
 
-fn segment_sums(points: [Point], knots: [F64]) -> List<Sums> {
+pub fn segment_sums(points: [Point], knots: [F64]) -> List<Sums> {
   List.filled_by(knots.size + 1, segment => Sums.of(between(points, knots, segment, segment)))
 }
 

@@ -1,0 +1,95 @@
+// Checks the level at which flow stops. A wrong one bends the gaugings on the logarithmic scale,
+// and the bend can pass as a break. Like `search`, this works from sums and doesn't call Python.
+import ./chance { chance_of_gain, nearly_significant, variance }
+import ./fit { Point }
+import ./gaugings { Gauging }
+import ./join { Joined }
+import ./rating { Rating }
+import ./search { segment_sums, settle }
+
+// Returns the level at which flow would have to stop for the fewest breakpoints to fit about as
+// well as the rating's own do, or none if they're all needed.
+pub fn rival_level(rating: Rating) -> F64? {
+  if rating.breaks.is_empty() { return none }
+  own = Joined.of(segment_sums(rating.points(), rating.knots()), rating.knots())
+  freedom = rating.used.size - own.parameter_count()
+  var heights = rating.curve.breakpoints().map(level => level - rating.curve.lowest())
+  var least_error = own.error, found: F64? = none
+  while heights.size > 0 {
+    rival = List
+        .filled_by(heights.size, i => Rival.best(rating.used, heights[..i] + heights[i + 1..]))
+        .min_by(each => each.error)
+      else break
+    chance = chance_of_gain(rival.error - least_error, variance(least_error, freedom), freedom)
+    if not rival.error.is_finite() or chance <= nearly_significant { break }
+
+    found = rating.curve.lowest() - rival.log_depth.exp()
+    heights = rival.heights
+    least_error = min(least_error, rival.error)
+  }
+
+  rounded(try found, rating)
+}
+
+// A curve for which the lowest gauging is at this depth. Its breakpoints are at these `heights`
+// above that gauging.
+type Rival { log_depth: F64, heights: List<F64>, error: F64 }
+
+// The depths that are tried go from about a ten-thousandth of the measured range to a hundred times
+// it, in steps on the logarithmic scale. The step is then halved around the best of them.
+const first_step = 0.5
+const steps_down = 18
+const steps_up = 9
+const halvings = 24
+
+fn Rival.best(used: [Gauging], heights: [F64]) -> Rival {
+  log_range = (used[used.size - 1].level - used[0].level).ln()
+  var best = Rival.at(used, heights, log_range)
+  for i in -steps_down..=steps_up {
+    tried = Rival.at(used, heights, log_range + F64(i) * first_step)
+    if tried.error < best.error { best = tried }
+  }
+
+  for i in 1..=halvings {
+    step = first_step * 0.5.powi(i)
+    for log_depth in [best.log_depth - step, best.log_depth + step] {
+      tried = Rival.at(used, best.heights, log_depth)
+      if tried.error < best.error { best = tried }
+    }
+  }
+
+  best
+}
+
+// The breakpoints start at `heights`, and move to where they fit best.
+fn Rival.at(used: [Gauging], heights: [F64], log_depth: F64) -> Rival {
+  depth = log_depth.exp()
+  points =
+    used.map(gauging => Point { ..gauging.point, x: (gauging.level - used[0].level + depth).ln() })
+  knots = settle(points, heights.map(height => (height + depth).ln()))
+  error = Joined.of(segment_sums(points, knots), knots).error
+  Rival {
+    log_depth,
+    heights: knots.map(knot => knot.exp() - depth),
+    error: if error.is_nan() { F64.infinity() } else { error },
+  }
+}
+
+// Rounds to as many places as any gauged level has. It rounds down if the nearest wouldn't be below
+// the gaugings that are used, since no such level could be given.
+fn rounded(level: F64, rating: Rating) -> F64? {
+  gauged = rating.used + rating.set_aside
+  places = try gauged.map(gauging => decimal_places(gauging.level)).max()
+  if places > most_places { return level }
+
+  highest = rating.curve.lowest() - F64.from_decimal(1, -places)
+  (try min(level, highest).to_fixed(places).to_float()) + 0.0  // This turns -0 into 0.
+}
+
+// This is all that `to_fixed` can write.
+const most_places = 100
+
+fn decimal_places(level: F64) -> Int {
+  (_, power) = level.decimal_digits() else panic("a gauged level is finite")
+  max(-power, 0)
+}

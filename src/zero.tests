@@ -1,0 +1,33 @@
+import ./gaugings { Gauging }
+
+// Flow is 8 (level - real_zero)^1.8 at 30 levels from `lowest` up, which are read to `places`.
+fn advice(real_zero: F64, given_zero: F64, lowest: F64, places: Int) -> F64? {
+  exact = List.filled_by(30, i => {
+    level = (lowest + 0.2 * (1.1.powi(i) - 1.0)).round_to(places)
+    Gauging(i + 1, level, 8.0 * (level - real_zero).pow(1.8), given_zero)
+  })
+
+  rival_level(Rating.of(exact, given_zero))
+}
+
+test "the level is rounded to as many places as the gauged levels have" {
+  expect advice(0.213_46, 0.15, 0.35, 2) == 0.21
+  expect advice(0.213_46, 0.15, 0.35, 3) == 0.213
+  expect advice(0.213_46, 0.15, 0.35, 4) == 0.2135
+}
+
+test "the level may be below the datum, or far above it" {
+  expect advice(-0.5, -0.45, -0.4, 3) == -0.5
+  expect advice(100.2, 100.0, 100.35, 3) == 100.2
+}
+
+test "a level just below the datum isn't written as -0" {
+  expect advice(-0.001, -0.06, 0.15, 2).map(level => "{level}") == "0"
+}
+
+test "rounding doesn't take the level up to the lowest gauging" {
+  rating = Rating.of(gaugings.parse("0.35,1\n0.5,4\n0.65,9", 0.2), 0.2)
+  expect rounded(0.346, rating) == 0.34
+}
+
+test "the right level gets no advice" { expect advice(0.2, 0.2, 0.35, 3) is none }
