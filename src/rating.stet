@@ -77,7 +77,8 @@ pub data StopsRising { level: F64 }
 // Two levels give a line, and it takes a third to say how good the line is.
 const least_levels = 3
 
-// Sets strays aside one at a time, and starts afresh after each, so they have no say in the curve.
+// If the highest or lowest gaugings spoil the fit, this starts again without them. They may have
+// made true gaugings look like strays, so those get another hearing.
 pub fn Rating.of(gaugings: [Gauging], zero_level: F64) -> Rating {
   // Each gauging is used, set aside or a repeat, exactly once, and none is changed or made up.
   claim if succeeds {
@@ -95,36 +96,48 @@ pub fn Rating.of(gaugings: [Gauging], zero_level: F64) -> Rating {
   claim if succeeds { was_gauged(result.curve.highest(), gaugings) }
 
   (distinct, repeats) = split_off_repeats(gaugings)
-  var used = copy distinct, set_aside = List<Gauging>(), start = 0, end = distinct.size
   gauged = distinct.map(gauging => gauging.point)
   if level_count(gauged) < least_levels { fail RatingError.too_few }
 
+  var start = 0, end = distinct.size
   loop {
-    invariant is_permutation(used + set_aside, distinct)
-    invariant are_distinct(used)
-    invariant every j in 0..used.size {
-      every i in 0..j { used[i].level <= used[j].level }
-    }
-
-    invariant every kept in used { was_gauged(kept.level, gaugings) }
-
-    points = used.map(gauging => gauging.point)
-    found = breaks.find(points)
+    (used, singles, found) = split_off_strays(distinct[start..end])
     knots = found.map(each => each.knot)
-    if strays.find_one(points, knots) is some(stray) {
-      set_aside.push(used.remove(stray))
-    } else if ends.find_spoilers(points, knots, gauged) is some(bounds) {
-      // The spoilers may have made true gaugings look like strays, so those get another hearing.
-      start = max(start, distinct.partition_point(gauging => gauging.point.x <= bounds.below))
-      end = min(end, distinct.partition_point(gauging => gauging.point.x < bounds.above))
-      used = copy distinct[start..end]
-      set_aside = distinct[..start] + distinct[end..]
-    } else {
+    bounds = ends.find_spoilers(used.map(gauging => gauging.point), knots, gauged) else {
+      set_aside = distinct[..start] + singles + distinct[end..]
+      prove identical(distinct[..start] + distinct[start..end] + distinct[end..], distinct)
+      prove is_permutation(used + set_aside, distinct)
+      prove is_permutation(used + set_aside + repeats, distinct + repeats)
+      prove is_permutation(used + set_aside + repeats, gaugings)
+      prove every kept in used { was_gauged(kept.level, gaugings) }
       curve = curve_through(used, knots, zero_level)
       prove was_gauged(used[0].level, gaugings) and was_gauged(used[used.size - 1].level, gaugings)
       prove was_gauged(curve.lowest(), gaugings) and was_gauged(curve.highest(), gaugings)
       return Rating { curve, breaks: found, used, set_aside, repeats }
     }
+
+    start = max(start, distinct.partition_point(gauging => gauging.point.x <= bounds.below))
+    end = min(end, distinct.partition_point(gauging => gauging.point.x < bounds.above))
+  }
+}
+
+// Sets strays aside one at a time, and starts afresh after each, so they have no say in the curve.
+// Returns the gaugings that are left, the strays, and the breaks that those left show.
+fn split_off_strays(gaugings: [Gauging]) -> (List<Gauging>, List<Gauging>, List<Break>) {
+  claim if succeeds { is_permutation(result.0 + result.1, gaugings) }
+  claim if succeeds { not are_ascending(gaugings) or are_ascending(result.0) }
+  claim if succeeds { are_earned(result.2, result.0.map(gauging => gauging.point)) }
+
+  var used = copy gaugings, set_aside = List<Gauging>()
+  loop {
+    invariant is_permutation(used + set_aside, gaugings)
+    invariant not are_ascending(gaugings) or are_ascending(used)
+
+    points = used.map(gauging => gauging.point)
+    found = breaks.find(points)
+    stray =
+      strays.find_one(points, found.map(each => each.knot)) else return (used, set_aside, found)
+    set_aside.push(used.remove(stray))
   }
 }
 
