@@ -1,9 +1,8 @@
 # Notes
 
 ## Open questions
-- Should four true flood or drought gaugings keep their break when they scatter far more than the rest? Today one of them can be taken for a stray, and then three are too few for a segment, so the break is lost. There rule 1 wins over rule 7, since that gauging can't be told from a bad one.
-- Are gaugings from one visit independent? Today they're taken to be, so an error that they share can look like a break. The alternative is to read a date, and count each visit once. And two rows with just the same level and flow count once, even if both were really gauged.
-- Should a lone gauging in a wide gap be allowed to place a break? Today it is, if a curve can meet it, since nothing else says that it's bad. The alternative is to place the break without it, and so ignore it when it's true.
+- Is a flat stretch "lower down" when flow rises again at only two or three levels above it? Today it isn't if those levels are set aside as strays, so the file is refused as the rest would be. The alternative is to rate it, with no warning of the flat stretch.
+- What should the warning about `--zero` say when the best level rounds to the one that was given? Today it gives that level all the same. The alternative is to add a decimal place.
 
 ## Rules that must always hold
 1. One stray measurement never creates a breakpoint, wherever it lies, however often it's entered and however many real breaks the river has. One more gauging may tip a bend that the others already nearly prove, but can't make one that they don't show.
@@ -12,7 +11,7 @@
 4. Flow doesn't jump at a join.
 5. Any value beyond the measured range is plainly marked as extrapolated.
 6. No line from Python is used unless its coefficients are finite and its residuals sum to zero, within rounding.
-7. A real break that several gaugings show is still found.
+7. A real break that several gaugings show is still found. Where one of just four can't be told from a stray, rule 1 wins.
 8. Flood or drought gaugings that are too few for a segment don't spoil the rating at the well-gauged levels.
 9. The warning about `--zero` changes no number in the report.
 
@@ -25,8 +24,8 @@
 - A rating needs gaugings at three different levels, and a breakpoint needs eight. Setting a stray aside needs other gaugings at four levels, however many there are at each.
 - Gaugings' errors are taken to be independent, and at least 1%. So a bend of less than about 1% isn't a break.
 - An exponent below 0.01 doesn't count as rising. A break beside such a segment is dropped if flow rises again above it, and if the whole curve is like that, the gaugings are refused.
-- Flow "stops rising" above a bend that passes a breakpoint's test when four or more levels are above wherever that bend may be, and their exponent is below 0.1. With any one of them left out, it has to stay below 0.25, be clearly below 1, and not be clearly above 0.01. Strays are set aside first, so up to three levels that rise again may not save the file from being refused.
-- The warning about `--zero` tries levels from about a ten-thousandth of the measured range below the lowest gauging that's used to about a hundred times that range. It gives the best level for the fewest breakpoints that fit about as well. A gauged level's trailing zeros don't count as decimal places. The level is rounded down if the nearest wouldn't be below those gaugings, and rounding can make it the level that was given.
+- Flow "stops rising" above a bend that passes a breakpoint's test when four or more levels are above wherever that bend may be, and their exponent is below 0.1. With any one of them left out, it has to stay below 0.25, be clearly below 1, and not be clearly above 0.01. Strays are set aside first.
+- The warning about `--zero` tries levels from about a ten-thousandth of the measured range below the lowest gauging that's used to about a hundred times that range. It gives the best level for the fewest breakpoints that fit about as well. A gauged level's trailing zeros don't count as decimal places. The level is rounded down if the nearest wouldn't be below those gaugings.
 - A rating whose coefficient doesn't fit in a float is refused.
 - Support is good with 8 gaugings, scatter up to 10% and a standard error in flow up to 2.5%. It's fair with 5, 20% and 5%, and otherwise weak.
 - "Likely between" gives the gauged levels on either side of all the places that fit within two standard errors of the best.
