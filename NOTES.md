@@ -1,12 +1,12 @@
 # Notes
 
 ## Open questions
-- Is a flat stretch "lower down" when flow rises again at only two or three levels above it? Today it isn't if those levels are set aside as strays, so the file is refused as the rest would be. The alternative is to rate it, with no warning of the flat stretch.
-- What should the warning about `--zero` say when the best level rounds to the one that was given? Today it gives that level all the same. The alternative is to add a decimal place.
+- Is a flat stretch a "segment beside" a given breakpoint when its other end is a breakpoint that was found? Today it is, so the file is refused. The alternative is to drop the found one, as happens without `--break`, and print a table that's far out there.
+- `Check --zero` ignores thin segments, so it can suggest a level that isn't below a thin segment's gaugings, and so can't be given. Today it's printed all the same. The alternative is to leave the warning out.
 
 ## Rules that must always hold
 1. One stray measurement never creates a breakpoint, wherever it lies, however often it's entered and however many real breaks the river has. One more gauging may tip a bend that the others already nearly prove, but can't make one that they don't show.
-2. Data that follows a single curve gets a single segment.
+2. Data that follows a single curve gets no breakpoint but those that are given.
 3. Flow rises with the water.
 4. Flow doesn't jump at a join.
 5. Any value beyond the measured range is plainly marked as extrapolated.
@@ -14,6 +14,8 @@
 7. A real break that several gaugings show is still found. Where one of just four can't be told from a stray, rule 1 wins.
 8. Flood or drought gaugings that are too few for a segment don't spoil the rating at the well-gauged levels.
 9. The warning about `--zero` changes no number in the report.
+10. Every level that's given with `--break` is a breakpoint of the printed rating, exactly, or the run is refused. It's never tested, moved or dropped, and rules 1, 3 and 4 still hold.
+11. A thin segment's gaugings change no flow on the other side of its breakpoint.
 
 ## Other rules
 - A stray is set aside and listed, and doesn't count toward the measured range. A few true flood or drought gaugings beyond an unproven break may be set aside this way, and the report then says to gauge there again.
@@ -23,11 +25,14 @@
 - A gauging with no flow, or at or below the level at which flow stops, has no logarithm. The file is refused, with that line's number.
 - A rating needs gaugings at three different levels, and a breakpoint needs eight. Setting a stray aside needs other gaugings at four levels, however many there are at each.
 - Gaugings' errors are taken to be independent, and at least 1%. So a bend of less than about 1% isn't a break.
-- An exponent below 0.01 doesn't count as rising. A break beside such a segment is dropped if flow rises again above it, and if the whole curve is like that, the gaugings are refused.
-- Flow "stops rising" above a bend that passes a breakpoint's test when four or more levels are above wherever that bend may be, and their exponent is below 0.1. With any one of them left out, it has to stay below 0.25, be clearly below 1, and not be clearly above 0.01. Strays are set aside first.
-- The warning about `--zero` tries levels from about a ten-thousandth of the measured range below the lowest gauging that's used to about a hundred times that range. It gives the best level for the fewest breakpoints that fit about as well. A gauged level's trailing zeros don't count as decimal places. The level is rounded down if the nearest wouldn't be below those gaugings.
+- An exponent below 0.01 doesn't count as rising. The gaugings are refused if such a segment is beside a given breakpoint, or if the whole curve is like that. Otherwise a break beside it is dropped if flow rises again above it.
+- Flow "stops rising" above a bend that passes a breakpoint's test when four or more levels are above wherever that bend may be, and their exponent is below 0.1. With any one of them left out, it has to stay below 0.25, be clearly below 1, and not be clearly above 0.01. Strays are set aside first. So a flat stretch is refused too if the two or three rising levels above it are strays.
+- The warning about `--zero` tries levels from about a ten-thousandth of the measured range below the lowest gauging that's used to about a hundred times that range. It gives the best level for the fewest breakpoints that fit about as well. A gauged level's trailing zeros don't count as decimal places. The level is rounded down if the nearest wouldn't be below those gaugings. If it would equal `--zero`, it gets more decimal places until it differs. Only found breakpoints may be dropped or moved, and thin segments are ignored.
+- Given breakpoints divide the gaugings into stretches, whose levels are counted without their strays. A found breakpoint needs four levels on either side, up to its neighbors, and has to beat the curve that has the given ones.
+- The highest or lowest stretch makes a thin segment if it has one to three levels. The rest is rated as if that stretch and its breakpoint weren't there. If strays leave a stretch thin, they stay listed, and the rest's strays get another hearing.
+- There are "too few gaugings beside" a given level if none that's used is strictly beyond an outermost one, if a stretch between two has under four levels, or if no stretch has four. A refusal names the lowest given level that's concerned.
 - A rating whose coefficient doesn't fit in a float is refused.
-- Support is good with 8 gaugings, scatter up to 10% and a standard error in flow up to 2.5%. It's fair with 5, 20% and 5%, and otherwise weak.
+- Support is good with 8 gaugings, scatter up to 10% and a standard error in flow up to 2.5%. It's fair with 5, 20% and 5%, and otherwise weak. A thin segment is always weak, its scatter divides by one less than its count, and its gaugings have no part in the other rows.
 - "Likely between" gives the gauged levels on either side of all the places that fit within two standard errors of the best.
 - A gauging that's exactly on a breakpoint counts toward the segment below.
 - By default the lookup table covers the measured range in round steps, so its first and last rows are usually extrapolated. It has at most a million rows.
