@@ -75,15 +75,19 @@ fn Rival.at(used: [Gauging], heights: [F64], log_depth: F64) -> Rival {
   }
 }
 
-// Rounds to as many places as any gauged level has. It rounds down if the nearest wouldn't be below
-// the gaugings that are used, since no such level could be given.
+// Rounds to as many places as any gauged level has, or more if it takes more to differ from the
+// rating's own zero level. It rounds down if the nearest wouldn't be below the gaugings that are
+// used, since no such level could be given.
 fn rounded(level: F64, rating: Rating) -> F64? {
   gauged = rating.used + rating.set_aside
-  places = try gauged.map(gauging => decimal_places(gauging.level)).max()
-  if places > most_places { return level }
+  least_places = try gauged.map(gauging => decimal_places(gauging.level)).max()
+  for places in least_places..=most_places {
+    highest = rating.curve.lowest() - F64.from_decimal(1, -places)
+    short = (try min(level, highest).to_fixed(places).to_float()) + 0.0  // This turns -0 into 0.
+    if short != rating.curve.zero_level { return short }
+  }
 
-  highest = rating.curve.lowest() - F64.from_decimal(1, -places)
-  (try min(level, highest).to_fixed(places).to_float()) + 0.0  // This turns -0 into 0.
+  level
 }
 
 // This is all that `to_fixed` can write.

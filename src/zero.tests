@@ -30,4 +30,22 @@ test "rounding doesn't take the level up to the lowest gauging" {
   expect rounded(0.346, rating) == 0.34
 }
 
+test "a level that would equal the rating's own gets more places, until it differs" {
+  text = "0.35,1\n0.5,4\n0.65,9"
+  rating = Rating.of(gaugings.parse(text, 0.2), 0.2)
+  expect rounded(0.204_1, rating) == 0.204
+  expect rounded(0.199_96, rating) == 0.199_96
+  expect rounded(0.206, rating) == 0.21
+  expect rounded(0.346_2, Rating.of(gaugings.parse(text, 0.34), 0.34)) == 0.346
+}
+
+test "a zero level that's out by less than the gauge can show gets advice that differs from it" {
+  exact = List.filled_by(30, i => {
+    level = (0.24 + 0.01 * F64(i) + 0.0001 * F64(i).powi(3)).round_to(2)
+    Gauging(i + 1, level, 8.0 * (level - 0.204).pow(1.8), 0.2)
+  })
+
+  expect rival_level(Rating.of(exact, 0.2)) == 0.204
+}
+
 test "the right level gets no advice" { expect advice(0.2, 0.2, 0.35, 3) is none }
