@@ -1,4 +1,5 @@
-// Judges which of the proposed knots earn their place. Points are always in order of x.
+// Judges which of the proposed knots earn their place. Points are always in order of x. The
+// `given` knots are among those of every curve, and each has points at two levels on either side.
 import ./chance { Chance, chance_of_gain, in_any_of, nearly_significant, significance, variance }
 import ./fit { Point }
 import ./join { Joined, between }
@@ -6,9 +7,12 @@ import ./plateau { least_exponent }
 import ./search { least_segment_levels, settle, split_recursively }
 
 // `chance` is how likely scatter alone is to give such a bend, once the gauging that does most for
-// it has been left out.
-pub type Break { pub readonly knot: F64, pub readonly chance: Chance, trial: ProofOnly<Trial?> }
-  claim @chance <= 0.01  // This is written out, so that a change to `significance` can't loosen it.
+// it has been left out. It's none for a break that was given, which isn't tested.
+pub type Break { pub readonly knot: F64, pub readonly chance: Chance?, trial: ProofOnly<Trial?> }
+  // This is written out, so that a change to `significance` can't loosen it.
+  claim if @chance is some(chance) { chance <= 0.01 }
+
+pub fn Break.given(knot: F64) -> Break { Break { knot, chance: none, trial: proof_only(none) } }
 
 // The test that `knots[index]` was put to, which only proofs keep. `bent` and `rival` are fitted to
 // the nearby segments with and without that knot. Whichever of their points is left out, scatter
@@ -16,17 +20,19 @@ pub type Break { pub readonly knot: F64, pub readonly chance: Chance, trial: Pro
 type Trial {
   points: List<Point>,
   knots: List<F64>,
+  given: List<F64>,
   index: Int,
   bent: Joined,
   rival: Joined,
   chance: F64,
 }
   claim 0 <= @index < @knots.size
-  claim survives_leaving_out(@points, @knots, @index, @bent, @rival, @chance)
+  claim survives_leaving_out(@points, @knots, @given, @index, @bent, @rival, @chance)
 
 spec fn survives_leaving_out(
   points: [Point],
   knots: [F64],
+  given: [F64],
   index: Int,
   bent: Joined,
   rival: Joined,
@@ -38,23 +44,40 @@ spec fn survives_leaving_out(
   last = min(index + 2, knots.size)
   nearby = between(points, knots, first, last)
   bent.is_fit_of(nearby, knots[first..last])
-    and rival.is_fit_of(nearby, settle(nearby, knots[first..index] + knots[index + 1..last]))
+    and rival.is_fit_of(nearby, settle(nearby, knots[first..index] + knots[index + 1..last], given))
     and every point in nearby {
       Contest.of(nearby, bent, rival).chance_without(point) <= chance
     }
 }
 
-// Each break was tried on these very points, at its own knot, with the others where they are now.
-pub spec fn are_earned(found: [Break], points: [Point]) -> Bool {
+// Each break was given, or was tried on these very points, at its own knot, with the others where
+// they are now.
+pub spec fn are_earned(found: [Break], points: [Point], given: [F64]) -> Bool {
   every i in 0..found.size {
-    is_trial_of(found[i].trial, points, found.map(each => each.knot), i, found[i].chance)
+    is_earned(found[i], points, found.map(each => each.knot), given, i)
   }
 }
 
-spec fn is_trial_of(kept: Trial?, points: [Point], knots: [F64], index: Int, chance: F64) -> Bool {
+spec fn is_earned(found: Break, points: [Point], knots: [F64], given: [F64], index: Int) -> Bool {
+  if found.chance is some(chance) {
+    not given.has(found.knot) and is_trial_of(found.trial, points, knots, given, index, chance)
+  } else {
+    given.has(found.knot)
+  }
+}
+
+spec fn is_trial_of(
+  kept: Trial?,
+  points: [Point],
+  knots: [F64],
+  given: [F64],
+  index: Int,
+  chance: F64,
+) -> Bool {
   kept is some(trial)
     and identical(trial.points, points)
     and identical(trial.knots, knots)
+    and identical(trial.given, given)
     and trial.index == index
     and trial.chance == chance
 }
@@ -65,25 +88,31 @@ type Verdict { chance: Chance, gain: F64, knots_without: List<F64>, trial: Proof
 
 // Of the knots that don't earn their place, drops the one that will be missed least, until there
 // are none. They go one at a time because a real break fails too while a spare knot could replace
-// it. Flow has to rise on both sides of a break, except where it stops rising for good.
-pub fn find(points: [Point]) -> List<Break> {
-  claim if succeeds { are_earned(result, points) }
+// it. Flow has to rise on both sides of a break, except where it stops rising for good or beside a
+// given knot. Those gaugings are refused later, and dropping the break would hide the reason.
+pub fn find(points: [Point], given: [F64] = []) -> List<Break> {
+  claim if succeeds { are_earned(result, points, given) }
 
-  var knots = split_recursively(points)
+  var knots = split_recursively(points, given)
   loop {
-    knots = settle(points, knots)
+    knots = settle(points, knots, given)
     joined = Joined.fit(points, knots)
-    first_flat = plateau.first_knot(points, joined) else knots.size
+    first_flat = plateau.first_knot(points, joined, given) else knots.size
     var found = List<Break>(), rejected = List<Verdict>()
     for i, knot in knots {
       invariant found.size + rejected.size == i
       invariant every j in 0..found.size { rejected.size > 0 or identical(found[j].knot, knots[j]) }
       invariant every j in 0..found.size {
-        rejected.size > 0 or is_trial_of(found[j].trial, points, knots, j, found[j].chance)
+        rejected.size > 0 or is_earned(found[j], points, knots, given, j)
       }
 
-      verdict = judge(points, knots, i)
-      is_wanted = i >= first_flat or (rises(joined, i) and rises(joined, i + 1))
+      if given.has(knot) {
+        found.push(Break.given(knot))
+        continue
+      }
+
+      verdict = judge(points, knots, given, i)
+      is_wanted = i >= first_flat or (may_stay(joined, given, i) and may_stay(joined, given, i + 1))
       if verdict.chance <= significance and is_wanted {
         found.push(Break { knot, chance: verdict.chance, trial: verdict.trial })
       } else {
@@ -96,16 +125,17 @@ pub fn find(points: [Point]) -> List<Break> {
   }
 }
 
-fn rises(joined: Joined, segment: Size) -> Bool {
-  joined.segments[segment].line().slope >= least_exponent
+fn may_stay(joined: Joined, given: [F64], segment: Size) -> Bool {
+  ends = joined.knots[max(segment - 1, 0)..min(segment + 1, joined.knots.size)]
+  joined.segments[segment].line().slope >= least_exponent or ends.any(knot => given.has(knot))
 }
 
 // Compares the curve with ones that lack this knot. The knot's neighbors may move to take over its
 // work, so that two knots can't both get credit for one bend. Only the segments that those
 // neighbors touch are compared.
-fn judge(points: [Point], knots: [F64], index: Size) -> Verdict {
+fn judge(points: [Point], knots: [F64], given: [F64], index: Size) -> Verdict {
   claim if succeeds {
-    is_trial_of(result.trial, points, knots, index, result.chance)
+    is_trial_of(result.trial, points, knots, given, index, result.chance)
   }
 
   first = max(index - 1, 0)
@@ -113,10 +143,10 @@ fn judge(points: [Point], knots: [F64], index: Size) -> Verdict {
   nearby = between(points, knots, first, last)
   bent = Joined.fit(nearby, knots[first..last])
   neighbors = knots[first..index] + knots[index + 1..last]
-  rival = Joined.fit(nearby, settle(nearby, neighbors))
+  rival = Joined.fit(nearby, settle(nearby, neighbors, given))
   var chance = Contest.of(nearby, bent, rival).worst_chance(nearby)
   spec least = chance
-  prove survives_leaving_out(points, knots, index, bent, rival, least)
+  prove survives_leaving_out(points, knots, given, index, bent, rival, least)
 
   // A stray can drag the neighbors off a real break, and any curve would beat that rival. So
   // they're also placed without each likely stray. One that lies apart can fit too well to be
@@ -125,12 +155,13 @@ fn judge(points: [Point], knots: [F64], index: Size) -> Verdict {
     invariant least <= chance
 
     if chance > significance { break }
-    undragged = Joined.fit(nearby, settle(nearby[..suspect] + nearby[suspect + 1..], neighbors))
+    others = nearby[..suspect] + nearby[suspect + 1..]
+    undragged = Joined.fit(nearby, settle(others, neighbors, given))
     chance = max(chance, Contest.of(nearby, bent, undragged).worst_chance(nearby))
   }
 
-  prove survives_leaving_out(points, knots, index, bent, rival, chance)
-  spec trial = Trial { points, knots, index, bent, rival, chance }
+  prove survives_leaving_out(points, knots, given, index, bent, rival, chance)
+  spec trial = Trial { points, knots, given, index, bent, rival, chance }
   knots_without = knots[..first] + rival.knots + knots[last..]
   Verdict { chance, gain: rival.error - bent.error, knots_without, trial: proof_only(trial) }
 }

@@ -107,10 +107,11 @@ test "a gentle bend is a break only if it passes a plain F test without each gau
   for seed in 0..100 {
     points = points_of(river.gauge(20, 0.02, seed))
     [found] = find(points) else continue
+    chance = found.chance else panic("the break was tested")
     plain = plain_worst_chance(points, found.knot)
-    expect plain <= 0.01 and plain <= found.chance * (1.0 + 1e-6)
+    expect plain <= 0.01 and plain <= chance * (1.0 + 1e-6)
     break_count += 1
-    if (plain / found.chance).is_near(1.0, 1e-6) { equal_count += 1 }
+    if (plain / chance).is_near(1.0, 1e-6) { equal_count += 1 }
   }
 
   // About half of these bends are proved, and often the allowance makes no difference.
@@ -121,4 +122,38 @@ test "a break needs gaugings at eight levels" {
   count = each(7, 8)
   points = List.filled_by(count, i => Point { x: F64(i), y: max(F64(i), 3.0 * F64(i) - 7.0) })
   expect knots_found(points).size == count - 7
+}
+
+test "a given knot stays where it is, untested, even where there's no bend" {
+  given = [each(-1.0, 0.0, 0.5)]
+  [only] = find(points_of(rivers.plain.gauge(40, 0.02, each(0..20))), given)
+    else panic("there's one break")
+  expect only.knot == given[0] and only.chance is none
+}
+
+test "the other breaks are still found, on either side of a given one" {
+  river = rivers.compound
+  given = river.knots()[each(0..3)]
+  found = find(points_of(river.gauge(60, 0.02, each(0..10))), [given])
+  expect found.size == 3
+  for i, knot in river.knots() {
+    expect found[i].knot.is_near(knot, if knot == given { 0.0 } else { 0.15 })
+    expect (found[i].chance is none) == (knot == given)
+  }
+}
+
+test "a break needs four levels between it and a given one" {
+  count = each(3, 4)
+  points = List.filled_by(20, i => Point { x: F64(i), y: max(F64(i), 3.0 * F64(i) - 19.0) })
+  given = each(9.5 - F64(count), 9.5 + F64(count))
+  knots = find(points, [given]).map(found => found.knot)
+  expect knots.has(given) and knots.any(knot => knot.is_near(9.5, 1e-9)) == (count == 4)
+  for segment in 0..=knots.size { expect between(points, knots, segment, segment).size >= 4 }
+}
+
+test "one wrong flow, anywhere, adds no break to a given one" {
+  river = each(rivers.weir, rivers.flood)
+  var points = points_of(river.gauge(30, 0.01, 1))
+  points[each(0..30)].y += each(stray_sizes)
+  expect find(points, river.knots()).size == 1
 }

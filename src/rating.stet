@@ -24,7 +24,7 @@ pub type Rating {
   // No measurement counts twice, so leaving one out leaves no twin behind to speak for it.
   claim are_distinct(@used)
   // The curve bends just at breaks that earned their place among the gaugings that are used.
-  claim are_earned(@breaks, @used.map(gauging => gauging.point))
+  claim are_earned(@breaks, @used.map(gauging => gauging.point), [])
   claim @used.size > 0
     and bends_at(@curve, @breaks.map(found => found.knot), @used[0], @used[@used.size - 1])
 
@@ -126,7 +126,9 @@ pub fn Rating.of(gaugings: [Gauging], zero_level: F64) -> Rating {
 fn split_off_strays(gaugings: [Gauging]) -> (List<Gauging>, List<Gauging>, List<Break>) {
   claim if succeeds { is_permutation(result.0 + result.1, gaugings) }
   claim if succeeds { not are_ascending(gaugings) or are_ascending(result.0) }
-  claim if succeeds { are_earned(result.2, result.0.map(gauging => gauging.point)) }
+  claim if succeeds {
+    are_earned(result.2, result.0.map(gauging => gauging.point), [])
+  }
 
   var used = copy gaugings, set_aside = List<Gauging>()
   loop {

@@ -76,8 +76,12 @@ fn breakpoint_rows(rating: Rating) -> List<List<Text>> {
 
   var rows: List<List<Text>> = [["level", "likely between", "chance that it's only scatter"]]
   for i, level in rating.curve.breakpoints() {
+    chance = rating.breaks[i].chance else {
+      rows.push(["{level}", "given", "not tested"])
+      continue
+    }
+
     (low, high) = support.bracket(rating, i)
-    chance = rating.breaks[i].chance
     rows.push([
       "{level}",
       "{low} and {high}",

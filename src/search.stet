@@ -1,5 +1,6 @@
 // Proposes knots. It tries every place, so it works from running sums and doesn't call Python.
-// What it proposes still has to be judged. Points are always in order of x.
+// What it proposes still has to be judged. Points are always in order of x. A list of knots
+// includes the `given` ones, which are those of the gauger's own breakpoints.
 import ./chance { chance_of_gain, variance }
 import ./fit { Point }
 import ./join { Joined, between, level_count, pulls_from_above }
@@ -15,18 +16,33 @@ const look_ahead = 2
 
 pub data Candidate { knot: F64, error: F64 }
 
+// Splits each stretch between the given knots, allowing for the pull of the other stretches.
+pub fn split_recursively(points: [Point], given: [F64] = []) -> List<F64> {
+  stretches = segment_sums(points, given)
+  from_above = pulls_from_above(stretches, given)
+  var knots = List<F64>(), from_below = Sums {}
+  for i, stretch in stretches {
+    knots.append(split(between(points, given, i, i), from_below, from_above[i], look_ahead))
+    knot = given.get(i) else break
+    knots.push(knot)
+    from_below = from_below.plus(stretch).pull_at(knot)
+  }
+
+  knots
+}
+
 // Splits the points where one bend fits them best, and then does the same to each side.
-pub fn split_recursively(points: [Point], patience: Int = look_ahead) -> List<F64> {
-  best = best_knot(points, Sums {}) else return []
+fn split(points: [Point], from_below: Sums, from_above: Sums, patience: Int) -> List<F64> {
+  best = best_knot(points, from_below, from_above) else return []
   freedom = points.size - 4
-  gain = Sums.of(points).error() - best.error
+  gain = from_below.plus(Sums.of(points)).plus(from_above).error() - best.error
   is_promising = chance_of_gain(gain, variance(best.error, freedom), freedom) <= worth_trying
   if not is_promising and patience == 0 { return [] }
 
   knots = [best.knot]
   patience_left = if is_promising { patience } else { patience - 1 }
-  below = split_recursively(between(points, knots, 0, 0), patience_left)
-  above = split_recursively(between(points, knots, 1, 1), patience_left)
+  below = split(between(points, knots, 0, 0), from_below, Sums {}, patience_left)
+  above = split(between(points, knots, 1, 1), Sums {}, from_above, patience_left)
   if is_promising or below.size + above.size > 0 { below + knots + above } else { [] }
 }
 
@@ -34,15 +50,18 @@ pub fn split_recursively(points: [Point], patience: Int = look_ahead) -> List<F6
 const most_rounds = 50
 
 // Moves each knot in turn to its best place between its neighbors, until none of them moves.
-pub fn settle(points: [Point], start: [F64]) -> List<F64> {
+pub fn settle(points: [Point], start: [F64], given: [F64] = []) -> List<F64> {
   claim result.size == start.size
+  claim every i in 0..start.size { not given.has(start[i]) or identical(result[i], start[i]) }
 
   var knots = copy start
   for _ in 0..most_rounds {
     from_above = pulls_from_above(segment_sums(points, knots), knots)
     var from_below = Sums {}, has_moved = false
     for i in 0..knots.size {
-      if best_knot(between(points, knots, i, i + 1), from_below, from_above[i + 1]) is some(best) {
+      if not given.has(knots[i])
+          and best_knot(between(points, knots, i, i + 1), from_below, from_above[i + 1])
+            is some(best) {
         if not best.knot.is_near(knots[i], 1e-5) { has_moved = true }
         knots[i] = best.knot
       }
