@@ -173,10 +173,22 @@ pub const suspect_count = least_segment_levels
 // knots have to beat each curve with one of them dropped, and the `fewer` found without that point.
 // `is_wary` allows for the scatter near each knot, as `judge` does. With a point gone, a short
 // segment says little about that, so always allowing for it would lose real breaks.
-pub fn nearly_prove(points: [Point], knots: [F64], fewer: [F64], is_wary: Bool) -> Bool {
+pub fn nearly_prove(
+  points: [Point],
+  knots: [F64],
+  given: [F64],
+  fewer: [F64],
+  is_wary: Bool,
+) -> Bool {
   bent = Joined.fit(points, knots)
   freedom = points.size - bent.parameter_count()
-  var rivals = List.filled_by(knots.size, i => settle(points, knots[..i] + knots[i + 1..]))
+  var rivals = List<List<F64>>()
+  for i, knot in knots {
+    if not given.has(knot) {
+      rivals.push(settle(points, knots[..i] + knots[i + 1..], given))
+    }
+  }
+
   rivals.push(fewer)
   for rival_knots in rivals {
     rival = Joined.fit(points, rival_knots)

@@ -1,4 +1,4 @@
-// rating FILE --zero LEVEL [--from LEVEL] [--to LEVEL] [--step HEIGHT]
+// rating FILE --zero LEVEL [--break LEVEL]... [--from LEVEL] [--to LEVEL] [--step HEIGHT]
 //
 // Exits with 1 if the gaugings can't be rated, 2 for a wrong option or a file that can't be read,
 // and 3 if output was lost.
@@ -11,6 +11,7 @@ import ./gaugings
 import ./lookup { Lookup, Request, Step }
 import ./rating { Rating, RatingError, StopsRising }
 import ./report { report }
+import ./stretches { TooFewBeside }
 
 // Apart from the help, all that's printed is one report. Its lookup table is from its own rating's
 // curve.
@@ -25,9 +26,9 @@ claim before io.write_stdout(output) {
 }
 
 // The rating is of all the gaugings that were read, with the same level at which flow stops.
-claim before Rating.of(given, zero_level) {
+claim before Rating.of(rated, zero_level, _) {
   last gaugings.parse(text, zero_level) returned parsed
-    and identical(given, parsed[..])
+    and identical(rated, parsed[..])
     and last read_text returned contents
     and contents == text
 }
@@ -35,15 +36,17 @@ claim before Rating.of(given, zero_level) {
 // Fits a segmented rating curve to a CSV file of river levels and flows. FILE may be -.
 data Options {
   file: cli.FileOrDash,
-  zero: F64,    // the level at which flow stops
-  from: F64?,   // the lookup table's first level
-  to: F64?,     // the lookup table's highest level
-  step: Step?,  // the height between the lookup table's rows
-}
+  zero: F64,          // the level at which flow stops
+  breaks: List<F64>,  // a breakpoint that you know, which may be given several times
+  from: F64?,         // the lookup table's first level
+  to: F64?,           // the lookup table's highest level
+  step: Step?,        // the height between the lookup table's rows
+} where breaks.all(level => level > zero), "--break has to be above --zero"
 
 Options is cli.Cli {
   file as "FILE",
   zero as "--zero LEVEL",
+  breaks as "--break LEVEL",
   from as "--from LEVEL",
   to as "--to LEVEL",
   step as "--step HEIGHT"
@@ -60,8 +63,8 @@ fn read_text(file: cli.FileOrDash) -> Text {
   bytes.utf8_lossy()
 }
 
-fn rate(text: Str, zero_level: F64) -> Rating {
-  Rating.of(gaugings.parse(text, zero_level), zero_level) catch e {
+fn rate(text: Str, zero_level: F64, given: [F64] = []) -> Rating {
+  Rating.of(gaugings.parse(text, zero_level), zero_level, given) catch e {
     message: Text = match e {
       csv.ParseError(bad) => "{bad}"
       gaugings.BadLine(bad) => "line {bad.line}: {bad.problem.message}"
@@ -69,6 +72,7 @@ fn rate(text: Str, zero_level: F64) -> Rating {
       RatingError(problem) => problem.message
       StopsRising(top) =>
         "flow stops rising above about level {top.level}, so rate the gaugings below that"
+      TooFewBeside(beside) => "too few gaugings beside the breakpoint at level {beside.level}"
     }
 
     fail Failure { exit_code: 1, message }
@@ -76,10 +80,13 @@ fn rate(text: Str, zero_level: F64) -> Rating {
 }
 
 fn run(options: Options) {
-  claim before Rating.of(_, zero_level) { identical(zero_level, options.zero) }
+  claim before Rating.of(_, zero_level, given) {
+    identical(zero_level, options.zero) and identical(given, options.breaks[..])
+  }
+
   claim if succeeds { io.write_stdout returned _ }
 
-  rating = rate(read_text(options.file), options.zero)
+  rating = rate(read_text(options.file), options.zero, options.breaks)
   request = Request { from: options.from, to: options.to, step: options.step }
   lookup = Lookup.of(rating.curve, request) catch e {
     fail Failure { exit_code: 2, message: e.message }

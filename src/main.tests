@@ -112,9 +112,9 @@ fn report_file(name: Str) -> Text {
   bytes.utf8_lossy()
 }
 
-fn expect_report(river: Str, zero_level: F64 = 0.2) {
+fn expect_report(river: Str, zero_level: F64 = 0.2, options: Str = "") {
   with_tool(() => {
-    expect run_command("- --zero {zero_level}", input: report_file("{river}.csv"))
+    expect run_command("- --zero {zero_level} {options}", input: report_file("{river}.csv"))
       == CommandResult { exit_code: 0, stdout: report_file("{river}.txt") }
   })
 }
@@ -155,6 +155,20 @@ test "a breakpoint that comes from a wrong zero level gets a warning" with scena
 }
 
 test "a column named stage height is the level" with scenarios { expect_report("stage-height") }
+
+test "given breakpoints are joined by least squares, in any order, and a repeat counts once"
+    with scenarios {
+  options = each("--break 1.8 --break 0.7", "--break 0.7 --break 1.80 --break 0.70 --break 1.8")
+  expect_report("given-joined", options: options)
+}
+
+test "a breakpoint that isn't a number above the zero level is a wrong option" with scenarios {
+  level = each("0.2", "0.1", "-1", "nan", "inf", "high", "1.8 --break 0.2")
+  with_tool(() => {
+    result = run_command("- --zero 0.2 --break {level}", input: report_file("two-floods.csv"))
+    expect result.exit_code == 2 and result.stdout == "" and result.stderr.contains("--break")
+  })
+}
 
 // Returns the words of each row of the table whose title ends like this. A row starts with a
 // number.

@@ -18,7 +18,7 @@ const open_exponent = 1.0
 
 // Returns the index of the knot above which the points show that flow stops rising. Whether the
 // curve really bends there is for `breaks.find` to judge.
-pub fn first_knot(points: [Point], joined: Joined, given: [F64] = []) -> Size? {
+pub fn first_knot(points: [Point], joined: Joined, given: [F64]) -> Size? {
   index = try joined.segments.find_last_where(sums => sums.line().slope >= most_tilt)
   knot = try joined.knots.get(index)
 

@@ -7,12 +7,15 @@ import ./gaugings { Gauging }
 import ./join { Joined, level_count }
 import ./plateau { least_exponent }
 import ./strays
+import ./stretches { knots_at }
 
 // `used` is in order of level, and `breaks` has the evidence for each of the curve's breakpoints.
+// `given` has the levels of those that the gauger gave, in order.
 // Each of the `repeats` has the same level and flow as a gauging that's used or set aside.
 pub type Rating {
   pub readonly curve: Curve,
   pub readonly breaks: List<Break>,
+  pub readonly given: List<F64>,
   pub readonly used: List<Gauging>,
   pub readonly set_aside: List<Gauging>,
   pub readonly repeats: List<Gauging>,
@@ -23,8 +26,9 @@ pub type Rating {
   claim every gauging in @used { @curve.lowest() <= gauging.level <= @curve.highest() }
   // No measurement counts twice, so leaving one out leaves no twin behind to speak for it.
   claim are_distinct(@used)
-  // The curve bends just at breaks that earned their place among the gaugings that are used.
-  claim are_earned(@breaks, @used.map(gauging => gauging.point), [])
+  // The curve bends just at breaks that were given, or earned their place among the gaugings that
+  // are used.
+  claim are_earned(@breaks, points_of(@used), knots_at(@given, @curve.zero_level))
   claim @used.size > 0
     and bends_at(@curve, @breaks.map(found => found.knot), @used[0], @used[@used.size - 1])
 
@@ -62,7 +66,9 @@ spec fn leeway(below: F64, knot: F64, above: F64) -> F64 {
 
 spec fn is_rounded_from(level: F64, knot: F64, tolerance: F64, zero_level: F64) -> Bool {
   opaque
-  identical(level, zero_level + knot.exp()) or (level - zero_level).ln().is_near(knot, tolerance)
+  identical(level, zero_level + knot.exp())
+    or (level - zero_level).ln() == knot
+    or (level - zero_level).ln().is_near(knot, tolerance)
 }
 
 pub table RatingError | message: Str {
@@ -77,9 +83,10 @@ pub data StopsRising { level: F64 }
 // Two levels give a line, and it takes a third to say how good the line is.
 const least_levels = 3
 
-// If the highest or lowest gaugings spoil the fit, this starts again without them. They may have
-// made true gaugings look like strays, so those get another hearing.
-pub fn Rating.of(gaugings: [Gauging], zero_level: F64) -> Rating {
+// The curve bends at each of the `given` levels, which may be in any order.
+pub fn Rating.of(gaugings: [Gauging], zero_level: F64, given: [F64] = []) -> Rating {
+  require given.all(level => level > zero_level)
+
   // Each gauging is used, set aside or a repeat, exactly once, and none is changed or made up.
   claim if succeeds {
     is_permutation(result.used + result.set_aside + result.repeats, gaugings)
@@ -95,50 +102,85 @@ pub fn Rating.of(gaugings: [Gauging], zero_level: F64) -> Rating {
   claim if succeeds { was_gauged(result.curve.lowest(), gaugings) }
   claim if succeeds { was_gauged(result.curve.highest(), gaugings) }
 
-  (distinct, repeats) = split_off_repeats(gaugings)
-  gauged = distinct.map(gauging => gauging.point)
-  if level_count(gauged) < least_levels { fail RatingError.too_few }
+  // Each level that was given is a breakpoint, exactly, and no other is let off its test.
+  claim if succeeds {
+    every level in given { result.curve.breakpoints().has(level) }
+  }
 
-  var start = 0, end = distinct.size
+  claim if succeeds {
+    every level in result.given { given.has(level) }
+  }
+
+  (distinct, repeats) = split_off_repeats(gaugings)
+  levels = in_order(given)
+  stretches.check_counts(points_of(distinct), levels, zero_level)
+  if level_count(points_of(distinct)) < least_levels { fail RatingError.too_few }
+
+  Sifted { used, set_aside, breaks: found } = sift(distinct, knots_at(levels, zero_level))
+  stretches.check_counts(points_of(used), levels, zero_level)
+  prove is_permutation(used + set_aside + repeats, distinct + repeats)
+  prove is_permutation(used + set_aside + repeats, gaugings)
+  prove every kept in used { was_gauged(kept.level, gaugings) }
+  curve = curve_through(used, found.map(each => each.knot), levels, zero_level)
+  if not given.all(level => curve.breakpoints().has(level)) { panic("a given level was lost") }
+  prove was_gauged(used[0].level, gaugings) and was_gauged(used[used.size - 1].level, gaugings)
+  prove was_gauged(curve.lowest(), gaugings) and was_gauged(curve.highest(), gaugings)
+  Rating { curve, breaks: found, given: levels, used, set_aside, repeats }
+}
+
+// A repeated level counts once.
+fn in_order(given: [F64]) -> List<F64> {
+  var levels = given.sorted_by(level => level)
+  levels.dedup()
+  levels
+}
+
+fn points_of(gaugings: [Gauging]) -> List<Point> { gaugings.map(gauging => gauging.point) }
+
+// The gaugings that are used, the strays, and the breaks that those used show.
+type Sifted { used: List<Gauging>, set_aside: List<Gauging>, breaks: List<Break> }
+
+// If the highest or lowest gaugings spoil the fit, this starts again without them. They may have
+// made true gaugings look like strays, so those get another hearing.
+fn sift(gaugings: [Gauging], given: [F64]) -> Sifted {
+  claim if succeeds { is_permutation(result.used + result.set_aside, gaugings) }
+  claim if succeeds { not are_ascending(gaugings) or are_ascending(result.used) }
+  claim if succeeds { are_earned(result.breaks, points_of(result.used), given) }
+
+  gauged = points_of(gaugings)
+  var start = 0, end = gaugings.size
   loop {
-    (used, singles, found) = split_off_strays(distinct[start..end])
-    knots = found.map(each => each.knot)
-    bounds = ends.find_spoilers(used.map(gauging => gauging.point), knots, gauged) else {
-      set_aside = distinct[..start] + singles + distinct[end..]
-      prove identical(distinct[..start] + distinct[start..end] + distinct[end..], distinct)
-      prove is_permutation(used + set_aside, distinct)
-      prove is_permutation(used + set_aside + repeats, distinct + repeats)
-      prove is_permutation(used + set_aside + repeats, gaugings)
-      prove every kept in used { was_gauged(kept.level, gaugings) }
-      curve = curve_through(used, knots, zero_level)
-      prove was_gauged(used[0].level, gaugings) and was_gauged(used[used.size - 1].level, gaugings)
-      prove was_gauged(curve.lowest(), gaugings) and was_gauged(curve.highest(), gaugings)
-      return Rating { curve, breaks: found, used, set_aside, repeats }
+    (used, singles, found) = split_off_strays(gaugings[start..end], given)
+    bounds = ends.find_spoilers(points_of(used), found.map(each => each.knot), given, gauged) else {
+      set_aside = gaugings[..start] + singles + gaugings[end..]
+      prove identical(gaugings[..start] + gaugings[start..end] + gaugings[end..], gaugings)
+      return Sifted { used, set_aside, breaks: found }
     }
 
-    start = max(start, distinct.partition_point(gauging => gauging.point.x <= bounds.below))
-    end = min(end, distinct.partition_point(gauging => gauging.point.x < bounds.above))
+    start = max(start, gaugings.partition_point(gauging => gauging.point.x <= bounds.below))
+    end = min(end, gaugings.partition_point(gauging => gauging.point.x < bounds.above))
   }
 }
 
 // Sets strays aside one at a time, and starts afresh after each, so they have no say in the curve.
 // Returns the gaugings that are left, the strays, and the breaks that those left show.
-fn split_off_strays(gaugings: [Gauging]) -> (List<Gauging>, List<Gauging>, List<Break>) {
+fn split_off_strays(
+  gaugings: [Gauging],
+  given: [F64],
+) -> (List<Gauging>, List<Gauging>, List<Break>) {
   claim if succeeds { is_permutation(result.0 + result.1, gaugings) }
   claim if succeeds { not are_ascending(gaugings) or are_ascending(result.0) }
-  claim if succeeds {
-    are_earned(result.2, result.0.map(gauging => gauging.point), [])
-  }
+  claim if succeeds { are_earned(result.2, points_of(result.0), given) }
 
   var used = copy gaugings, set_aside = List<Gauging>()
   loop {
     invariant is_permutation(used + set_aside, gaugings)
     invariant not are_ascending(gaugings) or are_ascending(used)
 
-    points = used.map(gauging => gauging.point)
-    found = breaks.find(points)
-    stray =
-      strays.find_one(points, found.map(each => each.knot)) else return (used, set_aside, found)
+    points = points_of(used)
+    found = breaks.find(points, given)
+    stray = strays.find_one(points, found.map(each => each.knot), given)
+      else return (used, set_aside, found)
     set_aside.push(used.remove(stray))
   }
 }
@@ -180,17 +222,17 @@ spec fn is_before(a: Gauging, b: Gauging) -> Bool {
   a.level < b.level or (a.level == b.level and a.flow < b.flow)
 }
 
-pub fn Rating.points(self) -> List<Point> { @used.map(gauging => gauging.point) }
+pub fn Rating.points(self) -> List<Point> { points_of(@used) }
 pub fn Rating.knots(self) -> List<F64> { @breaks.map(found => found.knot) }
 
-fn curve_through(used: [Gauging], knots: [F64], zero_level: F64) -> Curve {
+fn curve_through(used: [Gauging], knots: [F64], given: [F64], zero_level: F64) -> Curve {
   claim if succeeds { result.zero_level == zero_level }
   claim if succeeds { bends_at(result, knots, used[0], used[used.size - 1]) }
   claim if succeeds {
     result.lowest() == used[0].level and result.highest() == used[used.size - 1].level
   }
 
-  points = used.map(gauging => gauging.point)
+  points = points_of(used)
   joined = Joined.fit(points, knots)
   edges = [points[0].x] + knots + [points[points.size - 1].x]
   var levels: List<F64> = [used[0].level]
@@ -200,10 +242,13 @@ fn curve_through(used: [Gauging], knots: [F64], zero_level: F64) -> Curve {
       is_rounded_from(levels[j + 1], knots[j], leeway(edges[j], knots[j], edges[j + 2]), zero_level)
     }
 
-    levels.push(tidy_level(knot, min(knot - edges[i], edges[i + 2] - knot) / 1000.0, zero_level))
+    tolerance = min(knot - edges[i], edges[i + 2] - knot) / 1000.0
+    levels.push(tidy_level(knot, tolerance, given, zero_level))
   }
 
-  if plateau.first_knot(points, joined) is some(i) { fail StopsRising { level: levels[i + 1] } }
+  if plateau.first_knot(points, joined, knots_at(given, zero_level)) is some(i) {
+    fail StopsRising { level: levels[i + 1] }
+  }
 
   levels.push(used[used.size - 1].level)
   nodes = levels.map(level => Node { level, log_flow: joined.at((level - zero_level).ln()) })
@@ -221,8 +266,10 @@ fn curve_through(used: [Gauging], knots: [F64], zero_level: F64) -> Curve {
 }
 
 // The curve bends at the very level that's printed, so this picks a short one that's near the knot.
-fn tidy_level(knot: F64, tolerance: F64, zero_level: F64) -> F64 {
+fn tidy_level(knot: F64, tolerance: F64, given: [F64], zero_level: F64) -> F64 {
   claim is_rounded_from(result, knot, tolerance, zero_level)
+
+  if given.first_where(level => (level - zero_level).ln() == knot) is some(exact) { return exact }
 
   level = zero_level + knot.exp()
   for places in 0..=15 {

@@ -5,27 +5,31 @@ import ./chance { Chance, chance_of_gain, in_any_of, significance, variance }
 import ./fit { Point }
 import ./join { Joined, isolated, level_count }
 import ./search { least_segment_levels, split_recursively }
+import ./stretches
 
 // Returns the index of one stray, given the knots of the breaks that were found with it left in.
-pub fn find_one(points: [Point], knots: [F64]) -> Size? {
+// Those include the `given` knots.
+pub fn find_one(points: [Point], knots: [F64], given: [F64]) -> Size? {
+  if stretches.has_short(points, given) { return none }
+
   // The knots move to meet a point that lies apart, so it can fit well and still be a stray. These
   // points come first because such a stray makes its neighbors look like the strays.
   for suspect in isolated(points, knots) {
-    if distorts_knots(points, suspect, knots) { return suspect }
+    if distorts_knots(points, suspect, knots, given) { return suspect }
   }
 
   for suspect in suspects(points, knots) {
-    if is_stray(points, suspect, knots) { return suspect }
+    if is_stray(points, suspect, knots, given) { return suspect }
   }
 
   // A stray and a break can hide each other, since each makes the scatter look larger. A lone
   // stray can fit well, because a knot has been proposed just to meet it.
-  proposed = split_recursively(points)
+  proposed = split_recursively(points, given)
   lone = isolated(points, proposed)
   loneliest_and_ends = lone.filter(i => i == lone[0] or i == 0 or i == points.size - 1)
   for suspect in suspects(points, proposed) + loneliest_and_ends {
-    revealed = knots_of(points[..suspect] + points[suspect + 1..])
-    if revealed.size > knots.size and is_stray(points, suspect, revealed) { return suspect }
+    revealed = knots_of(points[..suspect] + points[suspect + 1..], given)
+    if revealed.size > knots.size and is_stray(points, suspect, revealed, given) { return suspect }
   }
 
   none
@@ -35,17 +39,19 @@ fn suspects(points: [Point], knots: [F64]) -> List<Int> {
   Joined.fit(points, knots).worst_fitted(points).first_items(suspect_count)
 }
 
-pub fn knots_of(points: [Point]) -> List<F64> { breaks.find(points).map(found => found.knot) }
+pub fn knots_of(points: [Point], given: [F64]) -> List<F64> {
+  breaks.find(points, given).map(found => found.knot)
+}
 
 // Compares the knots with those that the other points find by themselves. One more point may tip a
 // bend that they nearly prove, but it can't make one that they don't show, or spoil their curve.
-fn distorts_knots(points: [Point], index: Size, knots: [F64]) -> Bool {
+fn distorts_knots(points: [Point], index: Size, knots: [F64], given: [F64]) -> Bool {
   others = points[..index] + points[index + 1..]
-  their_knots = knots_of(others)
-  is_far_off = is_stray(points, index, their_knots)
+  their_knots = knots_of(others, given)
+  is_far_off = is_stray(points, index, their_knots, given)
   if is_far_off and spoils_fit(points, knots, Joined.fit(others, their_knots)) { return true }
   their_knots.size < knots.size
-    and not breaks.nearly_prove(others, knots, their_knots, is_wary: is_far_off)
+    and not breaks.nearly_prove(others, knots, given, their_knots, is_wary: is_far_off)
 }
 
 // A true point can be far from the others' curve just because they misplace a knot or miss one.
@@ -61,7 +67,7 @@ fn spoils_fit(points: [Point], knots: [F64], without_one: Joined) -> Bool {
 pub const least_other_levels = 4
 
 // Asks whether a point is further from the other points' curve than their scatter can explain.
-fn is_stray(points: [Point], index: Size, knots: [F64]) -> Bool {
+fn is_stray(points: [Point], index: Size, knots: [F64], given: [F64]) -> Bool {
   others = points[..index] + points[index + 1..]
   if level_count(others) < least_other_levels { return false }
 
@@ -69,20 +75,22 @@ fn is_stray(points: [Point], index: Size, knots: [F64]) -> Bool {
   if not miss.is_too_far(points.size) { return false }
 
   // The inner points may bend too, and the scatter that they get from losing the knot is no excuse.
-  inner = miss_if_borrowed(points, index, knots) else return true
+  inner = miss_if_borrowed(points, index, knots, given) else return true
   inner.overall > 2.0 * miss.overall
     or Miss { ..inner, nearby: min(inner.nearby, miss.nearby) }.is_too_far(points.size)
 }
 
 // Two or three flood or drought levels are too few for a segment, so theirs borrows points from
 // across the real break, and fits those badly. If this could be such a point, returns how far it is
-// from the curve of the points on its inner side.
-fn miss_if_borrowed(points: [Point], index: Size, knots: [F64]) -> Miss? {
-  if knots.is_empty() { return none }
+// from the curve of the points on its inner side. Nothing is borrowed across a given knot.
+fn miss_if_borrowed(points: [Point], index: Size, knots: [F64], given: [F64]) -> Miss? {
+  (first, last) = (try knots.first(), try knots.last())
   (below, point, above) = (points[..index], points[index], points[index + 1..])
-  if point.x > knots[knots.size - 1] and 2 <= level_count(above) < least_segment_levels {
+  if point.x > last and not given.has(last) and 2 <= level_count(above) < least_segment_levels {
     Miss.of(point, below, Joined.fit(below, knots[..knots.size - 1]))
-  } else if point.x <= knots[0] and 2 <= level_count(below) < least_segment_levels {
+  } else if point.x <= first
+      and not given.has(first)
+      and 2 <= level_count(below) < least_segment_levels {
     Miss.of(point, above, Joined.fit(above, knots[1..]))
   } else {
     none

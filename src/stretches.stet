@@ -1,0 +1,28 @@
+// The breakpoints that the gauger gives divide her gaugings into stretches. Points are always in
+// order of x, and so are the `given` knots.
+import ./fit { Point }
+import ./join { between, level_count }
+import ./search { least_segment_levels }
+
+pub data TooFewBeside { level: F64 }
+
+pub fn knots_at(levels: [F64], zero_level: F64) -> List<F64> {
+  levels.map(level => (level - zero_level).ln())
+}
+
+pub fn level_counts(points: [Point], given: [F64]) -> List<Size> {
+  List.filled_by(given.size + 1, i => level_count(between(points, given, i, i)))
+}
+
+// No more strays are set aside once a stretch is too short for an ordinary segment.
+pub fn has_short(points: [Point], given: [F64]) -> Bool {
+  not given.is_empty() and level_counts(points, given).any(count => count < least_segment_levels)
+}
+
+// Fails with the lowest of the given levels that has too few gaugings beside it.
+pub fn check_counts(points: [Point], levels: [F64], zero_level: F64) {
+  counts = level_counts(points, knots_at(levels, zero_level))
+  for i, level in levels {
+    if min(counts[i], counts[i + 1]) < least_segment_levels { fail TooFewBeside { level } }
+  }
+}
