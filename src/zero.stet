@@ -6,18 +6,22 @@ import ./gaugings { Gauging }
 import ./join { Joined }
 import ./rating { Rating }
 import ./search { segment_sums, settle }
+import ./stretches { knots_at }
 
 // Returns the level at which flow would have to stop for the fewest breakpoints to fit about as
-// well as the rating's own do, or none if they're all needed.
+// well as the rating's own do, or none if they're all needed. Those that were given always stay.
 pub fn rival_level(rating: Rating) -> F64? {
-  if rating.breaks.is_empty() { return none }
+  if rating.breaks.size == rating.given.size { return none }
   own = Joined.of(segment_sums(rating.points(), rating.knots()), rating.knots())
   freedom = rating.used.size - own.parameter_count()
+  given = rating.given.map(level => level - rating.curve.lowest())
   var heights = rating.curve.breakpoints().map(level => level - rating.curve.lowest())
   var least_error = own.error, found: F64? = none
-  while heights.size > 0 {
+  loop {
     rival = List
-        .filled_by(heights.size, i => Rival.best(rating.used, heights[..i] + heights[i + 1..]))
+        .filled_by(heights.size, i => i)
+        .filter(i => not given.has(heights[i]))
+        .map(i => Rival.best(rating.used, heights[..i] + heights[i + 1..], given))
         .min_by(each => each.error)
       else break
     chance = chance_of_gain(rival.error - least_error, variance(least_error, freedom), freedom)
@@ -42,18 +46,18 @@ const steps_down = 18
 const steps_up = 9
 const halvings = 24
 
-fn Rival.best(used: [Gauging], heights: [F64]) -> Rival {
+fn Rival.best(used: [Gauging], heights: [F64], given: [F64]) -> Rival {
   log_range = (used[used.size - 1].level - used[0].level).ln()
-  var best = Rival.at(used, heights, log_range)
+  var best = Rival.at(used, heights, given, log_range)
   for i in -steps_down..=steps_up {
-    tried = Rival.at(used, heights, log_range + F64(i) * first_step)
+    tried = Rival.at(used, heights, given, log_range + F64(i) * first_step)
     if tried.error < best.error { best = tried }
   }
 
   for i in 1..=halvings {
     step = first_step * 0.5.powi(i)
     for log_depth in [best.log_depth - step, best.log_depth + step] {
-      tried = Rival.at(used, best.heights, log_depth)
+      tried = Rival.at(used, best.heights, given, log_depth)
       if tried.error < best.error { best = tried }
     }
   }
@@ -61,16 +65,20 @@ fn Rival.best(used: [Gauging], heights: [F64]) -> Rival {
   best
 }
 
-// The breakpoints start at `heights`, and move to where they fit best.
-fn Rival.at(used: [Gauging], heights: [F64], log_depth: F64) -> Rival {
+// The breakpoints start at `heights`, and all but the `given` ones move to where they fit best.
+fn Rival.at(used: [Gauging], heights: [F64], given: [F64], log_depth: F64) -> Rival {
   depth = log_depth.exp()
   points =
     used.map(gauging => Point { ..gauging.point, x: (gauging.level - used[0].level + depth).ln() })
-  knots = settle(points, heights.map(height => (height + depth).ln()))
+  knots = settle(points, knots_at(heights, -depth), knots_at(given, -depth))
   error = Joined.of(segment_sums(points, knots), knots).error
   Rival {
     log_depth,
-    heights: knots.map(knot => knot.exp() - depth),
+    heights: List.filled_by(knots.size, i => if given.has(heights[i]) {
+      heights[i]
+    } else {
+      knots[i].exp() - depth
+    }),
     error: if error.is_nan() { F64.infinity() } else { error },
   }
 }

@@ -1,4 +1,5 @@
 import ./gaugings { Gauging }
+import ./rivers { River }
 
 // Flow is 8 (level - real_zero)^1.8 at 30 levels from `lowest` up, which are read to `places`.
 fn advice(real_zero: F64, given_zero: F64, lowest: F64, places: Int) -> F64? {
@@ -49,3 +50,26 @@ test "a zero level that's out by less than the gauge can show gets advice that d
 }
 
 test "the right level gets no advice" { expect advice(0.2, 0.2, 0.35, 3) is none }
+
+// Rates exact gaugings as if flow stopped 3 cm lower than it does.
+fn rate_wrongly(river: River, given: [F64]) -> Rating {
+  exact = river.gauge(40, 0.0, 1).map(each => Gauging(each.line, each.level, each.flow, 0.17))
+  Rating.of(exact, 0.17, given)
+}
+
+test "a given breakpoint isn't dropped, even if another zero level would make it needless" {
+  found = rate_wrongly(rivers.plain, [])
+  given = rate_wrongly(rivers.plain, found.curve.breakpoints())
+  expect given.curve.breakpoints() == found.curve.breakpoints()
+  expect rival_level(found) == 0.2 and rival_level(given) is none
+}
+
+test "a false break beside a given one gets advice" {
+  rating = rate_wrongly(each(rivers.plain, rivers.flood), [1.8])
+  expect rating.breaks.size > 1 and rival_level(rating) == 0.2
+}
+
+test "a given breakpoint doesn't move to stand in for a real break" {
+  rating = Rating.of(rivers.flood.gauge(40, 0.0, 1), 0.2, [each(0.7, 1.2)])
+  expect rating.breaks.size == 2 and rival_level(rating) is none
+}
