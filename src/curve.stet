@@ -38,10 +38,13 @@ pub fn Curve.breakpoints(self) -> List<F64> { @nodes[1..@nodes.size - 1].map(nod
 pub fn Curve.line(self, segment: Size) -> Line {
   require segment < @segment_count()
 
-  low = @nodes[segment]
-  high = @nodes[segment + 1]
-  slope = (high.log_flow - low.log_flow) / (@log_depth(high.level) - @log_depth(low.level))
-  Line { slope, intercept: low.log_flow - slope * @log_depth(low.level) }
+  line_between(@nodes[segment], @nodes[segment + 1], @zero_level)
+}
+
+pub fn line_between(low: Node, high: Node, zero_level: F64) -> Line {
+  start = (low.level - zero_level).ln()
+  slope = (high.log_flow - low.log_flow) / ((high.level - zero_level).ln() - start)
+  Line { slope, intercept: low.log_flow - slope * start }
 }
 
 pub fn Curve.read(self, level: F64) -> Reading {

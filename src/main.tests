@@ -162,6 +162,33 @@ test "given breakpoints are joined by least squares, in any order, and a repeat 
   expect_report("given-joined", options: options)
 }
 
+test "two floods above a given breakpoint make a thin segment" with scenarios {
+  expect_report("thin-floods", options: "--break 1.8")
+}
+
+test "each end may have a thin segment, even of one gauging" with scenarios {
+  expect_report("thin-ends", options: "--break 0.45 --break 2 --from 0.2 --to 3.5 --step 0.3")
+}
+
+test "setting a stray aside can leave a stretch thin" with scenarios {
+  expect_report("thin-after-stray", options: "--break 1.8 --from 1.4 --to 3.4 --step 0.4")
+}
+
+fn expect_refusal(input: Str, options: Str, message: Str) {
+  with_tool(() => {
+    expect run_command("- --zero 0.2 {options}", input: input) == refused(1, message)
+  })
+}
+
+// The gaugings of thin-floods.csv, up to level 1.58.
+fn without_floods() -> Text { report_file("thin-floods.csv").cut_text("2.218,").0 }
+
+test "a given breakpoint with too few gaugings beside it is refused" with scenarios {
+  start = "too few gaugings beside the breakpoint at level"
+  expect_refusal(without_floods(), "--break 1.8", "{start} 1.8")
+  expect_refusal(report_file("thin-floods.csv"), "--break 1.3 --break 1.8", "{start} 1.3")
+}
+
 test "a breakpoint that isn't a number above the zero level is a wrong option" with scenarios {
   level = each("0.2", "0.1", "-1", "nan", "inf", "high", "1.8 --break 0.2")
   with_tool(() => {

@@ -8,6 +8,7 @@ import ./join { Joined, level_count }
 import ./plateau { least_exponent }
 import ./strays
 import ./stretches { knots_at }
+import ./thin { Thin }
 
 // `used` is in order of level, and `breaks` has the evidence for each of the curve's breakpoints.
 // `given` has the levels of those that the gauger gave, in order.
@@ -16,6 +17,7 @@ pub type Rating {
   pub readonly curve: Curve,
   pub readonly breaks: List<Break>,
   pub readonly given: List<F64>,
+  pub readonly thin: Thin,
   pub readonly used: List<Gauging>,
   pub readonly set_aside: List<Gauging>,
   pub readonly repeats: List<Gauging>,
@@ -28,9 +30,18 @@ pub type Rating {
   claim are_distinct(@used)
   // The curve bends just at breaks that were given, or earned their place among the gaugings that
   // are used.
-  claim are_earned(@breaks, points_of(@used), knots_at(@given, @curve.zero_level))
-  claim @used.size > 0
-    and bends_at(@curve, @breaks.map(found => found.knot), @used[0], @used[@used.size - 1])
+  claim are_earned(
+    @thin.inner(@breaks),
+    points_of(@thin.rest(@used)),
+    knots_at(@thin.inner(@given), @curve.zero_level),
+  )
+  claim @curve.nodes.size == @breaks.size + 2
+  claim bends_at(
+    @thin.inner(@curve.breakpoints()),
+    @thin.inner(@breaks).map(found => found.knot),
+    @thin.rest(@used),
+    @curve.zero_level,
+  )
 
 spec fn are_distinct(gaugings: [Gauging]) -> Bool {
   every j in 0..gaugings.size {
@@ -46,16 +57,12 @@ spec fn are_repeats_of(repeats: [Gauging], counted: [Gauging]) -> Bool {
   }
 }
 
-// The curve has one breakpoint for each knot, and that's at the knot, apart from rounding.
-spec fn bends_at(curve: Curve, knots: [F64], lowest: Gauging, highest: Gauging) -> Bool {
-  edges = [lowest.point.x] + knots + [highest.point.x]
-  curve.nodes.size == knots.size + 2 and every i in 0..knots.size {
-    is_rounded_from(
-      curve.nodes[i + 1].level,
-      knots[i],
-      leeway(edges[i], knots[i], edges[i + 2]),
-      curve.zero_level,
-    )
+// There's one breakpoint for each knot, and that's at the knot, apart from rounding.
+spec fn bends_at(breakpoints: [F64], knots: [F64], used: [Gauging], zero_level: F64) -> Bool {
+  if used.size == 0 { return false }
+  edges = [used[0].point.x] + knots + [used[used.size - 1].point.x]
+  breakpoints.size == knots.size and every i in 0..knots.size {
+    is_rounded_from(breakpoints[i], knots[i], leeway(edges[i], knots[i], edges[i + 2]), zero_level)
   }
 }
 
@@ -116,16 +123,18 @@ pub fn Rating.of(gaugings: [Gauging], zero_level: F64, given: [F64] = []) -> Rat
   stretches.check_counts(points_of(distinct), levels, zero_level)
   if level_count(points_of(distinct)) < least_levels { fail RatingError.too_few }
 
-  Sifted { used, set_aside, breaks: found } = sift(distinct, knots_at(levels, zero_level))
-  stretches.check_counts(points_of(used), levels, zero_level)
+  (sifted, thin) = sift_around_thin(distinct, levels, zero_level)
+  Sifted { used, set_aside, breaks: found } = take sifted
   prove is_permutation(used + set_aside + repeats, distinct + repeats)
   prove is_permutation(used + set_aside + repeats, gaugings)
   prove every kept in used { was_gauged(kept.level, gaugings) }
-  curve = curve_through(used, found.map(each => each.knot), levels, zero_level)
+  knots = thin.inner(found).map(each => each.knot)
+  rest = nodes_through(thin.rest(used), knots, thin.inner(levels), zero_level)
+  curve = curve_through(thin.extend(rest, used, levels, zero_level), zero_level)
   if not given.all(level => curve.breakpoints().has(level)) { panic("a given level was lost") }
   prove was_gauged(used[0].level, gaugings) and was_gauged(used[used.size - 1].level, gaugings)
   prove was_gauged(curve.lowest(), gaugings) and was_gauged(curve.highest(), gaugings)
-  Rating { curve, breaks: found, given: levels, used, set_aside, repeats }
+  Rating { curve, breaks: found, given: levels, thin, used, set_aside, repeats }
 }
 
 // A repeated level counts once.
@@ -139,6 +148,29 @@ fn points_of(gaugings: [Gauging]) -> List<Point> { gaugings.map(gauging => gaugi
 
 // The gaugings that are used, the strays, and the breaks that those used show.
 type Sifted { used: List<Gauging>, set_aside: List<Gauging>, breaks: List<Break> }
+
+// Sifts the gaugings as if the thin stretches weren't there. If strays leave another stretch thin,
+// those in it stay listed, and the rest is sifted afresh without it.
+fn sift_around_thin(gaugings: [Gauging], levels: [F64], zero_level: F64) -> (Sifted, Thin) {
+  given = knots_at(levels, zero_level)
+  var listed = List<Gauging>()
+  loop {
+    kept = gaugings.filter(gauging => not listed.has(gauging))
+    thin = Thin.of(points_of(kept), given)
+    rest = sift(thin.rest(kept), thin.inner(given))
+    used = kept[..thin.low] + rest.used + kept[kept.size - thin.high..]
+    stretches.check_counts(points_of(used), levels, zero_level)
+    thinned = Thin.of(points_of(used), given)
+    if thinned == thin {
+      low = given.first_items(min(thin.low, 1)).map(knot => Break.given(knot))
+      high = given.last_items(min(thin.high, 1)).map(knot => Break.given(knot))
+      set_aside = rest.set_aside + gaugings.filter(gauging => listed.has(gauging))
+      return (Sifted { used, set_aside, breaks: low + rest.breaks + high }, thin)
+    }
+
+    listed.append(rest.set_aside.filter(stray => thinned.covers(stray.point, given)))
+  }
+}
 
 // If the highest or lowest gaugings spoil the fit, this starts again without them. They may have
 // made true gaugings look like strays, so those get another hearing.
@@ -225,11 +257,18 @@ spec fn is_before(a: Gauging, b: Gauging) -> Bool {
 pub fn Rating.points(self) -> List<Point> { points_of(@used) }
 pub fn Rating.knots(self) -> List<F64> { @breaks.map(found => found.knot) }
 
-fn curve_through(used: [Gauging], knots: [F64], given: [F64], zero_level: F64) -> Curve {
-  claim if succeeds { result.zero_level == zero_level }
-  claim if succeeds { bends_at(result, knots, used[0], used[used.size - 1]) }
+pub fn Rating.is_thin(self, segment: Size) -> Bool {
+  (segment == 0 and @thin.low > 0) or (segment == @breaks.size and @thin.high > 0)
+}
+
+fn nodes_through(used: [Gauging], knots: [F64], given: [F64], zero_level: F64) -> List<Node> {
+  claim if succeeds { result.size == knots.size + 2 }
   claim if succeeds {
-    result.lowest() == used[0].level and result.highest() == used[used.size - 1].level
+    bends_at(result[1..result.size - 1].map(node => node.level), knots, used, zero_level)
+  }
+
+  claim if succeeds {
+    result[0].level == used[0].level and result[result.size - 1].level == used[used.size - 1].level
   }
 
   points = points_of(used)
@@ -251,9 +290,15 @@ fn curve_through(used: [Gauging], knots: [F64], given: [F64], zero_level: F64) -
   }
 
   levels.push(used[used.size - 1].level)
-  nodes = levels.map(level => Node { level, log_flow: joined.at((level - zero_level).ln()) })
+  levels.map(level => Node { level, log_flow: joined.at((level - zero_level).ln()) })
+}
+
+fn curve_through(nodes: [Node], zero_level: F64) -> Curve {
+  claim if succeeds {
+    identical(result.nodes[..], nodes) and identical(result.zero_level, zero_level)
+  }
+
   curve = Curve.through(nodes, zero_level) else fail RatingError.not_rising
-  prove every j in 0..knots.size { identical(curve.nodes[j + 1].level, levels[j + 1]) }
   for segment in 0..curve.segment_count() {
     line = curve.line(segment)
     if not (line.slope >= least_exponent) { fail RatingError.not_rising }

@@ -153,7 +153,9 @@ fn segment_support(rating: Rating) -> Text {
   var rows: List<List<Text>> = [
     ["segment", "gaugings", "scatter", "exponent", "rated flow", "support"],
   ]
-  for i, segment in support.of_segments(rating) {
+  if rating.thin.low > 0 { rows.push(thin_support(rating, 0)) }
+  for segment in support.of_segments(rating) {
+    i = rows.size - 1
     rows.push([
       "{i + 1}",
       "{segment.count}",
@@ -164,7 +166,20 @@ fn segment_support(rating: Rating) -> Text {
     ])
   }
 
+  if rating.thin.high > 0 { rows.push(thin_support(rating, rating.breaks.size)) }
+
   "Support (+/- is one standard error)\n" + unicode.format_table(rows, [])
+}
+
+fn thin_support(rating: Rating, segment: Size) -> List<Text> {
+  [
+    "{segment + 1}",
+    "{support.gauging_count(rating, segment)}",
+    support.thin_scatter(rating, segment).map(scatter => percent(scatter)) else "-",
+    rating.curve.line(segment).slope.to_fixed(2),
+    "-",
+    "weak",
+  ]
 }
 
 fn percent(share: F64) -> Text { "{(100.0 * share).to_fixed(1)}%" }

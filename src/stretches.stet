@@ -21,8 +21,16 @@ pub fn has_short(points: [Point], given: [F64]) -> Bool {
 
 // Fails with the lowest of the given levels that has too few gaugings beside it.
 pub fn check_counts(points: [Point], levels: [F64], zero_level: F64) {
-  counts = level_counts(points, knots_at(levels, zero_level))
+  if levels.is_empty() { return }
+  given = knots_at(levels, zero_level)
+  counts = level_counts(points, given)
+  if not points.any(point => point.x < given[0])
+      or counts.all(count => count < least_segment_levels) {
+    fail TooFewBeside { level: levels[0] }
+  }
+
   for i, level in levels {
-    if min(counts[i], counts[i + 1]) < least_segment_levels { fail TooFewBeside { level } }
+    least_above = if i == levels.size - 1 { 1 } else { least_segment_levels }
+    if counts[i + 1] < least_above { fail TooFewBeside { level } }
   }
 }

@@ -20,6 +20,22 @@ test "a gauging that's exactly on a given breakpoint belongs below it" {
   expect too_few_beside(square(12), [4.0, 7.999]) == 4.0
 }
 
+test "a gauging has to lie strictly beyond each outermost given level" {
+  expect too_few_beside(square(12), [1.001, 11.999]) is none
+  for level in [0.5, 1.0, 12.0, 13.0] { expect too_few_beside(square(12), [level]) == level }
+}
+
+test "some stretch has to have four levels" {
+  expect too_few_beside(square(each(0, 2, 5, 6)), [3.5]) == 3.5
+  expect too_few_beside(square(7), [3.5]) is none
+}
+
+test "the lowest level that's concerned is named" {
+  expect too_few_beside(square(12), [20.0, 0.5]) == 0.5
+  expect too_few_beside(square(12), [30.0, 4.5, 20.0]) == 20.0
+  expect too_few_beside(square(12), [9.5, 1.5, 8.5, 7.5]) == 7.5
+}
+
 test "a stretch between two given levels is counted without its strays" {
   var gaugings = square(12)
   gaugings[5] = Gauging(6, 6.0, 360.0, 0.0)

@@ -1,7 +1,9 @@
 // Says how well the gaugings support each segment and each breakpoint.
 import ./chance { variance }
+import ./fit { Point }
 import ./join { between }
 import ./rating { Rating }
+import ./regression { Line }
 import ./search { plausible_knots }
 import ./sums { Sums }
 
@@ -23,17 +25,16 @@ pub fn Support.grade(self) -> Grade? {
   )
 }
 
+// Leaves out the thin segments, whose gaugings have no part in these figures.
 pub fn of_segments(rating: Rating) -> List<Support> {
   curve = rating.curve
   points = rating.points()
   groups = List.filled_by(curve.segment_count(), i => copy between(points, rating.knots(), i, i))
-  errors = List.filled_by(
-    groups.size,
-    i => groups[i].sum(point => (point.y - curve.line(i).at(point.x)).powi(2)),
-  )
-  overall = variance(errors.sum(), points.size - 2 * groups.size)
+  errors = List.filled_by(groups.size, i => error_about(curve.line(i), groups[i]))
+  segments = List.filled_by(groups.size, i => i).filter(i => not rating.is_thin(i))
+  overall = variance(segments.sum(i => errors[i]), segments.sum(i => groups[i].size - 2))
 
-  List.filled_by(groups.size, i => {
+  segments.map(i => {
     own = errors[i] / F64(groups[i].size - 2)
 
     // A few gaugings can line up by luck, so they're never trusted more than the river's average.
@@ -54,8 +55,19 @@ pub fn of_segments(rating: Rating) -> List<Support> {
   })
 }
 
+// Only a thin segment's exponent is fitted to its gaugings, so two are enough to show scatter.
+pub fn thin_scatter(rating: Rating, segment: Size) -> F64? {
+  own = copy between(rating.points(), rating.knots(), segment, segment)
+  if own.size < 2 { return none }
+  (error_about(rating.curve.line(segment), own) / F64(own.size - 1)).sqrt()
+}
+
+fn error_about(line: Line, points: [Point]) -> F64 {
+  points.sum(point => (point.y - line.at(point.x)).powi(2))
+}
+
 // This goes by the breakpoints as they're printed, since rounding can take one past a gauging.
-fn gauging_count(rating: Rating, segment: Size) -> Size {
+pub fn gauging_count(rating: Rating, segment: Size) -> Size {
   breakpoints = rating.curve.breakpoints()
   rating.used.count(gauging => breakpoints.count(level => level < gauging.level) == segment)
 }

@@ -9,25 +9,29 @@ import ./search { segment_sums, settle }
 import ./stretches { knots_at }
 
 // Returns the level at which flow would have to stop for the fewest breakpoints to fit about as
-// well as the rating's own do, or none if they're all needed. Those that were given always stay.
+// well as the rating's own do, or none if they're all needed. Those that were given always stay,
+// and thin segments are ignored.
 pub fn rival_level(rating: Rating) -> F64? {
   if rating.breaks.size == rating.given.size { return none }
-  own = Joined.of(segment_sums(rating.points(), rating.knots()), rating.knots())
-  freedom = rating.used.size - own.parameter_count()
-  given = rating.given.map(level => level - rating.curve.lowest())
-  var heights = rating.curve.breakpoints().map(level => level - rating.curve.lowest())
+  thin = rating.thin
+  used = thin.rest(rating.used)
+  knots = thin.inner(rating.breaks).map(each => each.knot)
+  own = Joined.of(segment_sums(used.map(gauging => gauging.point), knots), knots)
+  freedom = used.size - own.parameter_count()
+  given = thin.inner(rating.given).map(level => level - used[0].level)
+  var heights = thin.inner(rating.curve.breakpoints()).map(level => level - used[0].level)
   var least_error = own.error, found: F64? = none
   loop {
     rival = List
         .filled_by(heights.size, i => i)
         .filter(i => not given.has(heights[i]))
-        .map(i => Rival.best(rating.used, heights[..i] + heights[i + 1..], given))
+        .map(i => Rival.best(used, heights[..i] + heights[i + 1..], given))
         .min_by(each => each.error)
       else break
     chance = chance_of_gain(rival.error - least_error, variance(least_error, freedom), freedom)
     if not rival.error.is_finite() or chance <= nearly_significant { break }
 
-    found = rating.curve.lowest() - rival.log_depth.exp()
+    found = used[0].level - rival.log_depth.exp()
     heights = rival.heights
     least_error = min(least_error, rival.error)
   }
@@ -87,10 +91,11 @@ fn Rival.at(used: [Gauging], heights: [F64], given: [F64], log_depth: F64) -> Ri
 // rating's own zero level. It rounds down if the nearest wouldn't be below the gaugings that are
 // used, since no such level could be given.
 fn rounded(level: F64, rating: Rating) -> F64? {
-  gauged = rating.used + rating.set_aside
+  used = rating.thin.rest(rating.used)
+  gauged = used + rating.set_aside
   least_places = try gauged.map(gauging => decimal_places(gauging.level)).max()
   for places in least_places..=most_places {
-    highest = rating.curve.lowest() - F64.from_decimal(1, -places)
+    highest = used[0].level - F64.from_decimal(1, -places)
     short = (try min(level, highest).to_fixed(places).to_float()) + 0.0  // This turns -0 into 0.
     if short != rating.curve.zero_level { return short }
   }

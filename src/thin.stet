@@ -1,0 +1,69 @@
+// The lowest or highest stretch makes a thin segment if it has only one to three levels. The rest
+// is rated without it, and it's then fitted from where the rest's curve reaches its breakpoint.
+import ./curve { Node, line_between }
+import ./fit { Point }
+import ./gaugings { Gauging }
+import ./join { between, level_count }
+import ./search { least_segment_levels }
+
+// How many of the lowest and the highest gaugings are in a thin segment.
+pub data Thin { low: Size, high: Size }
+
+pub fn Thin.of(points: [Point], given: [F64]) -> Thin {
+  if given.is_empty() { return Thin { low: 0, high: 0 } }
+  Thin {
+    low: thin_count(between(points, given, 0, 0)),
+    high: thin_count(between(points, given, given.size, given.size)),
+  }
+}
+
+fn thin_count(stretch: [Point]) -> Size {
+  if level_count(stretch) < least_segment_levels { stretch.size } else { 0 }
+}
+
+// Leaves out the thin segments' gaugings.
+pub fn Thin.rest<T>(self, gaugings: [T]) -> [T] { gaugings[@low..gaugings.size - @high] }
+
+// Leaves out the thin segments' breakpoints.
+pub fn Thin.inner<T>(self, breakpoints: [T]) -> [T] {
+  breakpoints[min(@low, 1)..breakpoints.size - min(@high, 1)]
+}
+
+pub fn Thin.covers(self, point: Point, given: [F64]) -> Bool {
+  (@low > 0 and point.x <= given[0]) or (@high > 0 and point.x > given[given.size - 1])
+}
+
+// Adds the thin segments to the nodes of the rest's curve.
+pub fn Thin.extend(
+  self,
+  rest: [Node],
+  used: [Gauging],
+  given: [F64],
+  zero_level: F64,
+) -> List<Node> {
+  last = rest.size - 1
+  var low: List<Node> = [rest[0]], high: List<Node> = [rest[last]]
+  if @low > 0 {
+    join = carry_on(rest[0], rest[1], given[0], zero_level)
+    low = [far_end(join, used[..@low], used[0], zero_level), join]
+  }
+
+  if @high > 0 {
+    join = carry_on(rest[last - 1], rest[last], given[given.size - 1], zero_level)
+    high = [join, far_end(join, used[used.size - @high..], used[used.size - 1], zero_level)]
+  }
+
+  low + rest[1..last] + high
+}
+
+fn carry_on(low: Node, high: Node, level: F64, zero_level: F64) -> Node {
+  Node { level, log_flow: line_between(low, high, zero_level).at((level - zero_level).ln()) }
+}
+
+// Of all the lines through `join`, follows the least-squares one to the outermost gauging.
+fn far_end(join: Node, gaugings: [Gauging], outermost: Gauging, zero_level: F64) -> Node {
+  x = (join.level - zero_level).ln()
+  exponent = gaugings.sum(each => (each.point.x - x) * (each.point.y - join.log_flow))
+    / gaugings.sum(each => (each.point.x - x).powi(2))
+  Node { level: outermost.level, log_flow: join.log_flow + exponent * (outermost.point.x - x) }
+}

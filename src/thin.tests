@@ -1,0 +1,96 @@
+import random
+import ./rating { Rating }
+import ./regression { Regression }
+import ./rivers { QuickRegression, River }
+import ./support
+import ./zero
+
+// Between its lowest and highest breaks, the compound river has another at 0.2.
+const river = rivers.compound
+const usual = River { ..river, low: -0.2, high: 1.3 }
+const drought = River { ..river, high: -0.3 }
+const flood = River { ..river, low: 1.8 }
+
+// Returns gaugings at one to three levels, with one or two at each, that scatter by 5%.
+fn gauge_thinly(beyond: River, edit rng: random.Rng) -> List<Gauging> {
+  beyond.gauge(rng.between(1, 3), 0.0, rng.below(1_000_000)).flat_map(
+    exact => List.filled_by(
+      rng.between(1, 2),
+      _ => river.gauging(1, exact.level, exact.flow * (0.05 * rng.normal()).exp()),
+    )
+  )
+}
+
+test "the rest is rated just as it is without the thin segments"
+    with Regression = QuickRegression {} {
+  set_time_limit(120s)
+  seed = each(0..60)
+  var rng = random.new(seed), many = usual.gauge(rng.between(20, 40), 0.02, seed)
+  level = usual.level_at(rng.float())
+  many.push(river.gauging(99, level, river.flow(level) * [0.5, 1.0, 2.0][rng.below(3)]))
+  inner: List<F64> = if rng.chance(0.5) { [0.2] } else { [] }
+  (has_low, has_high) = each((true, false), (false, true), (true, true))
+  var few = List<Gauging>(), given = copy inner
+  for (is_gauged, beyond, breakpoint) in [(has_low, drought, -0.25), (has_high, flood, 1.4)] {
+    if not is_gauged { continue }
+    few.append(gauge_thinly(beyond, edit rng))
+    given.push(breakpoint)
+  }
+
+  without = Rating.of(many, river.zero, inner)
+  rating = Rating.of(many + few, river.zero, given)
+  expect rating.thin.inner(rating.curve.breakpoints()) == without.curve.breakpoints()
+  expect rating.set_aside == without.set_aside
+  expect few.all(gauging => rating.used.has(gauging))
+  expect zero.rival_level(rating) == zero.rival_level(without)
+  for step in 0..=33 {
+    at = -0.25 + 0.05 * F64(step)
+    expect rating.curve.log_flow(at).is_near(without.curve.log_flow(at), 1e-12)
+  }
+
+  thinless = support.of_segments(without)
+  for i, segment in support.of_segments(rating) {
+    expect segment.count == thinless[i].count
+    expect segment.exponent_error.is_near(thinless[i].exponent_error, 1e-12)
+  }
+}
+
+// A line through the join is the least-squares one just when tilting it doesn't help.
+test "a thin segment has the exponent that fits its gaugings best" (seed: u32) {
+  var rng = random.new(seed)
+  (beyond, level) = each((drought, -0.25), (flood, 1.4))
+  few = gauge_thinly(beyond, edit rng)
+  curve = Rating.of(usual.gauge(20, 0.0, seed) + few, river.zero, [level]).curve
+  moment = few.sum(
+    each => (each.point.y - curve.log_flow(each.level)) * (each.point.x - curve.log_depth(level))
+  )
+  expect moment.is_near(0.0, 1e-9)
+}
+
+test "none of a thin segment's gaugings is a stray, however far off it is" {
+  typo = river.gauging(99, 2.5, 10.0 * river.flow(2.5))
+  rating = Rating.of(usual.gauge(30, 0.02, 1) + flood.gauge(2, 0.0, 1) + [typo], river.zero, [1.4])
+  expect rating.set_aside.is_empty() and rating.thin.high == 3
+}
+
+test "a stray that leaves a stretch thin is listed, and the rating is as it is without it"
+    with Regression = QuickRegression {} {
+  set_time_limit(120s)
+  seed = each(0..150)
+  var rng = random.new(seed)
+  (beyond, given) = each((drought, -0.25), (flood, 1.4))
+  var few = beyond.gauge(4, 0.02, seed)
+  spoiled = few.remove(rng.below(4))
+  factor = (2.0 * 10.0.pow(rng.float())).powi(if rng.chance(0.5) { 1 } else { -1 })
+  stray = river.gauging(99, spoiled.level, spoiled.flow * factor)
+  honest = usual.gauge(rng.between(20, 60), 0.02, seed) + few
+  rating = Rating.of(honest + [stray], river.zero, [given])
+  expect rating.set_aside.has(stray)
+  expect rating.curve.nodes == Rating.of(honest, river.zero, [given]).curve.nodes
+}
+
+test "a wrong zero level gets the same advice beside thin segments" {
+  all = rivers.plain.gauge(40, 0.0, 1).map(each => Gauging(each.line, each.level, each.flow, 0.17))
+  wild = [Gauging(98, 0.180_01, 0.001, 0.17), Gauging(99, 6.0, 900.0, 0.17)]
+  expect zero.rival_level(Rating.of(all + wild, 0.17, [0.3, 4.0])) == 0.2
+}
