@@ -9,7 +9,7 @@ import system
 import ./fit
 import ./gaugings
 import ./lookup { Lookup, Request, Step }
-import ./rating { Rating, RatingError, StopsRising }
+import ./rating { NotRisingBeside, Rating, RatingError, StopsRising }
 import ./report { report }
 import ./stretches { TooFewBeside }
 
@@ -72,6 +72,7 @@ fn rate(text: Str, zero_level: F64, given: [F64] = []) -> Rating {
       RatingError(problem) => problem.message
       StopsRising(top) =>
         "flow stops rising above about level {top.level}, so rate the gaugings below that"
+      NotRisingBeside(beside) => "flow doesn't rise beside the breakpoint at level {beside.level}"
       TooFewBeside(beside) => "too few gaugings beside the breakpoint at level {beside.level}"
     }
 

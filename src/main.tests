@@ -189,6 +189,22 @@ test "a given breakpoint with too few gaugings beside it is refused" with scenar
   expect_refusal(report_file("thin-floods.csv"), "--break 1.3 --break 1.8", "{start} 1.3")
 }
 
+test "a thin segment in which flow doesn't rise is refused" with scenarios {
+  start = "flow doesn't rise beside the breakpoint at level"
+  falling = without_floods() + "2.218,7.9\n3.27,6.5\n"
+  expect_refusal(falling, "--break 1.8", "{start} 1.8")
+  expect_refusal(falling + "0.25,0.2\n", "--break 1.8 --break 0.3", "{start} 0.3")
+}
+
+test "flow that stops rising right above a given breakpoint is refused at that level"
+    with scenarios {
+  expect_refusal(
+    report_file(each("backwater-falling.csv", "backwater-flat.csv")),
+    "--break 1.7",
+    "flow stops rising above about level 1.7, so rate the gaugings below that",
+  )
+}
+
 test "a breakpoint that isn't a number above the zero level is a wrong option" with scenarios {
   level = each("0.2", "0.1", "-1", "nan", "inf", "high", "1.8 --break 0.2")
   with_tool(() => {
@@ -250,13 +266,15 @@ test "the printed range, strays and marks agree with the file" with scenarios {
 }
 
 // Returns the level above which flow is said to stop rising, or none if the gaugings are rated.
-fn refused_above(gaugings: [Gauging]) -> F64? {
-  file = gaugings.map(gauging => "{gauging.level},{gauging.flow}\n").join("")
-  _ = rate(file, rivers.plain.zero) catch failure {
-    expect failure.message.starts_with("flow stops rising above about level ")
-    return number(failure.message.words().list()[6].trim_suffix(","))
-  }
+fn refused_above(gaugings: [Gauging], given: [F64] = []) -> F64? {
+  message = try refusal(gaugings, given)
+  expect message.starts_with("flow stops rising above about level ")
+  number(message.words().list()[6].trim_suffix(","))
+}
 
+fn refusal(gaugings: [Gauging], given: [F64]) -> Text? {
+  file = gaugings.map(gauging => "{gauging.level},{gauging.flow}\n").join("")
+  _ = rate(file, rivers.plain.zero, given) catch failure { return failure.message }
   none
 }
 
@@ -312,4 +330,37 @@ test "a flat stretch isn't refused if flow rises again at four or more levels ab
 
   top = River { ..river, low: 2.2, high: 5.0 }.gauge(each(4, 5, 6), 0.015, seed)
   expect refused_above(River { ..river, high: 2.0 }.gauge(30, 0.015, seed) + top) is none
+}
+
+// Few gaugings lie between 1.5 and the bend, so there's seldom room for a breakpoint at the bend.
+test "flow that stops rising is refused too if a breakpoint is given, at that bend or below it"
+    with Regression = QuickRegression {} {
+  set_time_limit(120s)
+  var rng = random.new(each(0..40))
+  river = backed_up(each(0.0, -0.6), edit rng)
+  gaugings = gauge_to_top(river, rng.between(4, 10), edit rng)
+  expect refused_above(gaugings, [each(1.0, 1.5, 1.8)]) is some(bend) and bend.is_near(1.8, 0.31)
+}
+
+test "flow that rises slowly above a given breakpoint isn't refused, even with a stray"
+    with Regression = QuickRegression {} {
+  set_time_limit(120s)
+  var rng = random.new(each(0..40))
+  river = backed_up(each(0.25, 0.5), edit rng)
+  expect refusal(gauge_to_top(river, rng.between(4, 10), edit rng), [1.8]) is none
+}
+
+test "a flat stretch beside a given breakpoint is refused, with the lowest such level"
+    with Regression = QuickRegression {} {
+  river = River {
+    ..rivers.plain,
+    changes: [
+      Change { level: 0.8, exponent: each(0.0, -0.3) },
+      Change { level: 1.5, exponent: 2.5 },
+    ],
+  }
+
+  given = each<List<F64>>([1.5, 0.8], [1.5], [0.8])
+  expect refusal(river.gauge(40, 0.0, each(0..5)), given)
+    == "flow doesn't rise beside the breakpoint at level {given[given.size - 1]}"
 }

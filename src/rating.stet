@@ -1,6 +1,6 @@
 // Turns gaugings into a rating curve.
 import ./breaks { Break, are_earned }
-import ./curve { Curve, Node }
+import ./curve { Curve, Node, line_between }
 import ./ends
 import ./fit { Point }
 import ./gaugings { Gauging }
@@ -87,6 +87,8 @@ pub table RatingError | message: Str {
 // Flow stops rising above about this level, and doesn't start again.
 pub data StopsRising { level: F64 }
 
+pub data NotRisingBeside { level: F64 }
+
 // Two levels give a line, and it takes a third to say how good the line is.
 const least_levels = 3
 
@@ -129,8 +131,20 @@ pub fn Rating.of(gaugings: [Gauging], zero_level: F64, given: [F64] = []) -> Rat
   prove is_permutation(used + set_aside + repeats, gaugings)
   prove every kept in used { was_gauged(kept.level, gaugings) }
   knots = thin.inner(found).map(each => each.knot)
-  rest = nodes_through(thin.rest(used), knots, thin.inner(levels), zero_level)
-  curve = curve_through(thin.extend(rest, used, levels, zero_level), zero_level)
+  rest = nodes_through(
+    thin.rest(used),
+    knots,
+    thin.inner(levels),
+    zero_level,
+  ) catch StopsRising(top) {
+    if not given.is_empty() and not given.has(top.level) { check_for_plateau(distinct, zero_level) }
+    fail top
+  }
+
+  nodes = thin.extend(rest, used, levels, zero_level)
+  check_rises_beside(nodes, levels, thin, zero_level)
+  if not given.is_empty() { check_for_plateau(distinct, zero_level) }
+  curve = curve_through(nodes, zero_level)
   if not given.all(level => curve.breakpoints().has(level)) { panic("a given level was lost") }
   prove was_gauged(used[0].level, gaugings) and was_gauged(used[used.size - 1].level, gaugings)
   prove was_gauged(curve.lowest(), gaugings) and was_gauged(curve.highest(), gaugings)
@@ -291,6 +305,30 @@ fn nodes_through(used: [Gauging], knots: [F64], given: [F64], zero_level: F64) -
 
   levels.push(used[used.size - 1].level)
   levels.map(level => Node { level, log_flow: joined.at((level - zero_level).ln()) })
+}
+
+// Fails with the lowest of the given levels that has a segment beside it in which flow doesn't
+// rise.
+fn check_rises_beside(nodes: [Node], given: [F64], thin: Thin, zero_level: F64) {
+  for i in 1..nodes.size - 1 {
+    level = nodes[i].level
+    if not given.has(level) { continue }
+    if not rises(nodes[i - 1], nodes[i], zero_level) { fail NotRisingBeside { level } }
+    if rises(nodes[i], nodes[i + 1], zero_level) { continue }
+    if i == nodes.size - 2 and thin.high == 0 { fail StopsRising { level } }
+    fail NotRisingBeside { level }
+  }
+}
+
+fn rises(low: Node, high: Node, zero_level: F64) -> Bool {
+  line_between(low, high, zero_level).slope >= least_exponent
+}
+
+// Given breakpoints can leave no room for the bend where flow stops rising, which hides it or moves
+// it. So this looks for that bend without them.
+fn check_for_plateau(gaugings: [Gauging], zero_level: F64) {
+  sifted = sift(gaugings, [])
+  _ = nodes_through(sifted.used, sifted.breaks.map(each => each.knot), [], zero_level)
 }
 
 fn curve_through(nodes: [Node], zero_level: F64) -> Curve {
