@@ -37,7 +37,7 @@ claim before Rating.of(rated, zero_level, _) {
 data Options {
   file: cli.FileOrDash,
   zero: F64,          // the level at which flow stops
-  breaks: List<F64>,  // a breakpoint that you know, which may be given several times
+  breaks: List<F64>,  // the level of a breakpoint that you know
   from: F64?,         // the lookup table's first level
   to: F64?,           // the lookup table's highest level
   step: Step?,        // the height between the lookup table's rows

@@ -11,7 +11,32 @@ import ./stretches
 // Those include the `given` knots.
 pub fn find_one(points: [Point], knots: [F64], given: [F64]) -> Size? {
   if stretches.has_short(points, given) { return none }
+  stray = try first_found(points, knots, given)
+  if given.is_empty() { return stray }
 
+  // In a stretch with no room for a knot, the curve tilts to meet a stray, which makes a true point
+  // look like one. Without that point there may be too few left to judge, so the likely ones
+  // compete.
+  stretch = given.count(knot => knot < points[stray].x)
+  if stretches.level_counts(points, given)[stretch] >= 2 * least_segment_levels { return stray }
+  var best = stray, least_error = fit_without(points, stray, given).error
+  for suspect in suspects(points, knots) {
+    without = fit_without(points, suspect, given)
+    if without.error < least_error and is_stray(points, suspect, without.knots, given) {
+      best = suspect
+      least_error = without.error
+    }
+  }
+
+  best
+}
+
+fn fit_without(points: [Point], index: Size, given: [F64]) -> Joined {
+  others = points[..index] + points[index + 1..]
+  Joined.fit(others, knots_of(others, given))
+}
+
+fn first_found(points: [Point], knots: [F64], given: [F64]) -> Size? {
   // The knots move to meet a point that lies apart, so it can fit well and still be a stray. These
   // points come first because such a stray makes its neighbors look like the strays.
   for suspect in isolated(points, knots) {

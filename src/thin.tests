@@ -94,3 +94,12 @@ test "a wrong zero level gets the same advice beside thin segments" {
   wild = [Gauging(98, 0.180_01, 0.001, 0.17), Gauging(99, 6.0, 900.0, 0.17)]
   expect zero.rival_level(Rating.of(all + wild, 0.17, [0.3, 4.0])) == 0.2
 }
+
+// Only one of the four can be listed, and the stray draws the curve far from its true neighbor.
+test "the true gauging beside a stray isn't listed in its place" {
+  (levels, factor) = each(([1.5, 3.0, 3.476, 3.484], 18.0), ([1.6, 1.7, 3.292, 3.448], 0.08))
+  few = levels.map(level => river.gauging(1, level, river.flow(level)))
+  stray = river.gauging(99, levels[2], few[2].flow * factor)
+  gaugings = usual.gauge(40, 0.02, 1) + [few[0], few[1], stray, few[3]]
+  expect Rating.of(gaugings, river.zero, [1.4]).set_aside == [stray]
+}
