@@ -2,6 +2,7 @@ import random
 import ./gaugings
 import ./regression { Regression }
 import ./rivers { QuickRegression, River }
+import ./stretches { TooFewBeside }
 
 fn rate(text: Str, zero_level: F64 = 0.0) -> Rating {
   Rating.of(gaugings.parse(text, zero_level), zero_level)
@@ -61,6 +62,25 @@ test "one bad gauging, at any level and of any size, gives no river more breaks 
   set_time_limit(120s)
   Record { river, honest, stray } = draw_record(each(0..2000))
   expect Rating.of(honest + [stray], river.zero).breaks.size <= river.changes.size
+}
+
+test "one bad gauging adds no break to a river whose breakpoint is given"
+    with Regression = QuickRegression {} {
+  set_time_limit(120s)
+  seed = each(0..400)
+  Record { river, honest, stray } = draw_record(seed)
+  known = river.changes.map(change => change.level)
+  given = if known.is_empty() { 1.0 } else { known[seed % known.size] }
+  gaugings = honest + [stray]
+  rating = Rating.of(gaugings, river.zero, [given]) catch e {
+    // A few chance visits may leave one side empty, or with just the stray, which is then used.
+    // In one record, a thin segment is just 14 mm high, and scatter makes its flow fall.
+    counts = [honest.count(each => each.level < given), honest.count(each => each.level > given)]
+    expect (counts.has(0) or seed == 52) and e is TooFewBeside(_) | NotRisingBeside(_)
+    return
+  }
+
+  expect rating.breaks.size <= max(known.size, 1)
 }
 
 test "a drought or flood gauging that's out by a factor of 2 to 20 leaves the curve as it was"

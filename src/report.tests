@@ -2,9 +2,10 @@ import random
 import ./curve { Node }
 import ./gaugings { Gauging }
 import ./lookup { LookupError, Request }
-import ./rating { RatingError, StopsRising }
+import ./rating { NotRisingBeside, RatingError, StopsRising }
 import ./regression { Regression }
 import ./rivers { QuickRegression, River }
+import ./stretches { TooFewBeside }
 
 fn number(word: Str) -> F64 { word.to_float() else panic("{word} isn't a number") }
 
@@ -19,6 +20,16 @@ fn printed_flow(row: Str, level: F64) -> F64 {
 test "the equations, as they're printed, meet at the printed breakpoints" (seed: u32) {
   river = each(rivers.weir_and_flood, rivers.compound)
   expect_equations_meet(Rating.of(river.gauge(60, 0.02, seed), river.zero).curve)
+}
+
+test "the printed equations meet at given breakpoints too, wherever those are" (seed: u32) {
+  var rng = random.new(seed)
+  river = each(rivers.weir_and_flood, rivers.compound)
+  gaugings = river.gauge(40, 0.0, seed)
+  given = [rng.between(1, 15), rng.between(24, 38)].map(i => gaugings[i].level)
+  curve = Rating.of(gaugings, river.zero, given).curve
+  expect given.all(level => curve.breakpoints().has(level))
+  expect_equations_meet(curve)
 }
 
 test "a steep flood segment's equation meets the one below, with levels in millimeters" {
@@ -60,8 +71,8 @@ test "the order of the gaugings makes no difference" (seed: u32) {
   expect report_on(gaugings, rivers.weir.zero) == in_order
 }
 
-fn report_on(gaugings: [Gauging], zero_level: F64) -> Text {
-  rating = Rating.of(gaugings, zero_level)
+fn report_on(gaugings: [Gauging], zero_level: F64, given: [F64] = []) -> Text {
+  rating = Rating.of(gaugings, zero_level, given)
   report(rating, Lookup.of(rating.curve, Request {}))
 }
 
@@ -125,7 +136,11 @@ test "odd gaugings are rated or refused, and never crash or fail Python's checks
 
 test "a departure too large for a percentage is still labeled" { try_odd_gaugings(40) }
 
-fn try_odd_gaugings(seed: u32) {
+test "odd gaugings with given breakpoints are rated or refused too" (seed: u32) {
+  try_odd_gaugings(seed, each(1, 2))
+}
+
+fn try_odd_gaugings(seed: u32, given_count: Size = 0) {
   var rng = random.new(seed)
   for _ in 0..10 {
     var gaugings = List<Gauging>(), level = 10.0.powi(rng.between(-3, 3)), flow = 1.0
@@ -157,8 +172,14 @@ fn try_odd_gaugings(seed: u32) {
       gaugings.push(Gauging(line, level, flow, 0.0))
     }
 
-    text = report_on(gaugings, 0.0) catch e {
+    given = List.filled_by(given_count, _ => {
+      gauged = gaugings[rng.below(gaugings.size)].level
+      [gauged, gauged.nextafter(0.0), 1.01 * gauged][rng.below(3)]
+    })
+
+    text = report_on(gaugings, 0.0, given) catch e {
       expect e is RatingError(_) | StopsRising(_) | LookupError(_)
+        or (given_count > 0 and e is TooFewBeside(_) | NotRisingBeside(_))
       continue
     }
 
