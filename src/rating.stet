@@ -28,20 +28,41 @@ pub type Rating {
   claim every gauging in @used { @curve.lowest() <= gauging.level <= @curve.highest() }
   // No measurement counts twice, so leaving one out leaves no twin behind to speak for it.
   claim are_distinct(@used)
-  // The curve bends just at breaks that were given, or earned their place among the gaugings that
-  // are used.
-  claim are_earned(
-    @thin.inner(@breaks),
-    points_of(@thin.rest(@used)),
-    knots_at(@thin.inner(@given), @curve.zero_level),
-  )
-  claim @curve.nodes.size == @breaks.size + 2
-  claim bends_at(
-    @thin.inner(@curve.breakpoints()),
-    @thin.inner(@breaks).map(found => found.knot),
-    @thin.rest(@used),
-    @curve.zero_level,
-  )
+  // The curve bends at each given level, exactly, and just those breaks are let off their test.
+  claim keeps_given(@curve, @breaks, @given)
+  // It bends nowhere else but at breaks that earned their place among the gaugings that are used,
+  // apart from those in thin segments.
+  claim are_earned_within(@thin, @breaks, @used, knots_at(@given, @curve.zero_level))
+  claim bends_within(@thin, @curve, @breaks, @used)
+
+fn keeps_given(curve: Curve, found: [Break], given: [F64]) -> Bool {
+  levels = curve.breakpoints()
+  if levels.size != found.size { return false }
+  for i, level in levels {
+    if (found[i].chance is none) != given.has(level) { return false }
+  }
+
+  given.all(level => levels.has(level))
+}
+
+spec fn are_earned_within(thin: Thin, found: [Break], used: [Gauging], given: [F64]) -> Bool {
+  thin.fits(used.size, found.size)
+    and thin.fits(used.size, given.size)
+    and (thin.low == 0 or found[0].chance is none)
+    and (thin.high == 0 or found[found.size - 1].chance is none)
+    and are_earned(thin.inner(found), points_of(thin.rest(used)), thin.inner(given))
+}
+
+spec fn bends_within(thin: Thin, curve: Curve, found: [Break], used: [Gauging]) -> Bool {
+  curve.nodes.size == found.size + 2
+    and thin.fits(used.size, found.size)
+    and bends_at(
+      thin.inner(curve.nodes),
+      thin.inner(found).map(each => each.knot),
+      thin.rest(used),
+      curve.zero_level,
+    )
+}
 
 spec fn are_distinct(gaugings: [Gauging]) -> Bool {
   every j in 0..gaugings.size {
@@ -57,12 +78,17 @@ spec fn are_repeats_of(repeats: [Gauging], counted: [Gauging]) -> Bool {
   }
 }
 
-// There's one breakpoint for each knot, and that's at the knot, apart from rounding.
-spec fn bends_at(breakpoints: [F64], knots: [F64], used: [Gauging], zero_level: F64) -> Bool {
+// Between the end nodes, there's one for each knot, and that's at the knot, apart from rounding.
+spec fn bends_at(nodes: [Node], knots: [F64], used: [Gauging], zero_level: F64) -> Bool {
   if used.size == 0 { return false }
   edges = [used[0].point.x] + knots + [used[used.size - 1].point.x]
-  breakpoints.size == knots.size and every i in 0..knots.size {
-    is_rounded_from(breakpoints[i], knots[i], leeway(edges[i], knots[i], edges[i + 2]), zero_level)
+  nodes.size == knots.size + 2 and every i in 0..knots.size {
+    is_rounded_from(
+      nodes[i + 1].level,
+      knots[i],
+      leeway(edges[i], knots[i], edges[i + 2]),
+      zero_level,
+    )
   }
 }
 
@@ -130,22 +156,16 @@ pub fn Rating.of(gaugings: [Gauging], zero_level: F64, given: [F64] = []) -> Rat
   prove is_permutation(used + set_aside + repeats, distinct + repeats)
   prove is_permutation(used + set_aside + repeats, gaugings)
   prove every kept in used { was_gauged(kept.level, gaugings) }
-  knots = thin.inner(found).map(each => each.knot)
-  rest = nodes_through(
-    thin.rest(used),
-    knots,
-    thin.inner(levels),
-    zero_level,
-  ) catch StopsRising(top) {
+  curve = curve_for(used, found, thin, levels, zero_level) catch StopsRising(top) {
     if not given.is_empty() and not given.has(top.level) { check_for_plateau(distinct, zero_level) }
     fail top
   }
 
-  nodes = thin.extend(rest, used, levels, zero_level)
-  check_rises_beside(nodes, levels, thin, zero_level)
   if not given.is_empty() { check_for_plateau(distinct, zero_level) }
-  curve = curve_through(nodes, zero_level)
-  if not given.all(level => curve.breakpoints().has(level)) { panic("a given level was lost") }
+  if not keeps_given(curve, found, levels) {
+    panic("the curve has just the given breakpoints untested")
+  }
+
   prove was_gauged(used[0].level, gaugings) and was_gauged(used[used.size - 1].level, gaugings)
   prove was_gauged(curve.lowest(), gaugings) and was_gauged(curve.highest(), gaugings)
   Rating { curve, breaks: found, given: levels, thin, used, set_aside, repeats }
@@ -153,6 +173,9 @@ pub fn Rating.of(gaugings: [Gauging], zero_level: F64, given: [F64] = []) -> Rat
 
 // A repeated level counts once.
 fn in_order(given: [F64]) -> List<F64> {
+  claim every level in given { level.is_nan() or result.has(level) }
+  claim every level in result { level.is_nan() or given.has(level) }
+
   var levels = given.sorted_by(level => level)
   levels.dedup()
   levels
@@ -166,12 +189,20 @@ type Sifted { used: List<Gauging>, set_aside: List<Gauging>, breaks: List<Break>
 // Sifts the gaugings as if the thin stretches weren't there. If strays leave another stretch thin,
 // those in it stay listed, and the rest is sifted afresh without it.
 fn sift_around_thin(gaugings: [Gauging], levels: [F64], zero_level: F64) -> (Sifted, Thin) {
+  claim if succeeds { is_permutation(result.0.used + result.0.set_aside, gaugings) }
+  claim if succeeds { not are_ascending(gaugings) or are_ascending(result.0.used) }
+  claim if succeeds {
+    are_earned_within(result.1, result.0.breaks, result.0.used, knots_at(levels, zero_level))
+  }
+
   given = knots_at(levels, zero_level)
   var listed = List<Gauging>()
   loop {
     kept = gaugings.filter(gauging => not listed.has(gauging))
     thin = Thin.of(points_of(kept), given)
     rest = sift(thin.rest(kept), thin.inner(given))
+    prove not are_ascending(gaugings) or are_ascending(kept)
+    proof stays_ascending(kept, thin.low, kept.size - thin.high, rest.used, rest.set_aside)
     used = kept[..thin.low] + rest.used + kept[kept.size - thin.high..]
     stretches.check_counts(points_of(used), levels, zero_level)
     thinned = Thin.of(points_of(used), given)
@@ -264,6 +295,30 @@ spec fn are_ascending(gaugings: [Gauging]) -> Bool {
   }
 }
 
+// Taking strays out of the middle leaves the whole in order.
+proof fn stays_ascending(all: [Gauging], start: Int, end: Int, used: [Gauging], strays: [Gauging]) {
+  require 0 <= start <= end <= all.size
+  require is_permutation(used + strays, all[start..end])
+  require not are_ascending(all[start..end]) or are_ascending(used)
+  claim not are_ascending(all) or are_ascending(all[..start] + used + all[end..])
+
+  if not are_ascending(all) { return }
+  prove are_ascending(all[start..end])
+  prove every kept in used {
+    any i in start..end { identical(all[i], kept) }
+  }
+
+  prove every kept in used {
+    every i in 0..start { is_before(all[i], kept) }
+  }
+
+  prove every kept in used {
+    every i in end..all.size { is_before(kept, all[i]) }
+  }
+
+  prove are_ascending(all[..start] + used)
+}
+
 spec fn is_before(a: Gauging, b: Gauging) -> Bool {
   a.level < b.level or (a.level == b.level and a.flow < b.flow)
 }
@@ -275,12 +330,22 @@ pub fn Rating.is_thin(self, segment: Size) -> Bool {
   (segment == 0 and @thin.low > 0) or (segment == @breaks.size and @thin.high > 0)
 }
 
-fn nodes_through(used: [Gauging], knots: [F64], given: [F64], zero_level: F64) -> List<Node> {
-  claim if succeeds { result.size == knots.size + 2 }
+fn curve_for(used: [Gauging], found: [Break], thin: Thin, given: [F64], zero_level: F64) -> Curve {
+  claim if succeeds { identical(result.zero_level, zero_level) }
+  claim if succeeds { bends_within(thin, result, found, used) }
   claim if succeeds {
-    bends_at(result[1..result.size - 1].map(node => node.level), knots, used, zero_level)
+    result.lowest() == used[0].level and result.highest() == used[used.size - 1].level
   }
 
+  knots = thin.inner(found).map(each => each.knot)
+  rest = nodes_through(thin.rest(used), knots, thin.inner(given), zero_level)
+  nodes = thin.extend(rest, used, given, zero_level)
+  check_rises_beside(nodes, given, thin, zero_level)
+  curve_through(nodes, zero_level)
+}
+
+fn nodes_through(used: [Gauging], knots: [F64], given: [F64], zero_level: F64) -> List<Node> {
+  claim if succeeds { bends_at(result, knots, used, zero_level) }
   claim if succeeds {
     result[0].level == used[0].level and result[result.size - 1].level == used[used.size - 1].level
   }

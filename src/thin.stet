@@ -21,6 +21,10 @@ fn thin_count(stretch: [Point]) -> Size {
   if level_count(stretch) < least_segment_levels { stretch.size } else { 0 }
 }
 
+pub spec fn Thin.fits(self, gauging_count: Int, breakpoint_count: Int) -> Bool {
+  @low + @high <= gauging_count and min(@low, 1) + min(@high, 1) <= breakpoint_count
+}
+
 // Leaves out the thin segments' gaugings.
 pub fn Thin.rest<T>(self, gaugings: [T]) -> [T] { gaugings[@low..gaugings.size - @high] }
 
@@ -41,6 +45,15 @@ pub fn Thin.extend(
   given: [F64],
   zero_level: F64,
 ) -> List<Node> {
+  // The rest's breakpoints stay as they are.
+  claim result.size == rest.size + min(@low, 1) + min(@high, 1)
+  claim every i in 1..rest.size - 1 { identical(result[i + min(@low, 1)], rest[i]) }
+  claim identical(result[0].level, if @low > 0 { used[0].level } else { rest[0].level })
+  claim identical(
+    result[result.size - 1].level,
+    if @high > 0 { used[used.size - 1].level } else { rest[rest.size - 1].level },
+  )
+
   last = rest.size - 1
   var low: List<Node> = [rest[0]], high: List<Node> = [rest[last]]
   if @low > 0 {
