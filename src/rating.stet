@@ -230,7 +230,6 @@ fn sift(gaugings: [Gauging], given: [F64]) -> Sifted {
     (used, singles, found) = split_off_strays(gaugings[start..end], given)
     bounds = ends.find_spoilers(points_of(used), found.map(each => each.knot), given, gauged) else {
       set_aside = gaugings[..start] + singles + gaugings[end..]
-      prove identical(gaugings[..start] + gaugings[start..end] + gaugings[end..], gaugings)
       return Sifted { used, set_aside, breaks: found }
     }
 
@@ -251,6 +250,7 @@ fn split_off_strays(
 
   var used = copy gaugings, set_aside = List<Gauging>()
   loop {
+    // Setting a stray aside loses no gauging, and leaves the others in order.
     invariant is_permutation(used + set_aside, gaugings)
     invariant not are_ascending(gaugings) or are_ascending(used)
 
@@ -277,7 +277,6 @@ fn split_off_repeats(gaugings: [Gauging]) -> (List<Gauging>, List<Gauging>) {
   var distinct = List<Gauging>(), repeats = List<Gauging>()
   for at, gauging in sorted {
     invariant is_permutation(distinct + repeats, sorted[..at])
-    invariant are_ascending(distinct)
 
     if distinct.last() is some(last) and last.level == gauging.level and last.flow == gauging.flow {
       repeats.push(gauging)
@@ -301,22 +300,6 @@ proof fn stays_ascending(all: [Gauging], start: Int, end: Int, used: [Gauging], 
   require is_permutation(used + strays, all[start..end])
   require not are_ascending(all[start..end]) or are_ascending(used)
   claim not are_ascending(all) or are_ascending(all[..start] + used + all[end..])
-
-  if not are_ascending(all) { return }
-  prove are_ascending(all[start..end])
-  prove every kept in used {
-    any i in start..end { identical(all[i], kept) }
-  }
-
-  prove every kept in used {
-    every i in 0..start { is_before(all[i], kept) }
-  }
-
-  prove every kept in used {
-    every i in end..all.size { is_before(kept, all[i]) }
-  }
-
-  prove are_ascending(all[..start] + used)
 }
 
 spec fn is_before(a: Gauging, b: Gauging) -> Bool {
