@@ -23,3 +23,10 @@ sed '1,/^Lookup table/d' out | awk '
   ($3 == "EXTRAPOLATED") != ($1 < 0.2 || $1 > 5.199) { bad = 1 }
   { previous = $2 }
   END { exit bad || NR != 1000001 }'
+
+# The same, with the breakpoint given, and another that leaves the top two levels a thin segment.
+"$PROGRAM" river.csv --zero 0 --break 5.197 --break 2 > out
+test "$(grep -c 'flow = ' out)" = 3
+test "$(grep -cE '^(2|5\.197) +given +not tested$' out)" = 2
+grep -E '^3 +2 .* - +weak$' out
+grep -A2 '^1 stray set aside' out | grep '^3001 '
