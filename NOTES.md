@@ -20,16 +20,17 @@
 ## Other rules
 - A stray is set aside and listed, and doesn't count toward the measured range. A few true flood or drought gaugings beyond an unproven break may be set aside this way, and the report then says to gauge there again.
 - The gaugings at the two or three highest or lowest levels, or several at just one, lie "clearly off" the rest's curve when one is far enough to be a stray, and scatter alone would put each of the others as far at most 5% of the time. If they spoil the fit to the rest, the rating is just what it would be without them in the file.
-- If they spoil nothing, a segment that has only two or three flood or drought levels of its own borrows the rest from across the real break. A borrowed gauging isn't a stray if it follows the curve on its own side.
+- If they spoil nothing, a segment that has only two or three flood or drought levels of its own borrows the rest from across the real break. A borrowed gauging isn't a stray if it follows the curve on its own side. Nothing is borrowed across a given breakpoint.
 - The others "nearly prove" a bend when scatter alone would fake it in them at most 5% of the time. A gauging that lies apart and makes any other break is a stray.
 - A gauging with no flow, or at or below the level at which flow stops, has no logarithm. The file is refused, with that line's number.
 - A rating needs gaugings at three different levels, and a breakpoint needs eight. Setting a stray aside needs other gaugings at four levels, however many there are at each.
 - Gaugings' errors are taken to be independent, and at least 1%. So a bend of less than about 1% isn't a break.
 - An exponent below 0.01 doesn't count as rising. The gaugings are refused if such a segment is beside a given breakpoint, or if the whole curve is like that. Otherwise a break beside it is dropped if flow rises again above it.
-- Flow "stops rising" above a bend that passes a breakpoint's test when four or more levels are above wherever that bend may be, and their exponent is below 0.1. With any one of them left out, it has to stay below 0.25, be clearly below 1, and not be clearly above 0.01. Strays are set aside first. So a flat stretch is refused too if the two or three rising levels above it are strays.
+- Flow "stops rising" above a bend that passes a breakpoint's test when four or more levels are above wherever that bend may be, and their exponent is below 0.1. With any one of them left out, it has to stay below 0.25, be clearly below 1, and not be clearly above 0.01. Strays are set aside first. So a flat stretch is refused too if the two or three rising levels above it are strays, or a thin segment.
+- With `--break`, flow also "stops rising" if it does so without the given breakpoints, or if the top segment starts at one, isn't thin and has an exponent below 0.01.
 - The warning about `--zero` tries levels from about a ten-thousandth of the measured range below the lowest gauging that's used to about a hundred times that range. It gives the best level for the fewest breakpoints that fit about as well. A gauged level's trailing zeros don't count as decimal places. The level is rounded down if the nearest wouldn't be below those gaugings. If it would equal `--zero`, it gets more decimal places until it differs. Only found breakpoints may be dropped or moved, and thin segments are ignored.
 - Given breakpoints divide the gaugings into stretches, whose levels are counted without their strays. A found breakpoint needs four levels on either side, up to its neighbors, and has to beat the curve that has the given ones.
-- The highest or lowest stretch makes a thin segment if it has one to three levels. The rest is rated as if that stretch and its breakpoint weren't there. If strays leave a stretch thin, they stay listed, and the rest's strays get another hearing.
+- The highest or lowest stretch makes a thin segment if it has one to three levels. The rest is rated as if that stretch and its breakpoint weren't there. If strays leave a stretch thin, they stay listed, and the rest's strays get another hearing. No more single strays are looked for in it once it's down to three levels.
 - There are "too few gaugings beside" a given level if none that's used is strictly beyond an outermost one, if a stretch between two has under four levels, or if no stretch has four. A refusal names the lowest given level that's concerned.
 - A rating whose coefficient doesn't fit in a float is refused.
 - Support is good with 8 gaugings, scatter up to 10% and a standard error in flow up to 2.5%. It's fair with 5, 20% and 5%, and otherwise weak. A thin segment is always weak, its scatter divides by one less than its count, and its gaugings have no part in the other rows.
