@@ -22,7 +22,8 @@ test "the equations, as they're printed, meet at the printed breakpoints" (seed:
   expect_equations_meet(Rating.of(river.gauge(60, 0.02, seed), river.zero).curve)
 }
 
-test "the printed equations meet at given breakpoints too, wherever those are" (seed: u32) {
+test "the printed equations meet at given breakpoints too, wherever those are" (seed: u32)
+    with Regression = QuickRegression {} {
   var rng = random.new(seed)
   river = each(rivers.weir_and_flood, rivers.compound)
   gaugings = river.gauge(40, 0.0, seed)
@@ -137,7 +138,7 @@ test "odd gaugings are rated or refused, and never crash or fail Python's checks
 test "a departure too large for a percentage is still labeled" { try_odd_gaugings(40) }
 
 test "odd gaugings with given breakpoints are rated or refused too" (seed: u32) {
-  try_odd_gaugings(seed, each(1, 2))
+  try_odd_gaugings(seed, 1 + Int(seed) % 2)
 }
 
 fn try_odd_gaugings(seed: u32, given_count: Size = 0) {

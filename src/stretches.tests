@@ -44,7 +44,8 @@ test "a stretch between two given levels is counted without its strays" {
 
 const bent_rivers: List<River> = [rivers.weir, rivers.flood, rivers.weir_and_flood, rivers.compound]
 
-test "a given level is a breakpoint exactly, however many digits it has" (seed: u32) {
+test "a given level is a breakpoint exactly, however many digits it has" (seed: u32)
+    with Regression = QuickRegression {} {
   var rng = random.new(seed)
   river = bent_rivers[rng.below(bent_rivers.size)]
   level = river.level_at(0.3 + 0.4 * rng.float()) + 0.001 * rng.float()

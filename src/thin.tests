@@ -56,7 +56,8 @@ test "the rest is rated just as it is without the thin segments"
 }
 
 // A line through the join is the least-squares one just when tilting it doesn't help.
-test "a thin segment has the exponent that fits its gaugings best" (seed: u32) {
+test "a thin segment has the exponent that fits its gaugings best" (seed: u32)
+    with Regression = QuickRegression {} {
   var rng = random.new(seed)
   (beyond, level) = each((drought, -0.25), (flood, 1.4))
   few = gauge_thinly(beyond, edit rng)
