@@ -174,6 +174,11 @@ test "setting a stray aside can leave a stretch thin" with scenarios {
   expect_report("thin-after-stray", options: "--break 1.8 --from 1.4 --to 3.4 --step 0.4")
 }
 
+test "a zero level isn't suggested if flow was measured below it, in a thin segment"
+    with scenarios {
+  expect_report("thin-below-advice", options: "--break 0.35 --from 0.4 --to 1.2 --step 0.4")
+}
+
 fn expect_refusal(input: Str, options: Str, message: Str) {
   with_tool(() => {
     expect run_command("- --zero 0.2 {options}", input: input) == refused(1, message)

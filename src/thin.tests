@@ -90,10 +90,11 @@ test "a stray that leaves a stretch thin is listed, and the rating is as it is w
   expect rating.curve.nodes == Rating.of(honest, river.zero, [given]).curve.nodes
 }
 
-test "a wrong zero level gets the same advice beside thin segments" {
+test "a wrong zero level gets the same advice beside thin segments, if that's below their gaugings" {
+  (lowest, advice) = each<(F64, F64?)>((0.180_01, none), (0.2, none), (0.200_01, 0.2), (0.25, 0.2))
   all = rivers.plain.gauge(40, 0.0, 1).map(each => Gauging(each.line, each.level, each.flow, 0.17))
-  wild = [Gauging(98, 0.180_01, 0.001, 0.17), Gauging(99, 6.0, 900.0, 0.17)]
-  expect zero.rival_level(Rating.of(all + wild, 0.17, [0.3, 4.0])) == 0.2
+  wild = [Gauging(98, lowest, 0.001, 0.17), Gauging(99, 6.0, 900.0, 0.17)]
+  expect zero.rival_level(Rating.of(all + wild, 0.17, [0.3, 4.0])) == advice
 }
 
 // Only one of the four can be listed, and the stray draws the curve far from its true neighbor.

@@ -10,8 +10,13 @@ import ./stretches { knots_at }
 
 // Returns the level at which flow would have to stop for the fewest breakpoints to fit about as
 // well as the rating's own do, or none if they're all needed. Those that were given always stay,
-// and thin segments are ignored.
+// and thin segments aren't fitted.
 pub fn rival_level(rating: Rating) -> F64? {
+  // Flow is never said to stop at or above a gauging that's used, even one in a thin segment.
+  claim if result is some(level) {
+    every gauging in rating.used { level < gauging.level }
+  }
+
   if rating.breaks.size == rating.given.size { return none }
   thin = rating.thin
   used = thin.rest(rating.used)
@@ -36,7 +41,8 @@ pub fn rival_level(rating: Rating) -> F64? {
     least_error = min(least_error, rival.error)
   }
 
-  rounded(try found, rating)
+  level = try rounded(try found, rating)
+  if level < rating.curve.lowest() { level } else { none }
 }
 
 // A curve for which the lowest gauging is at this depth. Its breakpoints are at these `heights`
