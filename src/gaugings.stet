@@ -48,7 +48,7 @@ pub fn parse(text: Str, zero_level: F64) -> List<Gauging> {
   var columns = Columns { level: 0, flow: 1, count: 2 }, is_first = true
   while reader.next() {
     line = reader.line
-    cells = reader.row.map(cell => cell.trim().lower_ascii())
+    cells: List<Text> = reader.row.map(cell => cell.trim())
     if cells.all(cell => cell.is_empty()) { continue }
     if replace(edit is_first, false) and cells.all(cell => cell.to_float() is none) {
       columns = find_columns(cells) else fail BadLine { line, problem: :no_columns }
@@ -65,15 +65,19 @@ pub fn parse(text: Str, zero_level: F64) -> List<Gauging> {
 }
 
 fn find_columns(header: [Text]) -> Columns? {
-  level = try only_column(header, ["level", "stage", "stage height"])
+  level = try level_column(header)
   flow = try only_column(header, ["flow", "flow rate", "discharge"])
   Columns { level, flow, count: header.size }
+}
+
+pub fn level_column(header: [Text]) -> Size? {
+  only_column(header, ["level", "stage", "stage height"])
 }
 
 fn only_column(header: [Text], names: [Str]) -> Size? {
   var found: Size? = none
   for column, title in header {
-    if not names.has(without_unit(title)) { continue }
+    if not names.has(without_unit(title.trim().lower_ascii())) { continue }
     if found is not none { return none }
     found = column
   }

@@ -24,3 +24,29 @@ test significant {
 }
 
 expect significant(1e200 * 1e200, 4) == "too large"
+
+// Like `significant`, but with zeros in place of any further digits before the decimal point.
+pub fn just_significant(number: F64, digits: Int) -> Text {
+  require 1 <= digits <= 17
+
+  written = if number.abs() < F64.from_decimal(1, digits) {
+    significant(number, digits)
+  } else {
+    printf.format_double(number, 'e', digits - 1)
+  }
+
+  // Rounding can carry into a new digit, as 9.9996 does, so this writes the rounded number afresh.
+  significant(written.to_float() else number, digits)
+}
+
+test just_significant {
+  0.0, 4            => "0"
+  1.5, 4            => "1.500"
+  10.125, 4         => "10.13"
+  9.999_6, 4        => "10.00"
+  0.000_999_96, 4   => "0.001000"
+  9999.6, 4         => "10000"
+  123_456.7, 4      => "123500"
+  1.234_56e20, 4    => "1.235e+20"
+  F64.infinity(), 4 => "too large"
+}
