@@ -1,4 +1,5 @@
 // rating FILE --zero LEVEL [--break LEVEL]... [--from LEVEL] [--to LEVEL] [--step HEIGHT]
+// rating FILE --zero LEVEL [--break LEVEL]... --levels FILE
 //
 // Exits with 1 if the gaugings can't be rated, 2 for a wrong option or a file that can't be read,
 // and 3 if output was lost.
@@ -10,19 +11,21 @@ import ./fit
 import ./gaugings
 import ./lookup { Lookup, Request, Step }
 import ./rating { NotRisingBeside, Rating, RatingError, StopsRising }
+import ./record { NoLevelColumn, Record, WrongCellCount }
 import ./report { report }
 import ./stretches { TooFewBeside }
 
-// Apart from the help, all that's printed is one report. Its lookup table is from its own rating's
-// curve.
+// Apart from the help, all that's printed is one report or one record. The report's lookup table
+// and the record's flows are from the rating's own curve.
 claim never uses Stdout except [io.write_stdout, cli.read, cli.report]
 
 claim before io.write_stdout(output) {
   io.write_stdout never called
     and last Rating.of returned rated
-    and last Lookup.of(curve, _) returned table
-    and identical(curve, rated.curve)
-    and output == report(rated, table).bytes
+    and ((last Lookup.of(curve, _) returned table
+        and identical(curve, rated.curve)
+        and output == report(rated, table).bytes)
+      or (last Record.parse returned logged and output == logged.with_flows(rated.curve).bytes))
 }
 
 // The rating is of all the gaugings that were read, with the same level at which flow stops.
@@ -41,7 +44,14 @@ data Options {
   from: F64?,         // the lookup table's first level
   to: F64?,           // the lookup table's highest level
   step: Step?,        // the height between the lookup table's rows
-} where breaks.all(level => level > zero), "--break has to be above --zero"
+  // a CSV record of levels, or -, to print with its flows in place of the report
+  levels: cli.FileOrDash?,
+}
+  where breaks.all(level => level > zero), "--break has to be above --zero",
+    levels is none or (from is none and to is none and step is none),
+    "--levels can't be used with --from, --to or --step",
+    not (levels is some(logged) and logged.file() is none and file.file() is none),
+    "FILE and --levels can't both be -"
 
 Options is cli.Cli {
   file as "FILE",
@@ -49,7 +59,8 @@ Options is cli.Cli {
   breaks as "--break LEVEL",
   from as "--from LEVEL",
   to as "--to LEVEL",
-  step as "--step HEIGHT"
+  step as "--step HEIGHT",
+  levels as "--levels FILE"
 }
 
 type Failure { exit_code: u8, message: Text }
@@ -80,6 +91,26 @@ fn rate(text: Str, zero_level: F64, given: [F64] = []) -> Rating {
   }
 }
 
+fn read_record(file: cli.FileOrDash) -> Record {
+  text = read_text(file)
+  Record.parse(text) catch e {
+    problem: Text = match e {
+      csv.ParseError(bad) => "{bad}"
+      NoLevelColumn(_) => "the header needs exactly one column named level or stage"
+      WrongCellCount(bad) => "line {bad.line}: {gaugings.Problem.cell_count.message}"
+    }
+
+    name = if file.file() is none { "standard input" } else { file.text() }
+    fail Failure { exit_code: 2, message: "{name}: {problem}" }
+  }
+}
+
+fn print(output: [u8]) {
+  io.write_stdout(output) catch e {
+    fail Failure { exit_code: 3, message: "output was lost: {e}" }
+  }
+}
+
 fn run(options: Options) {
   claim before Rating.of(_, zero_level, given) {
     identical(zero_level, options.zero) and identical(given, options.breaks[..])
@@ -88,15 +119,14 @@ fn run(options: Options) {
   claim if succeeds { io.write_stdout returned _ }
 
   rating = rate(read_text(options.file), options.zero, options.breaks)
+  if options.levels is some(file) { return print(read_record(file).with_flows(rating.curve)) }
+
   request = Request { from: options.from, to: options.to, step: options.step }
   lookup = Lookup.of(rating.curve, request) catch e {
     fail Failure { exit_code: 2, message: e.message }
   }
 
-  output = report(rating, lookup)
-  io.write_stdout(output) catch e {
-    fail Failure { exit_code: 3, message: "output was lost: {e}" }
-  }
+  print(report(rating, lookup))
 }
 
 fn main() -> u8 {

@@ -1,6 +1,6 @@
 // These tests run the real main, and the real Python, on a simulated machine.
 import random
-import server/scenarios { CommandResult, run_command }
+import server/scenarios { CommandResult, run_command, write_file }
 import ./gaugings { Gauging }
 import ./regression { Line, Regression }
 import ./rivers { Change, QuickRegression, River }
@@ -215,6 +215,141 @@ test "a breakpoint that isn't a number above the zero level is a wrong option" w
   with_tool(() => {
     result = run_command("- --zero 0.2 --break {level}", input: report_file("two-floods.csv"))
     expect result.exit_code == 2 and result.stdout == "" and result.stderr.contains("--break")
+  })
+}
+
+// Rates the gaugings from standard input, with this record in logger.csv.
+fn expect_flows(gaugings: Str, logged: [u8], expected: CommandResult, options: Str = "") {
+  with_tool(() => {
+    write_file("logger.csv", logged)
+    expect run_command("- --zero 0.2 --levels logger.csv {options}", input: gaugings) == expected
+  })
+}
+
+fn printed(stdout: Str) -> CommandResult { CommandResult { exit_code: 0, stdout } }
+
+test "a record is printed with its flows, in place of the report" with scenarios {
+  logged = """
+    time,level
+    2026-11-03 09:00,0.412
+    2026-11-03 09:15,0.650
+    2026-11-03 09:30,0.98
+    2026-11-03 09:45,1.42
+    2026-11-03 10:00,0.98
+    2026-11-03 10:15,0.55
+
+    """
+  expected = """
+    time,level,flow,note
+    2026-11-03 09:00,0.412,0.4916,
+    2026-11-03 09:15,0.650,1.910,
+    2026-11-03 09:30,0.98,3.756,
+    2026-11-03 09:45,1.42,6.125,
+    2026-11-03 10:00,0.98,3.756,
+    2026-11-03 10:15,0.55,1.214,
+
+    """
+  expect_flows(without_floods(), logged, printed(expected))
+}
+
+test "a record's flows follow given breakpoints, and its cells keep their text" with scenarios {
+  logged = """
+    Time,Stage (m),Remark
+    "03:00",1.5,
+    03:15,1.800,"At the bank, rising"
+    03:30,2.45,"Said ""high\"""
+    03:45,3.1,Peak
+
+    """
+  expected = """
+    Time,Stage (m),Remark,flow,note
+    03:00,1.5,,6.565,
+    03:15,1.800,"At the bank, rising",8.238,
+    03:30,2.45,"Said ""high\""",22.53,
+    03:45,3.1,Peak,47.66,
+
+    """
+  expect_flows(
+    report_file("thin-floods.csv"),
+    logged.replace("\n", "\r\n"),
+    printed(expected),
+    "--break 1.8",
+  )
+}
+
+test "a level that's blank or isn't a number gets a note, and no flow" with scenarios {
+  logged = "time,level\n09:00,0.81\n09:15,\n\n09:30,NaN\n09:45,fault\n10:00,0.84\n"
+  expected = """
+    time,level,flow,note
+    09:00,0.81,2.870,
+    09:15,,,no level
+    09:30,NaN,,no level
+    09:45,fault,,no level
+    10:00,0.84,3.025,
+
+    """
+  expect_flows(without_floods(), logged, printed(expected))
+}
+
+test "the record may be standard input" with scenarios {
+  with_tool(() => {
+    write_file("river.csv", without_floods())
+    expect run_command("river.csv --zero 0.2 --levels -", input: "level\n1.25\n0.5\n")
+      == printed("level,flow,note\n1.25,5.198,\n0.5,0.9194,\n")
+    expect run_command("river.csv --zero 0.2 --levels -", input: "level\n1,25\n")
+      == refused(2, "standard input: line 2: the row has the wrong number of cells")
+  })
+}
+
+test "a record that can't be read is refused, with its name and any bad line" with scenarios {
+  (logged, problem) = each(
+    ("time,temperature\n09:00,7.5\n", "the header needs exactly one column named level or stage"),
+    (
+      "time,level\n09:00,0.81\n09:15,0,82\n09:30,0.84\n",
+      "line 3: the row has the wrong number of cells",
+    ),
+    ("time,level\n09:00,0.81\n09:15,\"0.82\n09:30,0.84\n", "a quote isn't closed, on line 3"),
+  )
+  expect_flows(without_floods(), logged, refused(2, "logger.csv: {problem}"))
+}
+
+test "a missing record is refused, unless the gaugings are refused first" with scenarios {
+  with_tool(() => {
+    expect run_command("square.csv --zero 1 --levels x")
+      == refused(2, "\"x\": no such file or folder")
+    expect run_command("square.csv --zero 2 --levels x") == run_command("square.csv --zero 2")
+  })
+}
+
+test "--levels can't go with the lookup table's options, or share standard input" with scenarios {
+  with_tool(() => {
+    for option in ["--from 2", "--to 3", "--step 0.1"] {
+      expect run_command("square.csv --zero 1 --levels - {option}", input: "level\n2\n")
+        == refused(2, "--levels can't be used with --from, --to or --step (see --help)")
+    }
+
+    expect run_command("- --zero 1 --levels -", input: square)
+      == refused(2, "FILE and --levels can't both be - (see --help)")
+  })
+}
+
+test "a record gets the flows and marks of the report's lookup table" with scenarios {
+  (river, options) = each(
+    ("flood-flow-tripled", "--zero 0.2"),
+    ("two-droughts", "--zero 0.2"),
+    ("wrong-zero", "--zero 0.18"),
+    ("given-joined", "--zero 0.2 --break 0.7 --break 1.8"),
+    ("thin-ends", "--zero 0.2 --break 0.45 --break 2"),
+  )
+  with_tool(() => {
+    write_file("river.csv", report_file("{river}.csv"))
+    output = run_command("river.csv {options} --from 0 --to 6 --step 0.02").stdout
+    lookup = table_in(output, "Lookup table")
+    logged = lookup.map(row => "{row[0]}\n").join("")
+    expected = lookup.map(row => "{row[0]},{row[1]},{row.get(2) else ""}\n").join("")
+    expect lookup.size == 301
+    expect run_command("river.csv {options} --levels -", input: "level\n" + logged)
+      == printed("level,flow,note\n" + expected)
   })
 }
 
