@@ -25,7 +25,7 @@ claim before io.write_stdout(output) {
     and ((last Lookup.of(curve, _) returned table
         and identical(curve, rated.curve)
         and output == report(rated, table).bytes)
-      or (last Record.parse returned logged and output == logged.with_flows(rated.curve).bytes))
+      or (last Record.parse returned logged and output == logged.with_flows(rated.curve)))
 }
 
 // The rating is of all the gaugings that were read, with the same level at which flow stops.
@@ -44,7 +44,7 @@ data Options {
   from: F64?,         // the lookup table's first level
   to: F64?,           // the lookup table's highest level
   step: Step?,        // the height between the lookup table's rows
-  // a CSV record of levels, or -, to print with its flows in place of the report
+  // a CSV record of levels to print with its flows, in place of the report
   levels: cli.FileOrDash?,
 }
   where breaks.all(level => level > zero), "--break has to be above --zero",
@@ -65,14 +65,14 @@ Options is cli.Cli {
 
 type Failure { exit_code: u8, message: Text }
 
-fn read_text(file: cli.FileOrDash) -> Text {
-  bytes = io.reader_or_stdin(file.path()).read_all() catch e {
+fn read_bytes(file: cli.FileOrDash) -> List<u8> {
+  io.reader_or_stdin(file.path()).read_all() catch e {
     fail Failure { exit_code: 2, message: "{e}" }
   }
-
-  // Only numbers and column names matter, so remarks may be in an older encoding.
-  bytes.utf8_lossy()
 }
+
+// Only the gaugings' numbers and column names matter, so remarks may be in an older encoding.
+fn read_text(file: cli.FileOrDash) -> Text { read_bytes(file).utf8_lossy() }
 
 fn rate(text: Str, zero_level: F64, given: [F64] = []) -> Rating {
   Rating.of(gaugings.parse(text, zero_level), zero_level, given) catch e {
@@ -92,8 +92,8 @@ fn rate(text: Str, zero_level: F64, given: [F64] = []) -> Rating {
 }
 
 fn read_record(file: cli.FileOrDash) -> Record {
-  text = read_text(file)
-  Record.parse(text) catch e {
+  contents = read_bytes(file)
+  Record.parse(contents) catch e {
     problem: Text = match e {
       csv.ParseError(bad) => "{bad}"
       NoLevelColumn(_) => "the header needs exactly one column named level or stage"

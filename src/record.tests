@@ -7,7 +7,9 @@ fn square() -> Curve {
   Curve.through(nodes, 0.0) else panic("it rises")
 }
 
-fn rated(text: Str) -> Text { Record.parse(text).with_flows(square()) }
+fn rated(text: Str) -> Text {
+  Record.parse(text).with_flows(square()).into_text() else panic("UTF-8 stays UTF-8")
+}
 
 fn added_to(level_cell: Str) -> Text { flow_and_note(level_cell, square()).join(",") }
 
@@ -32,7 +34,7 @@ test added_to {
 }
 
 test "the level's column is named as it may be for gaugings" {
-  title = each("level", " Stage ", "Stage height (m)", "LEVEL_mAOD")
+  title = each("level", " Stage ", "Stage height (m)", "LEVEL_mAOD", "level\u{a0}m")
   expect rated("level error,{title}\n1,2") == "level error,{title},flow,note\n1,2,4.000,\n"
 }
 
@@ -45,6 +47,18 @@ test "a header alone is a record" { expect rated("level") == "level,flow,note\n"
 
 test "the record's own flows and notes are kept" {
   expect rated("flow,level,note,,\n7,2,x,,") == "flow,level,note,,,flow,note\n7,2,x,,,4.000,\n"
+}
+
+test "a byte-order mark is dropped from the start of the file, and is just text elsewhere" {
+  expect rated("\u{feff}\"time\",level\n\u{feff}time,level\n")
+    == "time,level,flow,note\n\u{feff}time,level,,no level\n"
+}
+
+test "a cell keeps its bytes, whatever their encoding" (bytes: List<u8>) {
+  // The comma needs quotes, and the word keeps the title from naming a second level column.
+  cell = concat(["\"remark,", bytes.replace("\"", "\"\""), "\""])
+  expect Record.parse(concat([cell, ",level\n", cell, ",2\n"])).with_flows(square())
+    == concat([cell, ",level,flow,note\n", cell, ",2,4.000,\n"])
 }
 
 test "only empty lines are skipped, and not rows of blank cells" {
@@ -66,7 +80,22 @@ fn quoted_if_needed(cell: Str) -> Text {
 }
 
 fn draw_cell(edit rng: random.Rng) -> Text {
-  pieces = [",", "\"", "\n", "\r", "\r\n", " ", "\t", "=", "'", "\\.", "007", "°C", "水"]
+  pieces = [
+    ",",
+    "\"",
+    "\n",
+    "\r",
+    "\r\n",
+    " ",
+    "\t",
+    "=",
+    "'",
+    "\\.",
+    "007",
+    "°C",
+    "水",
+    "x\u{feff}",
+  ]
   List.filled_by(rng.between(0, 3), _ => pieces[rng.below(pieces.size)]).join("")
 }
 
