@@ -36,6 +36,9 @@ claim before Rating.of(rated, zero_level, _) {
     and contents == text
 }
 
+// The record is all that was read from its file.
+claim before Record.parse(parsed) { last read_bytes returned contents and parsed == contents }
+
 // Fits a segmented rating curve to a CSV file of river levels and flows. FILE may be -.
 data Options {
   file: cli.FileOrDash,
@@ -116,6 +119,8 @@ fn run(options: Options) {
     identical(zero_level, options.zero) and identical(given, options.breaks[..])
   }
 
+  // With --levels, it's the record that's printed, and otherwise it's the report.
+  claim if options.levels is none { Record.parse never called } else { Lookup.of never called }
   claim if succeeds { io.write_stdout returned _ }
 
   rating = rate(read_text(options.file), options.zero, options.breaks)
