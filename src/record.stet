@@ -37,6 +37,7 @@ pub fn Record.parse(contents: [u8]) -> Record {
   level_column = gaugings.level_column(titles) else fail NoLevelColumn {}
   spec table = csv.table_of(csv.without_bom(text, true), ',')
   while reader.next() {
+    // What's been kept is the start of the table, and what's left to read is the rest.
     invariant rows.size < table.size and csv.has_same_cells([header] + rows, table[..rows.size + 1])
     invariant table[rows.size + 1..] == csv.table_of(reader.remaining(), ',')
 
