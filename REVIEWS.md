@@ -51,3 +51,49 @@ README.md or NOTES.md names all of these but the first.
 - **A bad gauging in a wide gap can pass.** One that was 25% low, at the break between two bunches, went unlisted in 111 of 200 rivers.
 - **Four noisy floods can lose their break,** as in 34 of 200 rivers where they scattered by 10%.
 - **Many strays are slow.** 10,000 gaugings with 100 strays took 102 s. A thousand with 22 took about 1 s.
+
+## 2027-01-07, second review, of commit c5556b8
+The code is the same as in the review above, so its bugs stand. I looked where it didn't, in over 20,000 runs, and saw no panic or hang. I tried mistyped levels, files of 5 to 14 gaugings, narrow ranges, rivers with no bad gauging and up to five breaks, gaps between the gauged levels, backwater with a stray, and strays between given breakpoints. I also tried the lookup table's options, and running the program through a link, with a hostile Python environment and without main.foreign.
+
+These held up:
+- On 1,000 rivers, changing the units changed no stray or flow, and deleting the listed strays changed no equation. Giving the found breaks with `--break` was never refused.
+- Rating again with the level from `Check --zero` gave fewer breaks in 478 of 480 rivers. "Likely between" held the true break in 472 of 474.
+- One stray made no break in 1,500 single curves that were small or had several gaugings at each level.
+- 2,000 gaugings with a smooth bend, a wrong `--zero` or a shifted bed took under 6 s.
+
+### Bugs, worst first
+**5. In a short or narrow set of gaugings, one mistyped level is used, and flows far beyond the real range lose their mark.**
+
+    printf '%s\n' 0.9,4.47 0.91,4.62 0.92,4.42 0.93,4.39 0.94,4.87 0.99,4.91 1.0,5.6 1.01,5.6 \
+      1.02,5.41 1.07,5.59 1.13,7.15 11.8,7.98 | tmp/main - --zero 0.2 --from 1 --to 5 --step 2
+
+- Right: line 12, where 1.18 was typed as 11.8, is a stray. The other eleven give 36.29 at level 3, marked `EXTRAPOLATED`, and about 320 at 11.8, which is 40 times that row's flow. README.md says that a bad flood gauging "is listed, and leaves the curve as it was".
+- Seen: no stray, a measured range up to 11.8, an exponent of 0.18 in place of 1.53, and 6.435 at level 3 with no mark. The true flow there is 51. The segment is called `weak`.
+- Such a slip can also get the file refused with `flow doesn't rise with the level in these gaugings`, which names no line and is untrue of the rest. That happens with `11.2,6.96 1.33,9.91 1.33,8.87 1.45,12.3 1.82,17.9`.
+- With 5% scatter and levels from 0.9 to 1.3, the slip went unlisted or the file was refused in 93 of 300 rivers with 8 gaugings, 21 with 10 and 2 with 12. With 5 gaugings from 0.5 to 2, it was 174 of 300. With 12 to 30 from 0.35 to 3, it was always listed.
+
+**6. Two plain breaks are both lost, though no gauging is bad.**
+
+    printf '%s\n' 0.36,0.295 0.37,0.33 0.38,0.365 0.4,0.442 0.46,0.708 0.48,0.809 0.56,1.27 \
+      0.74,2.5 0.76,2.6 0.82,2.91 0.85,3.07 0.86,3.12 0.92,3.43 1.07,4.23 \
+      2.41,21.8 2.48,23.9 2.5,24.5 2.55,26.2 2.61,28.2 3.18,53.4 3.31,60.6 | tmp/main - --zero 0.2
+
+- Right: breaks at 0.7 and 1.8, by rule 7 of NOTES.md. This is the river of examples/weir-and-flood.csv, with seven levels in each segment and no scatter but rounding. Without the true row `1.07,4.23`, both are found, each with a chance under 0.0001%. Given either with `--break`, it finds the other.
+- Seen: `No breakpoints. No split earned its place.`, and one segment that's called `fair`. Level 1.8 is rated at 14.63 in place of 8.26, with no mark.
+- With six levels in each segment and none from 1.2 to 2.3, both breaks were lost in 10 of 300 rivers with no scatter, and one in 13 more. With 2% scatter, it was 20 and 21. With ten levels in each, both were never lost.
+
+**7. Four good gaugings are listed as strays, and the low-water equation is spoiled.**
+
+    printf '%s\n' 0.379,0.364 0.388,0.393 0.419,0.513 0.494,0.877 0.565,1.34 0.566,1.37 \
+      0.597,1.52 0.635,1.74 0.764,2.62 0.885,3.38 0.909,3.39 0.939,3.51 0.958,3.62 0.984,3.77 \
+      1.11,4.4 1.154,4.69 2.393,21.0 2.483,23.8 2.531,25.6 2.659,30.1 2.76,33.3 2.988,43.1 \
+      3.013,43.4 3.415,65.8 | tmp/main - --zero 0.2
+
+- Right: no stray, and a first segment with an exponent of 1.8, as with `--break 0.7`. It's the same river, with 2% scatter. Lines 1 to 4 are within 2% of the truth, and on the same curve as lines 5 to 8. NOTES.md only lets true gaugings be set aside beyond an unproven break, and there's none there.
+- Seen: lines 1 to 4 are strays, the break is at 0.8027, and the exponent is 1.52 +/- 0.04. Level 0.4 is rated at 0.5388 in place of 0.44, marked as extrapolated.
+- It's rare: four or more good gaugings were listed in 1 of 300 such rivers.
+
+### Gaps that could hurt, for the owner to decide
+Neither README.md nor NOTES.md names these.
+- **A segment's support leaves out the doubt about its breakpoint.** With 20 gaugings up to level 1.4, five floods from 2.6 and a break at 1.8, the lower segment was `good`, which means a standard error up to 2.5%, and yet over 10% out near its top, in 53 of 300 rivers. Only "likely between" hints at it.
+- **A no-break space beside a level isn't taken as a space,** though it is in a header. Text that's pasted from a web page can have one. In a record, such a level looks like a number but gets `no level`, and in the gaugings it's refused.
