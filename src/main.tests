@@ -313,6 +313,23 @@ test "a record that can't be read is refused, with its name and any bad line" wi
   expect_flows(without_floods(), logged, refused(2, "logger.csv: {problem}"))
 }
 
+test "a record of minimums, maximums and means has no level column" with scenarios {
+  expect_flows(
+    single_curve.utf8_lossy(),
+    "date,level_min,level_max,level_mean\n2026-11-03,0.5,2.4,1.2\n",
+    refused(2, "logger.csv: the header needs exactly one column named level or stage"),
+  )
+}
+
+test "columns of minimums are ignored beside the level and the flow" with scenarios {
+  rows = single_curve.utf8_lossy().lines()[1..].map(row => row.replace(",", ",0.1,")).join("\n")
+  expect_flows(
+    "level,flow_min,flow_l_min\n" + rows,
+    "date,level,level_min,level_max\n2026-11-03,1.2,0.5,2.4\n",
+    printed("date,level,level_min,level_max,flow,note\n2026-11-03,1.2,0.5,2.4,8.089,\n"),
+  )
+}
+
 test "a missing record is refused, unless the gaugings are refused first" with scenarios {
   with_tool(() => {
     expect run_command("square.csv --zero 1 --levels x")
