@@ -179,6 +179,10 @@ test "a zero level isn't suggested if flow was measured below it, in a thin segm
   expect_report("thin-below-advice", options: "--break 0.35 --from 0.4 --to 1.2 --step 0.4")
 }
 
+test "a gauging on a found breakpoint is in all of the lower segment's support" with scenarios {
+  expect_report("gauging-on-break", options: "--break 1.8")
+}
+
 fn expect_refusal(input: Str, options: Str, message: Str) {
   with_tool(() => {
     expect run_command("- --zero 0.2 {options}", input: input) == refused(1, message)
