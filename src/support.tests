@@ -1,5 +1,8 @@
+import random
 import ./gaugings
-import ./rivers
+import ./join { level_count }
+import ./regression { Regression }
+import ./rivers { QuickRegression }
 
 test "one segment's figures are those of a textbook regression" {
   // The logarithms are x = 0, 1, 2 and y = 0, 1.3, 2, so the residuals are -0.1, 0.2 and -0.1.
@@ -56,4 +59,50 @@ test "a segment counts the gaugings up to and including its breakpoint, as that'
   [breakpoint] = rating.curve.breakpoints() else panic("there's one break")
   below = rating.used.count(gauging => gauging.level <= breakpoint)
   expect of_segments(rating).map(segment => segment.count) == [below, 21 - below]
+}
+
+// Works out each segment's figures from its printed range and equation, as the gauger could.
+fn expect_support_as_printed(rating: Rating) {
+  curve = rating.curve
+  var rows = List<(Size, F64, F64)>()
+  for i in 0..curve.segment_count() {
+    (from, to) = (curve.nodes[i].level, curve.nodes[i + 1].level)
+    own = rating.used.filter(each => (i == 0 or from < each.level) and each.level <= to)
+    expect level_count(rivers.points_of(own)) >= 3
+    mean_x = own.sum(each => each.point.x) / F64(own.size)
+    rows.push(
+      (
+        own.size,
+        own.sum(each => (each.flow / curve.read(each.level).flow).ln().powi(2)),
+        own.sum(each => (each.point.x - mean_x).powi(2)),
+      )
+    )
+  }
+
+  overall = max(rows.sum(row => row.1) / F64(rows.sum(row => row.0 - 2)), 1e-4)
+  for i, segment in of_segments(rating) {
+    (count, error, xx) = rows[i]
+    own = error / F64(count - 2)
+    expect segment.count == count and segment.scatter.is_near(own.sqrt(), 1e-9)
+    expect segment.exponent_error.is_near((max(own, overall) / xx).sqrt(), 1e-9)
+  }
+}
+
+// A knot is often within rounding of one of the gaugings that crowd around the bend.
+test "a segment's figures are all those of the gaugings in its printed range"
+    with Regression = QuickRegression {} {
+  seed = each(0..100)
+  var rng = random.new(seed)
+  river = each(rivers.flood, rivers.weir_and_flood)
+  crowd = rivers.River { ..river, low: 1.78, high: 1.82 }.gauge(20, 0.003, seed)
+  expect_support_as_printed(Rating.of(river.gauge(30, 0.005 * rng.float(), seed) + crowd, 0.2))
+}
+
+// Rounding the knot to 1.8 would leave the top segment too few gaugings to show any scatter.
+test "a breakpoint isn't rounded past half of a short segment's gaugings" {
+  river = rivers.River { ..rivers.flood, changes: [rivers.Change { level: 1.7996, exponent: 3.2 }] }
+  top = [1.7998, 1.8, 3.0, 4.0].map(level => river.gauging(1, level, river.flow(level)))
+  rating = Rating.of(rivers.River { ..river, high: 1.7 }.gauge(20, 0.0, 1) + top, river.zero)
+  expect rating.breaks.size == 1
+  expect_support_as_printed(rating)
 }
