@@ -36,7 +36,7 @@
 - A rating whose coefficient doesn't fit in a float is refused.
 - Support is good with 8 gaugings, scatter up to 10% and a standard error in flow up to 2.5%. It's fair with 5, 20% and 5%, and otherwise weak. A thin segment is always weak, its scatter divides by one less than its count, and its gaugings have no part in the other rows.
 - "Likely between" gives the gauged levels on either side of all the places that fit within two standard errors of the best.
-- A gauging that's exactly on a breakpoint counts toward the segment below.
+- A gauging that's exactly on a breakpoint, as that's printed, counts toward all the support figures of the segment below. A found breakpoint is never rounded so far that a segment keeps under three levels.
 - By default the lookup table covers the measured range in round steps, so its first and last rows are usually extrapolated. It has at most a million rows.
 - An equation has six significant digits, or more where it takes more to meet its neighbors.
 - The report's flows have four significant digits, or more where it takes more to show the rise or the whole units. At or below the level at which flow stops, the flow is 0, and is marked as extrapolated.

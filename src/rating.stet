@@ -344,7 +344,9 @@ fn nodes_through(used: [Gauging], knots: [F64], given: [F64], zero_level: F64) -
     }
 
     tolerance = min(knot - edges[i], edges[i + 2] - knot) / 1000.0
-    levels.push(tidy_level(knot, tolerance, given, zero_level))
+    beside =
+      used.filter(each => (i == 0 or levels[i] < each.level) and each.point.x <= edges[i + 2])
+    levels.push(tidy_level(knot, tolerance, beside, given, zero_level))
   }
 
   if plateau.first_knot(points, joined, knots_at(given, zero_level)) is some(i) {
@@ -397,7 +399,8 @@ fn curve_through(nodes: [Node], zero_level: F64) -> Curve {
 }
 
 // The curve bends at the very level that's printed, so this picks a short one that's near the knot.
-fn tidy_level(knot: F64, tolerance: F64, given: [F64], zero_level: F64) -> F64 {
+// That may take it past some of the gaugings `beside` it, but each side has to keep enough.
+fn tidy_level(knot: F64, tolerance: F64, beside: [Gauging], given: [F64], zero_level: F64) -> F64 {
   claim is_rounded_from(result, knot, tolerance, zero_level)
 
   if given.first_where(level => (level - zero_level).ln() == knot) is some(exact) { return exact }
@@ -405,8 +408,16 @@ fn tidy_level(knot: F64, tolerance: F64, given: [F64], zero_level: F64) -> F64 {
   level = zero_level + knot.exp()
   for places in 0..=15 {
     rounded = level.round_to(places)
-    if (rounded - zero_level).ln().is_near(knot, tolerance) { return rounded }
+    if (rounded - zero_level).ln().is_near(knot, tolerance) and leaves_enough(beside, rounded) {
+      return rounded
+    }
   }
 
   level
+}
+
+fn leaves_enough(gaugings: [Gauging], breakpoint: F64) -> Bool {
+  below = gaugings.partition_point(gauging => gauging.level <= breakpoint)
+  points = points_of(gaugings)
+  min(level_count(points[..below]), level_count(points[below..])) >= least_levels
 }

@@ -174,7 +174,7 @@ fn segment_support(rating: Rating) -> Text {
 fn thin_support(rating: Rating, segment: Size) -> List<Text> {
   [
     "{segment + 1}",
-    "{support.gauging_count(rating, segment)}",
+    "{support.points_in(rating, segment).size}",
     support.thin_scatter(rating, segment).map(scatter => percent(scatter)) else "-",
     rating.curve.line(segment).slope.to_fixed(2),
     "-",

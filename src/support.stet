@@ -28,8 +28,7 @@ pub fn Support.grade(self) -> Grade? {
 // Leaves out the thin segments, whose gaugings have no part in these figures.
 pub fn of_segments(rating: Rating) -> List<Support> {
   curve = rating.curve
-  points = rating.points()
-  groups = List.filled_by(curve.segment_count(), i => copy between(points, rating.knots(), i, i))
+  groups = List.filled_by(curve.segment_count(), i => points_in(rating, i))
   errors = List.filled_by(groups.size, i => error_about(curve.line(i), groups[i]))
   segments = List.filled_by(groups.size, i => i).filter(i => not rating.is_thin(i))
   overall = variance(segments.sum(i => errors[i]), segments.sum(i => groups[i].size - 2))
@@ -47,7 +46,7 @@ pub fn of_segments(rating: Rating) -> List<Support> {
     )
 
     Support {
-      count: gauging_count(rating, i),
+      count: groups[i].size,
       scatter: own.sqrt(),
       exponent_error: (assumed / sums.xx).sqrt(),
       flow_error: (assumed * leverage).sqrt(),
@@ -57,7 +56,7 @@ pub fn of_segments(rating: Rating) -> List<Support> {
 
 // Only a thin segment's exponent is fitted to its gaugings, so two are enough to show scatter.
 pub fn thin_scatter(rating: Rating, segment: Size) -> F64? {
-  own = copy between(rating.points(), rating.knots(), segment, segment)
+  own = points_in(rating, segment)
   if own.size < 2 { return none }
   (error_about(rating.curve.line(segment), own) / F64(own.size - 1)).sqrt()
 }
@@ -67,9 +66,11 @@ fn error_about(line: Line, points: [Point]) -> F64 {
 }
 
 // This goes by the breakpoints as they're printed, since rounding can take one past a gauging.
-pub fn gauging_count(rating: Rating, segment: Size) -> Size {
+pub fn points_in(rating: Rating, segment: Size) -> List<Point> {
   breakpoints = rating.curve.breakpoints()
-  rating.used.count(gauging => breakpoints.count(level => level < gauging.level) == segment)
+  rating.used
+    .filter(gauging => breakpoints.count(level => level < gauging.level) == segment)
+    .map(gauging => gauging.point)
 }
 
 // Returns the two gauged levels between which this breakpoint very likely lies.
