@@ -281,6 +281,14 @@ test "a record's flows follow given breakpoints, and its cells keep their text" 
   )
 }
 
+test "both breaks are found when there's a gap below the floods" with scenarios {
+  expect_flows(
+    report_file("gap-below-floods.csv"),
+    "level\n0.58\n1\n2\n3\n",
+    printed("level,flow,note\n0.58,1.401,\n1,3.856,\n2,11.77,\n3,44.26,\n"),
+  )
+}
+
 test "a level that's blank or isn't a number gets a note, and no flow" with scenarios {
   logged = "time,level\n09:00,0.81\n09:15,\n\n09:30,NaN\n09:45,fault\n10:00,0.84\n"
   expected = """
