@@ -1,5 +1,7 @@
 // Whether scatter fakes a break is a matter of chance, so these tests use fixed seeds.
-import ./rivers { River, points_of }
+import random
+import ./regression { Regression }
+import ./rivers { QuickRegression, River, points_of }
 
 fn knots_found(points: [Point]) -> List<F64> {
   find(points.sorted_by(point => point.x)).map(found => found.knot)
@@ -51,6 +53,53 @@ test "a bend that only the highest gauging shows is no break" {
 test "a spare knot doesn't take a real break with it" {
   river = each(rivers.weir_and_flood, rivers.compound)
   expect has_breaks_of(river, points_of(river.gauge(200, 0.01, each(0..20))), 0.05)
+}
+
+// Gauges five to eight levels in each segment, wherever they fall in a part of it.
+fn gauge_with_gaps(river: River, scatter: F64, edit rng: random.Rng) -> List<Point> {
+  edges = [river.low] + river.changes.map(change => change.level) + [river.high]
+  var points = List<Point>()
+  for i in 1..edges.size {
+    whole = River { ..river, low: edges[i - 1], high: edges[i] }
+    start = 0.5 * rng.float()
+    gauged = River { ..river, low: whole.level_at(start), high: whole.level_at(start + 0.5) }
+    count = rng.between(5, 8)
+    points.append(points_of(gauged.gauge_on_visits(count, count, scatter, edit rng)))
+  }
+
+  points.sorted_by(point => point.x)
+}
+
+// Returns how many records prove all of the river's breaks to a judge who's told where to look, and
+// the seeds of those among them in which the search misses one.
+fn shown_and_missed(river: River, scatter: F64) -> (Int, List<Int>) {
+  var shown = 0, missed = List<Int>()
+  for seed in 0..300 {
+    var rng = random.new(seed)
+    points = gauge_with_gaps(river, scatter, edit rng)
+    knots = settle(points, river.knots())
+    if List
+        .filled_by(knots.size, i => judge(points, knots, [], i).chance)
+        .any(each => each > 0.01) {
+      continue
+    }
+
+    shown += 1
+    if find(points).size < knots.size { missed.push(seed) }
+  }
+
+  (shown, missed)
+}
+
+test "breaks that pass the test are found, wherever the gaps in the gaugings are"
+    with Regression = QuickRegression {} {
+  set_time_limit(120s)
+  expect shown_and_missed(rivers.weir_and_flood, 0.0) == (293, [])
+  expect shown_and_missed(rivers.weir_and_flood, 0.02) == (234, [])
+  expect shown_and_missed(rivers.compound, 0.0) == (300, [])
+
+  // In this one, a knot settles a little way from its best place, where it just fails, at 1.2%.
+  expect shown_and_missed(rivers.compound, 0.02) == (263, [156])
 }
 
 test "there's no break beside a stretch where flow doesn't rise, if it rises again above" {
