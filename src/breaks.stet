@@ -4,7 +4,7 @@ import ./chance { Chance, chance_of_gain, in_any_of, nearly_significant, signifi
 import ./fit { Point }
 import ./join { Joined, between }
 import ./plateau { least_exponent }
-import ./search { least_segment_levels, settle, split_recursively }
+import ./search { least_segment_levels, settle, split_recursively, fuller_proposals }
 
 // `chance` is how likely scatter alone is to give such a bend, once the gauging that does most for
 // it has been left out. It's none for a break that was given, which isn't tested.
@@ -86,14 +86,37 @@ spec fn is_trial_of(
 // it.
 type Verdict { chance: Chance, gain: F64, knots_without: List<F64>, trial: ProofOnly<Trial?> }
 
+// Judges the knots that splitting proposes, and then any others that might show more breaks.
+pub fn find(points: [Point], given: [F64] = []) -> List<Break> {
+  claim if succeeds { are_earned(result, points, given) }
+
+  var found = keep_earned(points, split_recursively(points, given), given)
+  loop {
+    invariant are_earned(found, points, given)
+
+    found = find_more(points, found.map(each => each.knot), given) else return found
+  }
+}
+
+fn find_more(points: [Point], knots: [F64], given: [F64]) -> List<Break>? {
+  claim if succeeds and result is some(more) { are_earned(more, points, given) }
+
+  for proposed in fuller_proposals(points, knots, given) {
+    more = keep_earned(points, proposed, given)
+    if more.size > knots.size { return more }
+  }
+
+  none
+}
+
 // Of the knots that don't earn their place, drops the one that will be missed least, until there
 // are none. They go one at a time because a real break fails too while a spare knot could replace
 // it. Flow has to rise on both sides of a break, except where it stops rising for good or beside a
 // given knot. Those gaugings are refused later, and dropping the break would hide the reason.
-pub fn find(points: [Point], given: [F64] = []) -> List<Break> {
+fn keep_earned(points: [Point], proposed: [F64], given: [F64]) -> List<Break> {
   claim if succeeds { are_earned(result, points, given) }
 
-  var knots = split_recursively(points, given)
+  var knots = copy proposed
   loop {
     knots = settle(points, knots, given)
     joined = Joined.fit(points, knots)

@@ -1,7 +1,7 @@
 // Proposes knots. It tries every place, so it works from running sums and doesn't call Python.
 // What it proposes still has to be judged. Points are always in order of x. A list of knots
 // includes the `given` ones, which are those of the gauger's own breakpoints.
-import ./chance { chance_of_gain, variance }
+import ./chance { chance_of_gain, in_any_of, variance }
 import ./fit { Point }
 import ./join { Joined, between, level_count, pulls_from_above }
 import ./sums { Sums }
@@ -44,6 +44,88 @@ fn split(points: [Point], from_below: Sums, from_above: Sums, patience: Int) -> 
   below = split(between(points, knots, 0, 0), from_below, Sums {}, patience_left)
   above = split(between(points, knots, 1, 1), Sums {}, from_above, patience_left)
   if is_promising or below.size + above.size > 0 { below + knots + above } else { [] }
+}
+
+// Knots for separate lines, and the total error of those lines.
+type Partition { knots: List<F64>, error: F64 }
+
+// In a zigzag, this many breaks can all be lost together.
+const most_missed = 3
+
+// Where a river has several breaks, the one bend that fits best may be at none of them, and then no
+// split of either side finds them. So this places all of a stretch's knots at once. Returns the
+// lists with more knots than `found` that are worth judging.
+pub fn fuller_proposals(points: [Point], found: [F64], given: [F64]) -> List<List<F64>> {
+  var proposals = List<List<F64>>()
+  for i in 0..=given.size {
+    stretch = between(points, given, i, i)
+    below = found.filter(knot => i > 0 and knot <= given[i - 1])
+    above = found.filter(knot => i < given.size and knot >= given[i])
+    own = found[below.size..found.size - above.size]
+    error = segment_sums(stretch, own).sum(sums => sums.error())
+    for partition in partitions(stretch, own.size + most_missed) {
+      added = partition.knots.size - own.size
+      if added < 1 { continue }
+      freedom = stretch.size - 2 * (partition.knots.size + 1)
+      gain = (error - partition.error) / F64(added)
+      chance = chance_of_gain(gain, variance(partition.error, freedom), freedom)
+      if in_any_of(stretch.size, chance) <= worth_trying {
+        proposals.push(below + partition.knots + above)
+      }
+    }
+  }
+
+  proposals
+}
+
+// A long record is only cut at about this many of its levels, since the knots are settled later.
+const most_cuts = 40
+
+// Some neighboring levels, of which the highest is at `top`.
+type Block { sums: Sums, level_count: Size, top: F64 }
+
+fn Block.of(levels: [[Point]]) -> Block {
+  var sums = Sums {}
+  for level in levels { sums = sums.plus(Sums.of(level)) }
+  Block { sums, level_count: levels.size, top: levels[levels.size - 1][0].x }
+}
+
+// Returns the best partition with each number of knots up to `most_knots` that there's room for
+// (Bellman, 1961).
+fn partitions(points: [Point], most_knots: Size) -> List<Partition> {
+  levels = points.chunks_by(point => point.x.bits())
+  if levels.size < 2 * least_segment_levels { return [] }
+  blocks = levels.chunks(levels.size.ceil_div(most_cuts)).map(block => Block.of(block))
+
+  // `errors[start][count - 1]` is that of a line through so many blocks.
+  errors = List.filled_by(blocks.size, start => {
+    var total = Sums {}, level_total = 0
+    List.filled_by(blocks.size - start, i => {
+      total = total.plus(blocks[start + i].sums)
+      level_total += blocks[start + i].level_count
+      if level_total < least_segment_levels { F64.infinity() } else { total.error() }
+    })
+  })
+
+  // `best[last]` is for the blocks up to that one, and gains a knot in each round.
+  var best = errors[0].map(error => Partition { knots: [], error }), found = List<Partition>()
+  for _ in 0..most_knots {
+    best = List.filled_by(blocks.size, last => {
+      var cut = 0, least = F64.infinity()
+      for i in 0..last {
+        error = best[i].error + errors[i + 1][last - i - 1]
+        if error < least { (cut, least) = (i, error) }
+      }
+
+      Partition { knots: best[cut].knots + [blocks[cut].top], error: least }
+    })
+
+    whole = best[blocks.size - 1]
+    if not whole.error.is_finite() { break }
+    found.push(whole)
+  }
+
+  found
 }
 
 // Each round lowers the error, so stopping at this limit only leaves the knots a little less exact.
