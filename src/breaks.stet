@@ -8,7 +8,13 @@ import ./search { least_segment_levels, settle, split_recursively, fuller_propos
 
 // `chance` is how likely scatter alone is to give such a bend, once the gauging that does most for
 // it has been left out. It's none for a break that was given, which isn't tested.
-pub type Break { pub readonly knot: F64, pub readonly chance: Chance?, trial: ProofOnly<Trial?> }
+// `is_recovered` says that it comes from the second search, because splitting had missed a break.
+pub type Break {
+  pub readonly knot: F64,
+  pub readonly chance: Chance?,
+  pub readonly is_recovered: Bool = false,
+  trial: ProofOnly<Trial?>,
+}
   // This is written out, so that a change to `significance` can't loosen it.
   claim if @chance is some(chance) { chance <= 0.01 }
 
@@ -90,7 +96,7 @@ type Verdict { chance: Chance, gain: F64, knots_without: List<F64>, trial: Proof
 pub fn find(points: [Point], given: [F64] = []) -> List<Break> {
   claim if succeeds { are_earned(result, points, given) }
 
-  var found = keep_earned(points, split_recursively(points, given), given)
+  var found = keep_earned(points, split_recursively(points, given), given, is_recovered: false)
   loop {
     invariant are_earned(found, points, given)
 
@@ -102,7 +108,7 @@ fn find_more(points: [Point], knots: [F64], given: [F64]) -> List<Break>? {
   claim if succeeds and result is some(more) { are_earned(more, points, given) }
 
   for proposed in fuller_proposals(points, knots, given) {
-    more = keep_earned(points, proposed, given)
+    more = keep_earned(points, proposed, given, is_recovered: true)
     if more.size > knots.size { return more }
   }
 
@@ -113,7 +119,7 @@ fn find_more(points: [Point], knots: [F64], given: [F64]) -> List<Break>? {
 // are none. They go one at a time because a real break fails too while a spare knot could replace
 // it. Flow has to rise on both sides of a break, except where it stops rising for good or beside a
 // given knot. Those gaugings are refused later, and dropping the break would hide the reason.
-fn keep_earned(points: [Point], proposed: [F64], given: [F64]) -> List<Break> {
+fn keep_earned(points: [Point], proposed: [F64], given: [F64], is_recovered: Bool) -> List<Break> {
   claim if succeeds { are_earned(result, points, given) }
 
   var knots = copy proposed
@@ -137,7 +143,7 @@ fn keep_earned(points: [Point], proposed: [F64], given: [F64]) -> List<Break> {
       verdict = judge(points, knots, given, i)
       is_wanted = i >= first_flat or (may_stay(joined, given, i) and may_stay(joined, given, i + 1))
       if verdict.chance <= significance and is_wanted {
-        found.push(Break { knot, chance: verdict.chance, trial: verdict.trial })
+        found.push(Break { knot, chance: verdict.chance, is_recovered, trial: verdict.trial })
       } else {
         rejected.push(verdict)
       }

@@ -320,20 +320,23 @@ fn curve_for(used: [Gauging], found: [Break], thin: Thin, given: [F64], zero_lev
     result.lowest() == used[0].level and result.highest() == used[used.size - 1].level
   }
 
-  knots = thin.inner(found).map(each => each.knot)
-  rest = nodes_through(thin.rest(used), knots, thin.inner(given), zero_level)
+  rest = nodes_through(thin.rest(used), thin.inner(found), thin.inner(given), zero_level)
   nodes = thin.extend(rest, used, given, zero_level)
   check_rises_beside(nodes, given, thin, zero_level)
   curve_through(nodes, zero_level)
 }
 
-fn nodes_through(used: [Gauging], knots: [F64], given: [F64], zero_level: F64) -> List<Node> {
-  claim if succeeds { bends_at(result, knots, used, zero_level) }
+fn nodes_through(used: [Gauging], found: [Break], given: [F64], zero_level: F64) -> List<Node> {
+  claim if succeeds {
+    bends_at(result, found.map(each => each.knot), used, zero_level)
+  }
+
   claim if succeeds {
     result[0].level == used[0].level and result[result.size - 1].level == used[used.size - 1].level
   }
 
   points = points_of(used)
+  knots = found.map(each => each.knot)
   joined = Joined.fit(points, knots)
   edges = [points[0].x] + knots + [points[points.size - 1].x]
   var levels: List<F64> = [used[0].level]
@@ -353,8 +356,16 @@ fn nodes_through(used: [Gauging], knots: [F64], given: [F64], zero_level: F64) -
     fail StopsRising { level: levels[i + 1] }
   }
 
+  // Rounding a knot cuts its corner slightly, and fitting again mends that. The ratings that
+  // splitting finds are left alone only so that they keep their last digits (see NOTES.md).
+  fitted = if found.any(each => each.is_recovered) {
+    Joined.fit(points, knots_at(levels[1..], zero_level))
+  } else {
+    joined
+  }
+
   levels.push(used[used.size - 1].level)
-  levels.map(level => Node { level, log_flow: joined.at((level - zero_level).ln()) })
+  levels.map(level => Node { level, log_flow: fitted.at((level - zero_level).ln()) })
 }
 
 // Fails with the lowest of the given levels that has a segment beside it in which flow doesn't
@@ -378,7 +389,7 @@ fn rises(low: Node, high: Node, zero_level: F64) -> Bool {
 // it. So this looks for that bend without them.
 fn check_for_plateau(gaugings: [Gauging], zero_level: F64) {
   sifted = sift(gaugings, [])
-  _ = nodes_through(sifted.used, sifted.breaks.map(each => each.knot), [], zero_level)
+  _ = nodes_through(sifted.used, sifted.breaks, [], zero_level)
 }
 
 fn curve_through(nodes: [Node], zero_level: F64) -> Curve {

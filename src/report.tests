@@ -118,7 +118,7 @@ test "a false break from a wrong zero level gets a warning, whose level takes th
   set_time_limit(120s)
   expect faked_and_missed(rivers.plain) == (90, [35, 36])
   expect faked_and_missed(rivers.weir) == (36, [35, 36])
-  expect faked_and_missed(rivers.flood) == (68, [])
+  expect faked_and_missed(rivers.flood) == (69, [])
 }
 
 test "clear real breaks get no warning" with Regression = QuickRegression {} {
