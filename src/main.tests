@@ -131,6 +131,21 @@ test "a bad gauging beyond the others is listed as a stray, and adds no breakpoi
   )
 }
 
+test "two flows that are ten times out are both listed" with scenarios {
+  expect_report("two-slips")
+}
+
+test "two flows that are ten times out leave the example river its breaks" with scenarios {
+  file = weir_and_flood.utf8_lossy().replace(",5.753", ",57.53").replace(",13.67", ",136.7")
+  with_tool(() => {
+    output = run_command("- --zero 0.2", input: file).stdout
+    expect table_in(output, "set aside").map(row => row[0]) == ["2", "3", "32"]
+    [low, high] =
+      table_in(output, "Breakpoints").map(row => number(row[0])) else panic("there are two breaks")
+    expect low.is_near(0.7, 0.05) and high.is_near(1.8, 0.05)
+  })
+}
+
 test "a low-water break that six gaugings show is found" with scenarios {
   expect_report("real-low-water-break")
 }
