@@ -140,9 +140,9 @@ test "two flows that are ten times out leave the example river its breaks" with 
   with_tool(() => {
     output = run_command("- --zero 0.2", input: file).stdout
     expect table_in(output, "set aside").map(row => row[0]) == ["2", "3", "32"]
-    [low, high] =
-      table_in(output, "Breakpoints").map(row => number(row[0])) else panic("there are two breaks")
-    expect low.is_near(0.7, 0.05) and high.is_near(1.8, 0.05)
+    others = file.replace("1.336,57.53\n", "").replace("2.100,136.7\n", "")
+    equations = table_in(run_command("- --zero 0.2", input: others).stdout, "Equations")
+    expect table_in(output, "Equations") == equations and equations.size == 3
   })
 }
 

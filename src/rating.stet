@@ -6,6 +6,7 @@ import ./fit { Point }
 import ./gaugings { Gauging }
 import ./join { Joined, level_count }
 import ./plateau { least_exponent }
+import ./slips
 import ./strays
 import ./stretches { knots_at }
 import ./thin { Thin }
@@ -217,24 +218,30 @@ fn sift_around_thin(gaugings: [Gauging], levels: [F64], zero_level: F64) -> (Sif
   }
 }
 
-// If the highest or lowest gaugings spoil the fit, this starts again without them. They may have
-// made true gaugings look like strays, so those get another hearing.
+// Slips go first, so that they can't hide anything else. If the highest or lowest gaugings spoil
+// the fit, this starts again without them. They may have made true gaugings look like strays, so
+// those get another hearing.
 fn sift(gaugings: [Gauging], given: [F64]) -> Sifted {
   claim if succeeds { is_permutation(result.used + result.set_aside, gaugings) }
   claim if succeeds { not are_ascending(gaugings) or are_ascending(result.used) }
   claim if succeeds { are_earned(result.breaks, points_of(result.used), given) }
 
   gauged = points_of(gaugings)
-  var start = 0, end = gaugings.size
+  slipped = slips.find(gauged, given)
+  kept = gaugings.filter(gauging => not slipped.has(gauging.point))
+  var start = 0, end = kept.size
   loop {
-    (used, singles, found) = split_off_strays(gaugings[start..end], given)
+    (used, singles, found) = split_off_strays(kept[start..end], given)
     bounds = ends.find_spoilers(points_of(used), found.map(each => each.knot), given, gauged) else {
-      set_aside = gaugings[..start] + singles + gaugings[end..]
+      set_aside = kept[..start]
+        + singles
+        + kept[end..]
+        + gaugings.filter(gauging => slipped.has(gauging.point))
       return Sifted { used, set_aside, breaks: found }
     }
 
-    start = max(start, gaugings.partition_point(gauging => gauging.point.x <= bounds.below))
-    end = min(end, gaugings.partition_point(gauging => gauging.point.x < bounds.above))
+    start = max(start, kept.partition_point(gauging => gauging.point.x <= bounds.below))
+    end = min(end, kept.partition_point(gauging => gauging.point.x < bounds.above))
   }
 }
 
