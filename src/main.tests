@@ -146,6 +146,11 @@ test "two flows that are ten times out leave the example river its breaks" with 
   })
 }
 
+test "a mistyped level among a few close ones is listed, and doesn't stretch the range"
+    with scenarios {
+  expect_report("narrow-level-mistyped", options: "--from 1 --to 5 --step 2")
+}
+
 test "a low-water break that six gaugings show is found" with scenarios {
   expect_report("real-low-water-break")
 }
