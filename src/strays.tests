@@ -352,3 +352,33 @@ test "true gaugings around a very sharp bend aren't taken for slips"
   rating = rate(usual, Extreme { usual, beyond }.gauge(0.02, each(0..100)))
   expect rating.set_aside.is_empty() and rating.breaks.size == 1
 }
+
+// Draws four to twelve gaugings, over a narrow range or a wide one.
+fn gauge_briefly(seed: Int, edit rng: random.Rng) -> List<Gauging> {
+  (low, high) = each((0.9, 1.3), (0.5, 2.0), (2.2, 3.0))
+  River { ..rivers.plain, low, high }.gauge(rng.between(4, 12), 0.05, seed)
+}
+
+test "a level that's ten times out never stretches the measured range, even in a short record"
+    with Regression = QuickRegression {} {
+  seed = each(0..150)
+  var rng = random.new(seed)
+  river = rivers.plain
+  honest = gauge_briefly(seed, edit rng)
+  level = honest[0].level + rng.float() * (honest[honest.size - 1].level - honest[0].level)
+  typed = if level > 2.2 and rng.chance(0.5) { level / 10.0 } else { level * 10.0 }
+  rating = rate(river, honest + [river.gauging(99, typed, river.flow(level))])
+  expect rating.curve.nodes == rate(river, honest).curve.nodes
+  expect rating.curve.read(typed).is_extrapolated
+}
+
+test "a true lone flood or drought is used, however far it is from a short record"
+    with Regression = QuickRegression {} {
+  seed = each(0..150)
+  var rng = random.new(seed)
+  river = rivers.plain
+  honest = gauge_briefly(seed, edit rng)
+  level = if rng.chance(0.5) { 4.0 + 10.0 * rng.float() } else { 0.21 + 0.1 * rng.float() }
+  lone = river.gauging(99, level, river.flow(level))
+  expect rate(river, honest + [lone]).used.has(lone)
+}
