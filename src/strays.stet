@@ -11,7 +11,7 @@ import ./stretches
 // Those include the `given` knots.
 pub fn find_one(points: [Point], knots: [F64], given: [F64]) -> Size? {
   if stretches.has_short(points, given) { return none }
-  stray = try first_found(points, knots, given)
+  stray = try (first_found(points, knots, given) else mistyped_level(points, knots))
   if given.is_empty() { return stray }
 
   // In a stretch with no room for a knot, the curve tilts to meet a stray, which makes a true point
@@ -55,6 +55,30 @@ fn first_found(points: [Point], knots: [F64], given: [F64]) -> Size? {
   for suspect in suspects(points, proposed) + loneliest_and_ends {
     revealed = knots_of(points[..suspect] + points[suspect + 1..], given)
     if revealed.size > knots.size and is_stray(points, suspect, revealed, given) { return suspect }
+  }
+
+  none
+}
+
+// A mistyped level lies far beyond the others, where a short or narrow record says too little about
+// the curve to prove it a stray. But its flow has stayed behind, as no true flood's or drought's
+// does: it's this many times short of their curve, and rises less steeply than a river's.
+const mistyped_factor = 2.0
+const mistyped_exponent = 0.5
+
+fn mistyped_level(points: [Point], knots: [F64]) -> Size? {
+  for (index, outward) in [(points.size - 1, 1.0), (0, -1.0)] {
+    point = points[index]
+    others = points.filter(other => other.x != point.x)
+    if level_count(others) < least_other_levels { continue }
+    joined = Joined.fit(others, knots)
+    edge = others[min(index, others.size - 1)].x
+    expected = outward * (joined.at(point.x) - joined.at(edge))
+    actual = outward * (point.y - joined.at(edge))
+    if min(expected, expected - actual) >= mistyped_factor.ln()
+        and actual < mistyped_exponent * (point.x - edge).abs() {
+      return index
+    }
   }
 
   none
