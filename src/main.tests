@@ -151,6 +151,11 @@ test "a mistyped level among a few close ones is listed, and doesn't stretch the
   expect_report("narrow-level-mistyped", options: "--from 1 --to 5 --step 2")
 }
 
+test "a stray that's entered twice, once rounded, is listed twice and makes no break"
+    with scenarios {
+  expect_report("stray-rounded-twice")
+}
+
 test "a low-water break that six gaugings show is found" with scenarios {
   expect_report("real-low-water-break")
 }
