@@ -126,6 +126,60 @@ test "a stray that's entered twice puts no break in a single curve" {
   expect rating.set_aside.map(stray => stray.level) == [0.295]
 }
 
+// Returns two to twelve rows at the stray's level, whose flows differ by rounding or by a few
+// percent.
+fn entered_again(river: River, stray: Gauging, edit rng: random.Rng) -> List<Gauging> {
+  spread = if rng.chance(0.7) { 0.001 } else { 0.03 }
+  List.filled_by(
+    [2, 2, 3, 5, 12][rng.below(5)],
+    _ => river.gauging(99, stray.level, stray.flow * (spread * rng.normal()).exp()),
+  )
+}
+
+test "bad rows at one level, however many and however far off, give no river more breaks than it has"
+    with Regression = QuickRegression {} {
+  set_time_limit(120s)
+  seed = each(0..400)
+  var rng = random.new(seed)
+  Record { river, honest, stray } = draw_record(seed)
+  rows = entered_again(river, stray, edit rng)
+  expect Rating.of(honest + rows, river.zero).breaks.size <= river.changes.size
+}
+
+test "rows at one level that are out by a factor of 2 to 20 are all listed, and no others are"
+    with Regression = QuickRegression {} {
+  set_time_limit(120s)
+  seed = each(0..50)
+  var rng = random.new(seed)
+  river = each(rivers.plain, rivers.weir, rivers.flood, rivers.weir_and_flood)
+  honest = river.gauge(rng.between(20, 40), 0.03 * rng.float(), seed)
+  level = if rng.chance(0.3) {
+    honest[rng.below(honest.size)].level
+  } else {
+    river.level_at(1.6 * rng.float() - 0.3)
+  }
+
+  factor = (2.0 * 10.0.pow(rng.float())).powi(if rng.chance(0.5) { 1 } else { -1 })
+  rows = entered_again(river, river.gauging(99, level, river.flow(level) * factor), edit rng)
+  expect Rating.of(honest + rows, river.zero).used == Rating.of(honest, river.zero).used
+}
+
+test "four flood levels that are each gauged several times keep their break, and are all used"
+    with Regression = QuickRegression {} {
+  set_time_limit(120s)
+  seed = each(0..100)
+  var rng = random.new(seed)
+  river = rivers.flood
+  floods = River { ..river, low: 1.9, high: 5.0 }.gauge(4, 0.0, seed).flat_map(
+    exact => List.filled_by(
+      rng.between(1, 4),
+      _ => river.gauging(1, exact.level, exact.flow * (0.02 * rng.normal()).exp()),
+    )
+  )
+  rating = Rating.of(River { ..river, high: 1.75 }.gauge(20, 0.02, seed) + floods, river.zero)
+  expect rating.breaks.size == 1 and rating.set_aside.is_empty()
+}
+
 test "flows that are rounded to the same few values put no break in a single curve" {
   low = "0.26,0.01\n".repeat(6) + "0.27,0.02\n".repeat(2) + "0.28,0.02\n".repeat(4)
   levels = List.filled_by(60, i => (0.2 + 0.09 * 1.06.powi(i)).round_to(2))
