@@ -4,7 +4,7 @@
 - Should every rating be fitted again at its breakpoints as they're printed? Rounding a found breakpoint moves the flows near it by a few hundredths of a percent. The case of the two lost breaks needs the better figure, 3.856 and not 3.855, and the older cases need their digits as they were. So today only a rating whose breaks the splitting missed is fitted again. Doing it always would be simpler, and would change the last digits of those older answers.
 
 ## Rules that must always hold
-1. One stray measurement never creates a breakpoint, wherever it lies, however often it's entered and however many real breaks the river has. One more gauging may tip a bend that the others already nearly prove, but can't make one that they don't show.
+1. One stray measurement never creates a breakpoint, wherever it lies, however often it's entered and however many real breaks the river has. Nor do any number of bad rows at one level. One more level may tip a bend that the others already nearly prove, but can't make one that they don't show.
 2. Data that follows a single curve gets no breakpoint but those that are given.
 3. Flow rises with the water.
 4. Flow doesn't jump at a join.

@@ -2,9 +2,9 @@
 // `given` knots are among those of every curve, and each has points at two levels on either side.
 import ./chance { Chance, chance_of_gain, in_any_of, nearly_significant, significance, variance }
 import ./fit { Point }
-import ./join { Joined, between }
+import ./join { Joined, between, heavy_levels }
 import ./plateau { least_exponent }
-import ./search { least_segment_levels, settle, split_recursively, fuller_proposals }
+import ./search { join_quickly, least_segment_levels, settle, split_recursively, fuller_proposals }
 
 // `chance` is how likely scatter alone is to give such a bend, once the gauging that does most for
 // it has been left out. It's none for a break that was given, which isn't tested.
@@ -142,7 +142,9 @@ fn keep_earned(points: [Point], proposed: [F64], given: [F64], is_recovered: Boo
 
       verdict = judge(points, knots, given, i)
       is_wanted = i >= first_flat or (may_stay(joined, given, i) and may_stay(joined, given, i + 1))
-      if verdict.chance <= significance and is_wanted {
+      if verdict.chance <= significance
+          and is_wanted
+          and not rests_on_a_level(points, knots, given, i) {
         found.push(Break { knot, chance: verdict.chance, is_recovered, trial: verdict.trial })
       } else {
         rejected.push(verdict)
@@ -193,6 +195,24 @@ fn judge(points: [Point], knots: [F64], given: [F64], index: Size) -> Verdict {
   spec trial = Trial { points, knots, given, index, bent, rival, chance }
   knots_without = knots[..first] + rival.knots + knots[last..]
   Verdict { chance, gain: rival.error - bent.error, knots_without, trial: proof_only(trial) }
+}
+
+// Rows at one level may all be one stray, and leaving out one of them leaves the rest to speak for
+// it. So if the level is heavy, the other levels have to nearly prove the break.
+fn rests_on_a_level(points: [Point], knots: [F64], given: [F64], index: Size) -> Bool {
+  first = max(index - 1, 0)
+  last = min(index + 2, knots.size)
+  nearby = between(points, knots, first, last)
+  neighbors = knots[first..index] + knots[index + 1..last]
+  beside = between(points, knots, index, index + 1)
+  heavy_levels(beside, [knots[index]]).any(level => {
+    others = nearby.filter(point => point.x != beside[level.start].x)
+    bent = join_quickly(others, knots[first..last])
+    gain = join_quickly(others, settle(others, neighbors, given)).error - bent.error
+    freedom = others.size - bent.parameter_count()
+    chance = chance_of_gain(gain, variance(bent.error, freedom), freedom)
+    in_any_of(others.size, chance) > nearly_significant
+  })
 }
 
 // A stray in the shortest segment spoils the fit of all its points, so any of them may look worst.

@@ -91,7 +91,7 @@ fn Rest.of(take middle: List<Point>, given: [F64]) -> Rest {
     stray = strays.find_one(points, knots, given)
       else return Rest { joined: Joined.fit(points, knots), points, given }
 
-    _ = points.remove(stray)
+    points.remove_range(stray.start, stray.end)
   }
 }
 

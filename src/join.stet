@@ -89,6 +89,30 @@ pub fn isolated(points: [Point], knots: [F64]) -> List<Int> {
     .sorted_by(i => -leverages[i])
 }
 
+// Returns the levels that have several points, which together pull as hard as one that lies apart.
+pub fn heavy_levels(points: [Point], knots: [F64]) -> List<Span> {
+  var heavy = List<Span>()
+  for segment in 0..=knots.size {
+    own = between(points, knots, segment, segment)
+    sums = Sums.of(own)
+    for level in own.chunks_by(point => point.x.bits()) {
+      leverage = F64(level.size) * sums.leverage(level[0].x)
+      if level.size > 1 and leverage > most_usual_leverage {
+        heavy.push(Span.at_level(points, level[0].x))
+      }
+    }
+  }
+
+  heavy
+}
+
+// The indexes of some neighboring points, from `start` up to but not including `end`.
+pub data Span { start: Size, end: Size }
+
+pub fn Span.at_level(points: [Point], x: F64) -> Span {
+  Span { start: points.partition_point(point => point.x < x), end: count_up_to(points, x) }
+}
+
 pub fn level_count(points: [Point]) -> Size { points.chunks_by(point => point.x.bits()).size }
 
 fn count_up_to(points: [Point], x: F64) -> Size { points.partition_point(point => point.x <= x) }

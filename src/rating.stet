@@ -265,7 +265,8 @@ fn split_off_strays(
     found = breaks.find(points, given)
     stray = strays.find_one(points, found.map(each => each.knot), given)
       else return (used, set_aside, found)
-    set_aside.push(used.remove(stray))
+    set_aside.extend(used[stray.start..stray.end])
+    used.remove_range(stray.start, stray.end)
   }
 }
 

@@ -160,7 +160,7 @@ pub fn settle(points: [Point], start: [F64], given: [F64] = []) -> List<F64> {
 // Returns the lowest and highest knots that fit two segments' points about as well as `knot` does,
 // which is to within two standard errors. These may leave a side too short to be a segment.
 pub fn plausible_knots(points: [Point], knot: F64) -> (F64, F64) {
-  error = Joined.of(segment_sums(points, [knot]), [knot]).error
+  error = join_quickly(points, [knot]).error
   most_error = error + 4.0 * variance(error, points.size - 4)
   var low = knot, high = knot
   for candidate in candidates(points, Sums {}, Sums {}, 2) {
@@ -183,7 +183,12 @@ pub fn own_levels(points: [Point], knots: [F64], index: Size) -> (Size, Size) {
   )
 }
 
-pub fn segment_sums(points: [Point], knots: [F64]) -> List<Sums> {
+// Like `Joined.fit`, but without Python.
+pub fn join_quickly(points: [Point], knots: [F64]) -> Joined {
+  Joined.of(segment_sums(points, knots), knots)
+}
+
+fn segment_sums(points: [Point], knots: [F64]) -> List<Sums> {
   List.filled_by(knots.size + 1, segment => Sums.of(between(points, knots, segment, segment)))
 }
 

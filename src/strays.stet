@@ -3,14 +3,91 @@
 import ./breaks { suspect_count }
 import ./chance { Chance, chance_of_gain, in_any_of, significance, variance }
 import ./fit { Point }
-import ./join { Joined, isolated, level_count }
-import ./search { least_segment_levels, split_recursively }
+import ./join { Joined, Span, heavy_levels, isolated, level_count }
+import ./search { join_quickly, least_segment_levels, settle, split_recursively }
 import ./stretches
 
-// Returns the index of one stray, given the knots of the breaks that were found with it left in.
-// Those include the `given` knots.
-pub fn find_one(points: [Point], knots: [F64], given: [F64]) -> Size? {
+// Returns one stray, given the knots of the breaks that were found with it left in. Those include
+// the `given` knots. It has several rows if it was entered again with nearly the same flow.
+pub fn find_one(points: [Point], knots: [F64], given: [F64]) -> Span? {
   if stretches.has_short(points, given) { return none }
+
+  single = find_row(points, knots, given)
+
+  // A level that isn't heavy can't make another look like a stray, so it can wait its turn.
+  var levels = heavy_levels(points, knots)
+  if single is none {
+    for index in suspects(points, knots) {
+      level = Span.at_level(points, points[index].x)
+      if level.end - level.start > 1 { levels.push_unique(level) }
+    }
+  }
+
+  for level in levels {
+    if stray_at(points, level, knots, given, single) is some(row) {
+      return with_copies(points, row, knots)
+    }
+  }
+
+  with_copies(points, try single, knots)
+}
+
+// Rows at one level vouch for each other, so the worst of them is judged as if it were alone there.
+// A stray elsewhere can make it look bad, so it also has to spoil the fit more than `rival` does.
+fn stray_at(points: [Point], level: Span, knots: [F64], given: [F64], rival: Size?) -> Size? {
+  (below, rows, above) =
+    (points[..level.start], points[level.start..level.end], points[level.end..])
+  others = below + above
+  if level_count(others) < least_other_levels { return none }
+  if not may_vouch(rows, others, knots, given) { return none }
+  is_heavy = heavy_levels(points, knots).has(level)
+  theirs = Joined.fit(others, if is_heavy { knots_of(others, given) } else { copy knots })
+  worst = try rows.find_max_by(row => (row.y - theirs.at(row.x)).abs())
+  alone = below + [rows[worst]] + above
+  is_off = is_stray(alone, level.start, theirs.knots, given)
+    and (spoils_fit(alone, knots, theirs) or is_stray(alone, level.start, knots, given))
+  if not is_off { return none }
+  if rival is some(row)
+      and alone.find(points[row]) is some(index)
+      and fit_without(alone, index, given).error < theirs.error {
+    return none
+  }
+
+  level.start + worst
+}
+
+// The bar is low on purpose, since the curves below are only rough.
+const worth_judging = 0.5
+
+// Finding the others' breaks is slow, so this first asks whether two rows are off the curve with
+// the knots so far, or the one with all that splitting proposes. One alone is for `find_row`.
+fn may_vouch(rows: [Point], others: [Point], knots: [F64], given: [F64]) -> Bool {
+  [copy knots, split_recursively(others, given)].any(start => {
+    rough = join_quickly(others, settle(others, start, given))
+    chances = rows.map(row => in_any_of(others.size, Miss.of(row, others, rough).chance()))
+    chances.count(chance => chance <= worth_judging) >= 2
+  })
+}
+
+// A row is a copy of a stray if it differs by at most this share of the stray's miss.
+const most_copy_share = 0.5
+
+fn with_copies(points: [Point], index: Size, knots: [F64]) -> Span {
+  // Each search for a stray sets something aside, so the searching ends.
+  claim if succeeds { result.start <= index < result.end <= points.size }
+
+  stray = points[index]
+  level = Span.at_level(points, stray.x)
+  if level.end - level.start == 1 { return Span { start: index, end: index + 1 } }
+  joined = Joined.fit(points[..level.start] + points[level.end..], knots)
+  reach = most_copy_share * (stray.y - joined.at(stray.x)).abs()
+  var start = index, end = index + 1
+  while start > level.start and points[start - 1].y.is_near(stray.y, reach) { start -= 1 }
+  while end < level.end and points[end].y.is_near(stray.y, reach) { end += 1 }
+  Span { start, end }
+}
+
+fn find_row(points: [Point], knots: [F64], given: [F64]) -> Size? {
   stray = try (first_found(points, knots, given) else mistyped_level(points, knots))
   if given.is_empty() { return stray }
 

@@ -3,9 +3,8 @@
 import ./chance { chance_of_gain, nearly_significant, variance }
 import ./fit { Point }
 import ./gaugings { Gauging }
-import ./join { Joined }
 import ./rating { Rating }
-import ./search { segment_sums, settle }
+import ./search { join_quickly, settle }
 import ./stretches { knots_at }
 
 // Returns the level at which flow would have to stop for the fewest breakpoints to fit about as
@@ -21,7 +20,7 @@ pub fn rival_level(rating: Rating) -> F64? {
   thin = rating.thin
   used = thin.rest(rating.used)
   knots = thin.inner(rating.breaks).map(each => each.knot)
-  own = Joined.of(segment_sums(used.map(gauging => gauging.point), knots), knots)
+  own = join_quickly(used.map(gauging => gauging.point), knots)
   freedom = used.size - own.parameter_count()
   given = thin.inner(rating.given).map(level => level - used[0].level)
   var heights = thin.inner(rating.curve.breakpoints()).map(level => level - used[0].level)
@@ -81,7 +80,7 @@ fn Rival.at(used: [Gauging], heights: [F64], given: [F64], log_depth: F64) -> Ri
   points =
     used.map(gauging => Point { ..gauging.point, x: (gauging.level - used[0].level + depth).ln() })
   knots = settle(points, knots_at(heights, -depth), knots_at(given, -depth))
-  error = Joined.of(segment_sums(points, knots), knots).error
+  error = join_quickly(points, knots).error
   Rival {
     log_depth,
     heights: List.filled_by(knots.size, i => if given.has(heights[i]) {
