@@ -199,6 +199,10 @@ test "setting a stray aside can leave a stretch thin" with scenarios {
   expect_report("thin-after-stray", options: "--break 1.8 --from 1.4 --to 3.4 --step 0.4")
 }
 
+test "a bad gauging at each end leaves both thin, and each is listed" with scenarios {
+  expect_report("two-ends-thinned", options: "--break 0.5 --break 1.8")
+}
+
 test "a zero level isn't suggested if flow was measured below it, in a thin segment"
     with scenarios {
   expect_report("thin-below-advice", options: "--break 0.35 --from 0.4 --to 1.2 --step 0.4")
