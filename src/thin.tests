@@ -105,3 +105,43 @@ test "the true gauging beside a stray isn't listed in its place" {
   gaugings = usual.gauge(40, 0.02, 1) + [few[0], few[1], stray, few[3]]
   expect Rating.of(gaugings, river.zero, [1.4]).set_aside == [stray]
 }
+
+// Returns gaugings at four or five levels, of which one is out by a factor of 1.15 to 10.
+fn gauge_with_stray(beyond: River, edit rng: random.Rng) -> List<Gauging> {
+  var few = beyond.gauge([4, 4, 4, 5][rng.below(4)], 0.02, rng.below(1_000_000))
+  spoiled = few.remove(rng.below(few.size))
+  log_error = 1.15.ln() * (10.0.ln() / 1.15.ln()).pow(rng.float())
+  factor = (if rng.chance(0.5) { log_error } else { -log_error }).exp()
+  few + [river.gauging(99, spoiled.level, spoiled.flow * factor)]
+}
+
+fn expect_same_flows(rating: Rating, without: Rating, levels: [F64]) {
+  for level in levels {
+    expect rating.curve.log_flow(level).is_near(without.curve.log_flow(level), 1e-12)
+  }
+}
+
+test "with a bad gauging at each end, a thin segment changes no flow beyond its breakpoint"
+    with Regression = QuickRegression {} {
+  set_time_limit(120s)
+  var rng = random.new(each(0..200))
+  low = gauge_with_stray(drought, edit rng)
+  high = gauge_with_stray(flood, edit rng)
+  middle = River { ..usual, high: 0.2 }.gauge(15, 0.02, rng.below(1_000_000))
+    + River { ..usual, low: 0.2 }.gauge(5, 0.02, rng.below(1_000_000))
+  rating = Rating.of(low + middle + high, river.zero, [-0.25, 0.2, 1.4])
+  without_low = Rating.of(middle + high, river.zero, [0.2, 1.4])
+  without_high = Rating.of(low + middle, river.zero, [-0.25, 0.2])
+  if rating.thin.low > 0 {
+    expect_same_flows(rating, without_low, [-0.2, 1.0, 2.0, 4.0])
+  }
+
+  if rating.thin.high > 0 {
+    expect_same_flows(rating, without_high, [-0.42, -0.3, -0.2, 1.0])
+  }
+
+  // Nor do the two hide each other, if each is found by itself.
+  if without_low.thin.high > 0 and without_high.thin.low > 0 {
+    expect rating.thin.low > 0 and rating.thin.high > 0
+  }
+}
