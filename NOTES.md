@@ -31,7 +31,7 @@
 - With `--break`, flow also "stops rising" if it does so without the given breakpoints, or if the top segment starts at one, isn't thin and has an exponent below 0.01.
 - The warning about `--zero` tries levels from about a ten-thousandth of the measured range below the lowest gauging that's used to about a hundred times that range. It gives the best level for the fewest breakpoints that fit about as well. A gauged level's trailing zeros don't count as decimal places. The level is rounded down if the nearest wouldn't be below those gaugings. If it would equal `--zero`, it gets more decimal places until it differs. Only found breakpoints may be dropped or moved, and thin segments aren't fitted. The warning is left out if its level, as rounded, isn't below a thin segment's gaugings.
 - Given breakpoints divide the gaugings into stretches, whose levels are counted without their strays. A found breakpoint needs four levels on either side, up to its neighbors, and has to beat the curve that has the given ones.
-- The highest or lowest stretch makes a thin segment if it has one to three levels. The rest is rated as if that stretch and its breakpoint weren't there. If strays leave a stretch thin, they stay listed, and the rest's strays get another hearing. No more single strays are looked for in it once it's down to three levels.
+- The highest or lowest stretch makes a thin segment if it has one to three levels. The rest is rated as if that stretch and its breakpoint weren't there. If strays leave a stretch thin, they stay listed, and the rest's strays get another hearing. If they leave both ends thin, each end's are those that are found without the other. No more single strays are looked for in it once it's down to three levels.
 - There are "too few gaugings beside" a given level if none that's used is strictly beyond an outermost one, if a stretch between two has under four levels, or if no stretch has four. A refusal names the lowest given level that's concerned.
 - A rating whose coefficient doesn't fit in a float is refused.
 - Support is good with 8 gaugings, scatter up to 10% and a standard error in flow up to 2.5%. It's fair with 5, 20% and 5%, and otherwise weak. A thin segment is always weak, its scatter divides by one less than its count, and its gaugings have no part in the other rows.

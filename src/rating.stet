@@ -6,6 +6,7 @@ import ./fit { Point }
 import ./gaugings { Gauging }
 import ./join { Joined, level_count }
 import ./plateau { least_exponent }
+import ./search { least_segment_levels }
 import ./slips
 import ./strays
 import ./stretches { knots_at }
@@ -188,7 +189,8 @@ fn points_of(gaugings: [Gauging]) -> List<Point> { gaugings.map(gauging => gaugi
 type Sifted { used: List<Gauging>, set_aside: List<Gauging>, breaks: List<Break> }
 
 // Sifts the gaugings as if the thin stretches weren't there. If strays leave another stretch thin,
-// those in it stay listed, and the rest is sifted afresh without it.
+// those in it stay listed, and the rest is sifted afresh without it. If that leaves the other end
+// thin too, the first is sifted again without that, so neither has a say in the other's strays.
 fn sift_around_thin(gaugings: [Gauging], levels: [F64], zero_level: F64) -> (Sifted, Thin) {
   claim if succeeds { is_permutation(result.0.used + result.0.set_aside, gaugings) }
   claim if succeeds { not are_ascending(gaugings) or are_ascending(result.0.used) }
@@ -197,7 +199,7 @@ fn sift_around_thin(gaugings: [Gauging], levels: [F64], zero_level: F64) -> (Sif
   }
 
   given = knots_at(levels, zero_level)
-  var listed = List<Gauging>()
+  var listed = low_strays_alone(gaugings, given), both_had_a_say = false
   loop {
     kept = gaugings.filter(gauging => not listed.has(gauging))
     thin = Thin.of(points_of(kept), given)
@@ -214,8 +216,27 @@ fn sift_around_thin(gaugings: [Gauging], levels: [F64], zero_level: F64) -> (Sif
       return (Sifted { used, set_aside, breaks: low + rest.breaks + high }, thin)
     }
 
-    listed.append(rest.set_aside.filter(stray => thinned.covers(stray.point, given)))
+    if both_had_a_say { listed.clear() }
+    both_had_a_say = thin == Thin { low: 0, high: 0 }
+    settled = if both_had_a_say and thinned.low > 0 { Thin { ..thinned, high: 0 } } else { thinned }
+    listed.append(rest.set_aside.filter(stray => settled.covers(stray.point, given)))
   }
+}
+
+// Strays in two short end stretches can hide each other. So this sifts without the highest stretch,
+// and returns the lowest one's strays if they leave it thin.
+fn low_strays_alone(gaugings: [Gauging], given: [F64]) -> List<Gauging> {
+  if given.size < 2 { return [] }
+  counts = stretches.level_counts(points_of(gaugings), given)
+  are_short = [counts[0], counts[given.size]].all(
+    count => least_segment_levels <= count < 2 * least_segment_levels
+  )
+  if not are_short { return [] }
+
+  top = given.size - 1
+  sifted = sift(gaugings.filter(gauging => gauging.point.x <= given[top]), given[..top])
+  if Thin.of(points_of(sifted.used), given[..top]).low == 0 { return [] }
+  sifted.set_aside.filter(stray => stray.point.x <= given[0])
 }
 
 // Slips go first, so that they can't hide anything else. If the highest or lowest gaugings spoil
