@@ -30,3 +30,10 @@ test "$(grep -c 'flow = ' out)" = 3
 test "$(grep -cE '^(2|5\.197) +given +not tested$' out)" = 2
 grep -E '^3 +2 .* - +weak$' out
 grep -A2 '^1 stray set aside' out | grep '^3001 '
+
+# A thousand of those gaugings, with every tenth flow ten times out, are all sorted out together.
+awk -F, 'NR % 5 == 2 { n++; printf "%s,%.7f\n", $1, $2 * (n % 10 == 5 ? (n % 20 == 5 ? 10 : 0.1) : 1) }' \
+  river.csv > slips.csv
+"$PROGRAM" slips.csv --zero 0 > out
+test "$(grep -c 'flow = ' out)" = 2
+grep -A101 '^100 strays set aside' out | awk 'NR > 2 && $1 % 10 != 5 { bad = 1 } END { exit bad || NR != 102 }'
