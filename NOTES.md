@@ -10,7 +10,7 @@
 4. Flow doesn't jump at a join.
 5. Any value beyond the measured range is plainly marked as extrapolated.
 6. No line from Python is used unless its coefficients are finite and its residuals sum to zero, within rounding.
-7. A real break that several gaugings show is still found. Where one of just four can't be told from a stray, rule 1 wins.
+7. A real break that several gaugings show is still found. Where one of just four can't be told from a stray, or the break rests on the rows at one level, rule 1 wins.
 8. Flood or drought gaugings that are too few for a segment don't spoil the rating at the well-gauged levels.
 9. The warning about `--zero` changes no number in the report.
 10. Every level that's given with `--break` is a breakpoint of the printed rating, exactly, or the run is refused. It's never tested, moved or dropped, and rules 1, 3 and 4 still hold.
@@ -22,7 +22,9 @@
 - A stray is set aside and listed, and doesn't count toward the measured range. A few true flood or drought gaugings beyond an unproven break may be set aside this way, and the report then says to gauge there again.
 - The gaugings at the two or three highest or lowest levels, or several at just one, lie "clearly off" the rest's curve when one is far enough to be a stray, and scatter alone would put each of the others as far at most 5% of the time. If they spoil the fit to the rest, the rating is just what it would be without them in the file.
 - If they spoil nothing, a segment that has only two or three flood or drought levels of its own borrows the rest from across the real break. A borrowed gauging isn't a stray if it follows the curve on its own side. Nothing is borrowed across a given breakpoint.
+- Slips that are found together never leave a stretch under three levels, or a file with no given breakpoint under four.
 - The others "nearly prove" a bend when scatter alone would fake it in them at most 5% of the time. A gauging that lies apart and makes any other break is a stray.
+- When a stray is listed, so is any row at its level that's nearer to it than half its distance from the curve.
 - A gauging with no flow, or at or below the level at which flow stops, has no logarithm. The file is refused, with that line's number.
 - A rating needs gaugings at three different levels, and a breakpoint needs eight. Setting a stray aside needs other gaugings at four levels, however many there are at each.
 - Gaugings' errors are taken to be independent, and at least 1%. So a bend of less than about 1% isn't a break.

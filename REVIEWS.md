@@ -1,4 +1,5 @@
 # Reviews
+Of the bugs below, 3 and 7 are still open. The others are mended, within the limits that README.md gives.
 
 ## 2027-01-07, of commit a1de1a3
 I ran about 30,000 files of invented gaugings, with ties, repeats, zero to three bad gaugings and given breakpoints, and none panicked or hung. On 400, `--levels` gave back every row and cell, with the flows of the printed equations. Shuffling or doubling their gaugings changed no equation, and moving the datum changed neither the count of breaks nor the strays. I also tried odd quotes, line ends, encodings, numbers and headers, files cut short, links, pipes, the program's own output, a full disk and the options' edges. 351,000 rows took 0.35 s.
