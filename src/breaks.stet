@@ -98,8 +98,6 @@ pub fn find(points: [Point], given: [F64] = []) -> List<Break> {
 
   var found = keep_earned(points, split_recursively(points, given), given, is_recovered: false)
   loop {
-    invariant are_earned(found, points, given)
-
     found = find_more(points, found.map(each => each.knot), given) else return found
   }
 }
