@@ -284,7 +284,8 @@ fn split_off_strays(
 
     points = points_of(used)
     found = breaks.find(points, given)
-    stray = strays.find_one(points, found.map(each => each.knot), given)
+    knots = found.map(each => each.knot)
+    stray = (strays.find_one(points, knots, given) else strays.find_mistyped(points, knots, given))
       else return (used, set_aside, found)
     set_aside.extend(used[stray.start..stray.end])
     used.remove_range(stray.start, stray.end)

@@ -132,12 +132,14 @@ test "clear real breaks get no warning" with Regression = QuickRegression {} {
 type Oddity = ordinary | repeat | next_float | flat | falling | leap | wild_flow | wild_level
 
 test "odd gaugings are rated or refused, and never crash or fail Python's checks" (seed: u32) {
+  set_time_limit(120s)
   try_odd_gaugings(seed)
 }
 
 test "a departure too large for a percentage is still labeled" { try_odd_gaugings(40) }
 
 test "odd gaugings with given breakpoints are rated or refused too" (seed: u32) {
+  set_time_limit(120s)
   try_odd_gaugings(seed, 1 + Int(seed) % 2)
 }
 

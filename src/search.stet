@@ -59,23 +59,37 @@ pub fn fuller_proposals(points: [Point], found: [F64], given: [F64]) -> List<Lis
   var proposals = List<List<F64>>()
   for i in 0..=given.size {
     stretch = between(points, given, i, i)
-    below = found.filter(knot => i > 0 and knot <= given[i - 1])
-    above = found.filter(knot => i < given.size and knot >= given[i])
+    below = found.first_items(found.count(knot => i > 0 and knot <= given[i - 1]))
+    above = found.last_items(found.count(knot => i < given.size and knot >= given[i]))
     own = found[below.size..found.size - above.size]
     error = segment_sums(stretch, own).sum(sums => sums.error())
     for partition in partitions(stretch, own.size + most_missed) {
       added = partition.knots.size - own.size
-      if added < 1 { continue }
-      freedom = stretch.size - 2 * (partition.knots.size + 1)
-      gain = (error - partition.error) / F64(added)
-      chance = chance_of_gain(gain, variance(partition.error, freedom), freedom)
-      if in_any_of(stretch.size, chance) <= worth_trying {
-        proposals.push(below + partition.knots + above)
-      }
+      if not is_worth_adding(stretch.size, own.size, added, error, partition.error) { continue }
+
+      // Separate lines can jump to meet strays, so the gain has to outlast joining them.
+      knots = settle(points, below + partition.knots + above, given)
+      (before, after) = (join_quickly(points, found).error, join_quickly(points, knots).error)
+      if is_worth_adding(points.size, found.size, added, before, after) { proposals.push(knots) }
     }
   }
 
   proposals
+}
+
+// Asks whether each of the added knots does its share, in cutting the error from `before` to
+// `after`.
+fn is_worth_adding(
+  point_count: Size,
+  knot_count: Size,
+  added: Int,
+  before: F64,
+  after: F64,
+) -> Bool {
+  if added < 1 { return false }
+  freedom = point_count - 2 * (knot_count + added + 1)
+  chance = chance_of_gain((before - after) / F64(added), variance(after, freedom), freedom)
+  in_any_of(point_count, chance) <= worth_trying
 }
 
 // A long record is only cut at about this many of its levels, since the knots are settled later.

@@ -88,7 +88,7 @@ fn with_copies(points: [Point], index: Size, knots: [F64]) -> Span {
 }
 
 fn find_row(points: [Point], knots: [F64], given: [F64]) -> Size? {
-  stray = try (first_found(points, knots, given) else mistyped_level(points, knots))
+  stray = try first_found(points, knots, given)
   if given.is_empty() { return stray }
 
   // In a stretch with no room for a knot, the curve tilts to meet a stray, which makes a true point
@@ -143,7 +143,8 @@ fn first_found(points: [Point], knots: [F64], given: [F64]) -> Size? {
 const mistyped_factor = 2.0
 const mistyped_exponent = 0.5
 
-fn mistyped_level(points: [Point], knots: [F64]) -> Size? {
+pub fn find_mistyped(points: [Point], knots: [F64], given: [F64]) -> Span? {
+  if stretches.has_short(points, given) { return none }
   for (index, outward) in [(points.size - 1, 1.0), (0, -1.0)] {
     point = points[index]
     others = points.filter(other => other.x != point.x)
@@ -154,7 +155,7 @@ fn mistyped_level(points: [Point], knots: [F64]) -> Size? {
     actual = outward * (point.y - joined.at(edge))
     if min(expected, expected - actual) >= mistyped_factor.ln()
         and actual < mistyped_exponent * (point.x - edge).abs() {
-      return index
+      return with_copies(points, index, knots)
     }
   }
 
