@@ -1,8 +1,5 @@
 # Notes
 
-## Open questions
-- Should every rating be fitted again at its breakpoints as they're printed? Rounding a found breakpoint moves the flows near it by a few hundredths of a percent. The case of the two lost breaks needs the better figure, 3.856 and not 3.855, and the older cases need their digits as they were. So today only a rating whose breaks the splitting missed is fitted again. Doing it always would be simpler, and would change the last digits of those older answers.
-
 ## Rules that must always hold
 1. One stray measurement never creates a breakpoint, wherever it lies, however often it's entered and however many real breaks the river has. Nor do any number of bad rows at one level. One more level may tip a bend that the others already nearly prove, but can't make one that they don't show.
 2. Data that follows a single curve gets no breakpoint but those that are given.
@@ -35,6 +32,7 @@
 - Given breakpoints divide the gaugings into stretches, whose levels are counted without their strays. A found breakpoint needs four levels on either side, up to its neighbors, and has to beat the curve that has the given ones.
 - The highest or lowest stretch makes a thin segment if it has one to three levels. The rest is rated as if that stretch and its breakpoint weren't there. If strays leave a stretch thin, they stay listed, and the rest's strays get another hearing. If they leave both ends thin, each end's are those that are found without the other. No more single strays are looked for in it once it's down to three levels.
 - There are "too few gaugings beside" a given level if none that's used is strictly beyond an outermost one, if a stretch between two has under four levels, or if no stretch has four. A refusal names the lowest given level that's concerned.
+- Rounding a found breakpoint moves the flows near it by a few hundredths of a percent. Only a rating whose breaks the splitting missed is fitted again at its printed breakpoints, which mends that. The others aren't, because it would change the last digits of ratings that are already in use.
 - A rating whose coefficient doesn't fit in a float is refused.
 - Support is good with 8 gaugings, scatter up to 10% and a standard error in flow up to 2.5%. It's fair with 5, 20% and 5%, and otherwise weak. A thin segment is always weak, its scatter divides by one less than its count, and its gaugings have no part in the other rows.
 - "Likely between" gives the gauged levels on either side of all the places that fit within two standard errors of the best.

@@ -386,8 +386,7 @@ fn nodes_through(used: [Gauging], found: [Break], given: [F64], zero_level: F64)
     fail StopsRising { level: levels[i + 1] }
   }
 
-  // Rounding a knot cuts its corner slightly, and fitting again mends that. The ratings that
-  // splitting finds are left alone only so that they keep their last digits (see NOTES.md).
+  // NOTES.md says why only these ratings are fitted again at their printed breakpoints.
   fitted = if found.any(each => each.is_recovered) {
     Joined.fit(points, knots_at(levels[1..], zero_level))
   } else {
