@@ -119,6 +119,14 @@ fn expect_report(river: Str, zero_level: F64 = 0.2, options: Str = "") {
   })
 }
 
+test "levels may be below the gauge's datum" with scenarios {
+  expect_report("below-datum", -0.4, "--from -0.8 --to 1.6 --step 0.4")
+}
+
+test "a row repeats another however its numbers are written" with scenarios {
+  expect_report("repeated-rows", options: "--from 0.5 --to 2.5 --step 0.5")
+}
+
 test "a bad gauging beyond the others is listed as a stray, and adds no breakpoint" with scenarios {
   expect_report(
     each(
@@ -144,6 +152,10 @@ test "two flows that are ten times out leave the example river its breaks" with 
     equations = table_in(run_command("- --zero 0.2", input: others).stdout, "Equations")
     expect table_in(output, "Equations") == equations and equations.size == 3
   })
+}
+
+test "two slips and a smaller stray are listed together, in the file's order" with scenarios {
+  expect_report("slips-and-stray", options: "--from 0.5 --to 3.5 --step 0.5")
 }
 
 test "a mistyped level among a few close ones is listed, and doesn't stretch the range"
@@ -215,6 +227,24 @@ test "a gauging on a found breakpoint is in all of the lower segment's support" 
 fn expect_refusal(input: Str, options: Str, message: Str) {
   with_tool(() => {
     expect run_command("- --zero 0.2 {options}", input: input) == refused(1, message)
+  })
+}
+
+test "a gauging with no flow is refused, with its line" with scenarios {
+  file = "level,flow\n0.35,0.271\n0.52,1.01\n0.22,0\n0.77,2.96\n"
+  expect_refusal(file, "", "line 4: the flow has to be above zero")
+}
+
+test "four gaugings at two levels are refused" with scenarios {
+  file = "level,flow\n0.52,1.01\n0.52,1.04\n0.77,2.96\n0.77,2.88\n"
+  expect_refusal(file, "", "a rating needs gaugings at three or more different levels")
+}
+
+test "a lookup table that runs backward is a wrong option" with scenarios {
+  file = "level,flow\n0.35,0.271\n0.52,1.01\n0.77,2.96\n"
+  with_tool(() => {
+    expect run_command("- --zero 0.2 --from 3 --to 2", input: file)
+      == refused(2, "--from is above --to")
   })
 }
 
@@ -315,6 +345,52 @@ test "both breaks are found when there's a gap below the floods" with scenarios 
     report_file("gap-below-floods.csv"),
     "level\n0.58\n1\n2\n3\n",
     printed("level,flow,note\n0.58,1.401,\n1,3.856,\n2,11.77,\n3,44.26,\n"),
+  )
+}
+
+test "a record's flows are marked from just beyond each end of the measured range" with scenarios {
+  file = "level,flow\n0.35,0.271\n0.52,1.01\n0.77,2.96\n1.1,6.48\n1.64,15.7\n2.3,29.9\n"
+  logged = """
+    time,level
+    09:00,0.35
+    10:00,0.349
+    11:00,0.2
+    12:00,-9999
+    13:00,2.3
+    14:00,2.301
+    15:00,4
+
+    """
+  expected = """
+    time,level,flow,note
+    09:00,0.35,0.2671,
+    10:00,0.349,0.2639,EXTRAPOLATED
+    11:00,0.2,0,EXTRAPOLATED
+    12:00,-9999,0,EXTRAPOLATED
+    13:00,2.3,30.12,
+    14:00,2.301,30.15,EXTRAPOLATED
+    15:00,4,87.10,EXTRAPOLATED
+
+    """
+  expect_flows(file, logged, printed(expected))
+}
+
+test "the level and the flow are picked out of a spreadsheet's other columns" with scenarios {
+  sheet = """
+    Date,Discharge (m3/s),level (m) max,Stage_m,flow area,Remark
+    2026-01-12,0.271,0.85,0.35,3,"Waded, calm"
+    2026-02-12,1.01,1.02,0.52,4,"Waded, calm"
+    2026-03-12,2.96,1.27,0.77,5,"Waded, calm"
+    2026-04-12,6.48,1.60,1.1,6,"Waded, calm"
+    2026-05-12,15.7,2.14,1.64,7,"Waded, calm"
+    2026-06-12,29.9,2.80,2.3,8,"Waded, calm"
+    ,,,,,
+
+    """
+  expect_flows(
+    sheet.replace("\n", "\r\n"),
+    "time,level\n09:00,0.6\n10:00,1.25\n",
+    printed("time,level,flow,note\n09:00,0.6,1.547,\n10:00,1.25,8.707,\n"),
   )
 }
 
