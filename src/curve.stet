@@ -1,5 +1,6 @@
 // The rating curve: straight lines from node to node on the logarithmic scales. Neighboring
 // segments share a node, so there's no way to write down a jump.
+import ./log_scale { log_depth }
 import ./regression { Line }
 
 pub data Node { level: F64, log_flow: F64 }
@@ -42,8 +43,8 @@ pub fn Curve.line(self, segment: Size) -> Line {
 }
 
 pub fn line_between(low: Node, high: Node, zero_level: F64) -> Line {
-  start = (low.level - zero_level).ln()
-  slope = (high.log_flow - low.log_flow) / ((high.level - zero_level).ln() - start)
+  start = log_depth(low.level, zero_level)
+  slope = (high.log_flow - low.log_flow) / (log_depth(high.level, zero_level) - start)
   Line { slope, intercept: low.log_flow - slope * start }
 }
 
@@ -60,4 +61,4 @@ pub fn Curve.log_flow(self, level: F64) -> F64 {
   @line(segment).at(@log_depth(level))
 }
 
-pub fn Curve.log_depth(self, level: F64) -> F64 { (level - @zero_level).ln() }
+pub fn Curve.log_depth(self, level: F64) -> F64 { log_depth(level, @zero_level) }

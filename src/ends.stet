@@ -3,7 +3,8 @@
 // stray by itself. Points are always in order of x.
 import ./chance { chance_of_gain, least_scatter, nearly_significant, significance, variance }
 import ./fit { Point }
-import ./join { Joined, level_count }
+import ./join { Joined }
+import ./log_scale { by_level, level_count }
 import ./plateau
 import ./search { least_segment_levels, own_levels, split_recursively }
 import ./strays { Miss, knots_of, least_other_levels, typical_miss }
@@ -70,7 +71,7 @@ type Cut { low: List<Point>, middle: List<Point>, high: List<Point> }
 
 // Cuts off this many levels at each end, unless that leaves too few to judge them by.
 fn Cut.of(points: [Point], low: Size, high: Size) -> Cut? {
-  levels = points.chunks_by(point => point.x.bits())
+  levels = by_level(points)
   if levels.size - low - high < least_other_levels { return none }
   start = levels[..low].sum(level => level.size)
   end = points.size - levels.last_items(high).sum(level => level.size)

@@ -1,6 +1,7 @@
 // Reads the gauger's paired measurements from CSV.
 import csv
 import ./fit { Point }
+import ./log_scale { log_depth }
 
 // `line` is where it is in the file, and `point` is the same pair on the logarithmic scales.
 pub type Gauging {
@@ -39,7 +40,7 @@ pub fn Gauging.new(line: Size, level: F64, flow: F64, zero_level: F64) -> Gaugin
   if not (flow > 0.0) { fail BadLine { line, problem: :no_flow } }
   if not (depth > 0.0) { fail BadLine { line, problem: :too_low } }
   if not depth.is_finite() { fail BadLine { line, problem: :too_high } }
-  Gauging { line, level, flow, point: Point { x: depth.ln(), y: flow.ln() } }
+  Gauging { line, level, flow, point: Point { x: log_depth(level, zero_level), y: flow.ln() } }
 }
 
 // Returns the gaugings in the file's order. Without a header, each row is a level and a flow.

@@ -3,6 +3,7 @@
 //
 // A knot is a breakpoint on the logarithmic scale. A point that's on a knot belongs below it.
 import ./fit { Fit, Point }
+import ./log_scale { by_level }
 import ./sums { Sums }
 
 // Each segment's sums include its neighbors' pulls, so their lines meet at the knots.
@@ -95,7 +96,7 @@ pub fn heavy_levels(points: [Point], knots: [F64]) -> List<Span> {
   for segment in 0..=knots.size {
     own = between(points, knots, segment, segment)
     sums = Sums.of(own)
-    for level in own.chunks_by(point => point.x.bits()) {
+    for level in by_level(own) {
       leverage = F64(level.size) * sums.leverage(level[0].x)
       if level.size > 1 and leverage > most_usual_leverage {
         heavy.push(Span.at_level(points, level[0].x))
@@ -112,8 +113,6 @@ pub data Span { start: Size, end: Size }
 pub fn Span.at_level(points: [Point], x: F64) -> Span {
   Span { start: points.partition_point(point => point.x < x), end: count_up_to(points, x) }
 }
-
-pub fn level_count(points: [Point]) -> Size { points.chunks_by(point => point.x.bits()).size }
 
 fn count_up_to(points: [Point], x: F64) -> Size { points.partition_point(point => point.x <= x) }
 

@@ -2,7 +2,8 @@
 // always in order of x.
 import ./chance { chance_of_gain, significance, variance }
 import ./fit { Point }
-import ./join { Joined, between, level_count }
+import ./join { Joined, between }
+import ./log_scale { level_count }
 import ./search { least_segment_levels, plausible_knots }
 import ./sums { Sums }
 

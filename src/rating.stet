@@ -4,12 +4,13 @@ import ./curve { Curve, Node, line_between }
 import ./ends
 import ./fit { Point }
 import ./gaugings { Gauging }
-import ./join { Joined, level_count }
+import ./join { Joined }
+import ./log_scale { knots_at, level_count, log_depth }
 import ./plateau { least_exponent }
 import ./search { least_segment_levels }
 import ./slips
 import ./strays
-import ./stretches { knots_at }
+import ./stretches
 import ./thin { Thin }
 
 // `used` is in order of level, and `breaks` has the evidence for each of the curve's breakpoints.
@@ -394,7 +395,7 @@ fn nodes_through(used: [Gauging], found: [Break], given: [F64], zero_level: F64)
   }
 
   levels.push(used[used.size - 1].level)
-  levels.map(level => Node { level, log_flow: fitted.at((level - zero_level).ln()) })
+  levels.map(level => Node { level, log_flow: fitted.at(log_depth(level, zero_level)) })
 }
 
 // Fails with the lowest of the given levels that has a segment beside it in which flow doesn't
@@ -443,12 +444,14 @@ fn curve_through(nodes: [Node], zero_level: F64) -> Curve {
 fn tidy_level(knot: F64, tolerance: F64, beside: [Gauging], given: [F64], zero_level: F64) -> F64 {
   claim is_rounded_from(result, knot, tolerance, zero_level)
 
-  if given.first_where(level => (level - zero_level).ln() == knot) is some(exact) { return exact }
+  if given.first_where(level => log_depth(level, zero_level) == knot) is some(exact) {
+    return exact
+  }
 
   level = zero_level + knot.exp()
   for places in 0..=15 {
     rounded = level.round_to(places)
-    if (rounded - zero_level).ln().is_near(knot, tolerance) and leaves_enough(beside, rounded) {
+    if log_depth(rounded, zero_level).is_near(knot, tolerance) and leaves_enough(beside, rounded) {
       return rounded
     }
   }

@@ -2,7 +2,7 @@
 import unicode
 import ./curve { Curve, Reading }
 import ./gaugings { Gauging }
-import ./join { level_count }
+import ./log_scale { level_count }
 import ./lookup { Lookup, usual_digits }
 import ./numbers { significant }
 import ./plot { plot }

@@ -3,7 +3,8 @@
 // includes the `given` ones, which are those of the gauger's own breakpoints.
 import ./chance { chance_of_gain, in_any_of, variance }
 import ./fit { Point }
-import ./join { Joined, between, level_count, pulls_from_above }
+import ./join { Joined, between, pulls_from_above }
+import ./log_scale { by_level, level_count }
 import ./sums { Sums }
 
 // A segment needs two levels for its line, one to test the line, and one that may be a stray.
@@ -107,7 +108,7 @@ fn Block.of(levels: [[Point]]) -> Block {
 // Returns the best partition with each number of knots up to `most_knots` that there's room for
 // (Bellman, 1961).
 fn partitions(points: [Point], most_knots: Size) -> List<Partition> {
-  levels = points.chunks_by(point => point.x.bits())
+  levels = by_level(points)
   if levels.size < 2 * least_segment_levels { return [] }
   blocks = levels.chunks(levels.size.ceil_div(most_cuts)).map(block => Block.of(block))
 
@@ -219,7 +220,7 @@ fn candidates(
   from_above: Sums,
   least_levels: Size,
 ) -> List<Candidate> {
-  levels = points.chunks_by(point => point.x.bits()).map(same => Sums.of(same))
+  levels = by_level(points).map(same => Sums.of(same))
   var above = List.filled(levels.size + 1, from_above)
   for i, level in reverse levels { above[i] = above[i + 1].plus(level) }
 

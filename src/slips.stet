@@ -2,7 +2,8 @@
 // makes the scatter look so large that the others pass as true, so they have to be found together.
 // Points are always in order of x.
 import ./fit { Point }
-import ./join { Joined, between, level_count }
+import ./join { Joined, between }
+import ./log_scale { by_level, level_count }
 import ./regression { Line }
 import ./strays { Miss, knots_of, least_other_levels }
 
@@ -50,7 +51,7 @@ const window_levels = 9
 // Returns the points that are near the line through their neighbors, and those that are far from
 // it. That takes no knots, which slips could hide or fake. Each level has one say in the line.
 fn split_by_neighbors(points: [Point]) -> (List<Point>, List<Point>) {
-  levels = points.chunks_by(point => point.x.bits())
+  levels = by_level(points)
   if levels.size < least_other_levels { return (copy points, []) }
   middles = levels.map(level => Point { x: level[0].x, y: median(level.map(point => point.y)) })
   var near = List<Point>(), far = List<Point>()

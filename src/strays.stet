@@ -3,7 +3,8 @@
 import ./breaks { suspect_count }
 import ./chance { Chance, chance_of_gain, in_any_of, significance, variance }
 import ./fit { Point }
-import ./join { Joined, Span, heavy_levels, isolated, level_count }
+import ./join { Joined, Span, heavy_levels, isolated }
+import ./log_scale { level_count }
 import ./search { join_quickly, least_segment_levels, settle, split_recursively }
 import ./stretches
 

@@ -1,14 +1,11 @@
 // The breakpoints that the gauger gives divide her gaugings into stretches. Points are always in
 // order of x, and so are the `given` knots.
 import ./fit { Point }
-import ./join { between, level_count }
+import ./join { between }
+import ./log_scale { knots_at, level_count }
 import ./search { least_segment_levels }
 
 pub data TooFewBeside { level: F64 }
-
-pub fn knots_at(levels: [F64], zero_level: F64) -> List<F64> {
-  levels.map(level => (level - zero_level).ln())
-}
 
 pub fn level_counts(points: [Point], given: [F64]) -> List<Size> {
   List.filled_by(given.size + 1, i => level_count(between(points, given, i, i)))

@@ -1,6 +1,6 @@
 import random
 import ./gaugings
-import ./join { level_count }
+import ./log_scale { level_count }
 import ./regression { Regression }
 import ./rivers { QuickRegression }
 

@@ -3,7 +3,8 @@
 import ./curve { Node, line_between }
 import ./fit { Point }
 import ./gaugings { Gauging }
-import ./join { between, level_count }
+import ./join { between }
+import ./log_scale { level_count, log_depth }
 import ./search { least_segment_levels }
 
 // How many of the lowest and the highest gaugings are in a thin segment.
@@ -70,12 +71,12 @@ pub fn Thin.extend(
 }
 
 fn carry_on(low: Node, high: Node, level: F64, zero_level: F64) -> Node {
-  Node { level, log_flow: line_between(low, high, zero_level).at((level - zero_level).ln()) }
+  Node { level, log_flow: line_between(low, high, zero_level).at(log_depth(level, zero_level)) }
 }
 
 // Of all the lines through `join`, follows the least-squares one to the outermost gauging.
 fn far_end(join: Node, gaugings: [Gauging], outermost: Gauging, zero_level: F64) -> Node {
-  x = (join.level - zero_level).ln()
+  x = log_depth(join.level, zero_level)
   exponent = gaugings.sum(each => (each.point.x - x) * (each.point.y - join.log_flow))
     / gaugings.sum(each => (each.point.x - x).powi(2))
   Node { level: outermost.level, log_flow: join.log_flow + exponent * (outermost.point.x - x) }

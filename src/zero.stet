@@ -3,9 +3,9 @@
 import ./chance { chance_of_gain, nearly_significant, variance }
 import ./fit { Point }
 import ./gaugings { Gauging }
+import ./log_scale { knots_at, log_depth }
 import ./rating { Rating }
 import ./search { join_quickly, settle }
-import ./stretches { knots_at }
 
 // Returns the level at which flow would have to stop for the fewest breakpoints to fit about as
 // well as the rating's own do, or none if they're all needed. Those that were given always stay,
@@ -35,7 +35,7 @@ pub fn rival_level(rating: Rating) -> F64? {
     chance = chance_of_gain(rival.error - least_error, variance(least_error, freedom), freedom)
     if not rival.error.is_finite() or chance <= nearly_significant { break }
 
-    found = used[0].level - rival.log_depth.exp()
+    found = used[0].level - rival.lowest_x.exp()
     heights = rival.heights
     least_error = min(least_error, rival.error)
   }
@@ -44,9 +44,9 @@ pub fn rival_level(rating: Rating) -> F64? {
   if level < rating.curve.lowest() { level } else { none }
 }
 
-// A curve for which the lowest gauging is at this depth. Its breakpoints are at these `heights`
-// above that gauging.
-type Rival { log_depth: F64, heights: List<F64>, error: F64 }
+// A curve for which the lowest gauging's depth has the logarithm `lowest_x`. Its breakpoints are at
+// these `heights` above that gauging.
+type Rival { lowest_x: F64, heights: List<F64>, error: F64 }
 
 // The depths that are tried go from about a ten-thousandth of the measured range to a hundred times
 // it, in steps on the logarithmic scale. The step is then halved around the best of them.
@@ -65,8 +65,8 @@ fn Rival.best(used: [Gauging], heights: [F64], given: [F64]) -> Rival {
 
   for i in 1..=halvings {
     step = first_step * 0.5.powi(i)
-    for log_depth in [best.log_depth - step, best.log_depth + step] {
-      tried = Rival.at(used, best.heights, given, log_depth)
+    for lowest_x in [best.lowest_x - step, best.lowest_x + step] {
+      tried = Rival.at(used, best.heights, given, lowest_x)
       if tried.error < best.error { best = tried }
     }
   }
@@ -75,14 +75,17 @@ fn Rival.best(used: [Gauging], heights: [F64], given: [F64]) -> Rival {
 }
 
 // The breakpoints start at `heights`, and all but the `given` ones move to where they fit best.
-fn Rival.at(used: [Gauging], heights: [F64], given: [F64], log_depth: F64) -> Rival {
-  depth = log_depth.exp()
-  points =
-    used.map(gauging => Point { ..gauging.point, x: (gauging.level - used[0].level + depth).ln() })
+fn Rival.at(used: [Gauging], heights: [F64], given: [F64], lowest_x: F64) -> Rival {
+  depth = lowest_x.exp()
+  points = used.map(gauging => Point {
+    ..gauging.point,
+    x: log_depth(gauging.level - used[0].level, -depth),
+  })
+
   knots = settle(points, knots_at(heights, -depth), knots_at(given, -depth))
   error = join_quickly(points, knots).error
   Rival {
-    log_depth,
+    lowest_x,
     heights: List.filled_by(knots.size, i => if given.has(heights[i]) {
       heights[i]
     } else {
