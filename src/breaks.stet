@@ -1,5 +1,5 @@
 // Judges which of the proposed knots earn their place. Points are always in order of x. The
-// `given` knots are among those of every curve, and each has points at two levels on either side.
+// given knots are among those of every curve, and each has points at two levels on either side.
 import ./chance { Chance, chance_of_gain, in_any_of, nearly_significant, significance, variance }
 import ./fit { Point }
 import ./join { Joined, between, heavy_levels }
@@ -26,19 +26,19 @@ pub fn Break.given(knot: F64) -> Break { Break { knot, chance: none, trial: proo
 type Trial {
   points: List<Point>,
   knots: List<F64>,
-  given: List<F64>,
+  given_knots: List<F64>,
   index: Int,
   bent: Joined,
   rival: Joined,
   chance: F64,
 }
   claim 0 <= @index < @knots.size
-  claim survives_leaving_out(@points, @knots, @given, @index, @bent, @rival, @chance)
+  claim survives_leaving_out(@points, @knots, @given_knots, @index, @bent, @rival, @chance)
 
 spec fn survives_leaving_out(
   points: [Point],
   knots: [F64],
-  given: [F64],
+  given_knots: [F64],
   index: Int,
   bent: Joined,
   rival: Joined,
@@ -50,7 +50,10 @@ spec fn survives_leaving_out(
   last = min(index + 2, knots.size)
   nearby = between(points, knots, first, last)
   bent.is_fit_of(nearby, knots[first..last])
-    and rival.is_fit_of(nearby, settle(nearby, knots[first..index] + knots[index + 1..last], given))
+    and rival.is_fit_of(
+      nearby,
+      settle(nearby, knots[first..index] + knots[index + 1..last], given_knots),
+    )
     and every point in nearby {
       Contest.of(nearby, bent, rival).chance_without(point) <= chance
     }
@@ -58,17 +61,24 @@ spec fn survives_leaving_out(
 
 // Each break was given, or was tried on these very points, at its own knot, with the others where
 // they are now.
-pub spec fn are_earned(found: [Break], points: [Point], given: [F64]) -> Bool {
+pub spec fn are_earned(found: [Break], points: [Point], given_knots: [F64]) -> Bool {
   every i in 0..found.size {
-    is_earned(found[i], points, found.map(each => each.knot), given, i)
+    is_earned(found[i], points, found.map(each => each.knot), given_knots, i)
   }
 }
 
-spec fn is_earned(found: Break, points: [Point], knots: [F64], given: [F64], index: Int) -> Bool {
+spec fn is_earned(
+  found: Break,
+  points: [Point],
+  knots: [F64],
+  given_knots: [F64],
+  index: Int,
+) -> Bool {
   if found.chance is some(chance) {
-    not given.has(found.knot) and is_trial_of(found.trial, points, knots, given, index, chance)
+    not given_knots.has(found.knot)
+      and is_trial_of(found.trial, points, knots, given_knots, index, chance)
   } else {
-    given.has(found.knot)
+    given_knots.has(found.knot)
   }
 }
 
@@ -76,14 +86,14 @@ spec fn is_trial_of(
   kept: Trial?,
   points: [Point],
   knots: [F64],
-  given: [F64],
+  given_knots: [F64],
   index: Int,
   chance: F64,
 ) -> Bool {
   kept is some(trial)
     and identical(trial.points, points)
     and identical(trial.knots, knots)
-    and identical(trial.given, given)
+    and identical(trial.given_knots, given_knots)
     and trial.index == index
     and trial.chance == chance
 }
@@ -93,20 +103,21 @@ spec fn is_trial_of(
 type Verdict { chance: Chance, gain: F64, knots_without: List<F64>, trial: ProofOnly<Trial?> }
 
 // Judges the knots that splitting proposes, and then any others that might show more breaks.
-pub fn find(points: [Point], given: [F64] = []) -> List<Break> {
-  claim if succeeds { are_earned(result, points, given) }
+pub fn find(points: [Point], given_knots: [F64] = []) -> List<Break> {
+  claim if succeeds { are_earned(result, points, given_knots) }
 
-  var found = keep_earned(points, split_recursively(points, given), given, is_recovered: false)
+  var found =
+    keep_earned(points, split_recursively(points, given_knots), given_knots, is_recovered: false)
   loop {
-    found = find_more(points, found.map(each => each.knot), given) else return found
+    found = find_more(points, found.map(each => each.knot), given_knots) else return found
   }
 }
 
-fn find_more(points: [Point], knots: [F64], given: [F64]) -> List<Break>? {
-  claim if succeeds and result is some(more) { are_earned(more, points, given) }
+fn find_more(points: [Point], knots: [F64], given_knots: [F64]) -> List<Break>? {
+  claim if succeeds and result is some(more) { are_earned(more, points, given_knots) }
 
-  for proposed in fuller_proposals(points, knots, given) {
-    more = keep_earned(points, proposed, given, is_recovered: true)
+  for proposed in fuller_proposals(points, knots, given_knots) {
+    more = keep_earned(points, proposed, given_knots, is_recovered: true)
     if more.size > knots.size { return more }
   }
 
@@ -117,32 +128,38 @@ fn find_more(points: [Point], knots: [F64], given: [F64]) -> List<Break>? {
 // are none. They go one at a time because a real break fails too while a spare knot could replace
 // it. Flow has to rise on both sides of a break, except where it stops rising for good or beside a
 // given knot. Those gaugings are refused later, and dropping the break would hide the reason.
-fn keep_earned(points: [Point], proposed: [F64], given: [F64], is_recovered: Bool) -> List<Break> {
-  claim if succeeds { are_earned(result, points, given) }
+fn keep_earned(
+  points: [Point],
+  proposed: [F64],
+  given_knots: [F64],
+  is_recovered: Bool,
+) -> List<Break> {
+  claim if succeeds { are_earned(result, points, given_knots) }
 
   var knots = copy proposed
   loop {
-    knots = settle(points, knots, given)
+    knots = settle(points, knots, given_knots)
     joined = Joined.fit(points, knots)
-    first_flat = plateau.first_knot(points, joined, given) else knots.size
+    first_flat = plateau.first_knot(points, joined, given_knots) else knots.size
     var found = List<Break>(), rejected = List<Verdict>()
     for i, knot in knots {
       invariant found.size + rejected.size == i
       invariant every j in 0..found.size { rejected.size > 0 or identical(found[j].knot, knots[j]) }
       invariant every j in 0..found.size {
-        rejected.size > 0 or is_earned(found[j], points, knots, given, j)
+        rejected.size > 0 or is_earned(found[j], points, knots, given_knots, j)
       }
 
-      if given.has(knot) {
+      if given_knots.has(knot) {
         found.push(Break.given(knot))
         continue
       }
 
-      verdict = judge(points, knots, given, i)
-      is_wanted = i >= first_flat or (may_stay(joined, given, i) and may_stay(joined, given, i + 1))
+      verdict = judge(points, knots, given_knots, i)
+      is_wanted = i >= first_flat
+        or (may_stay(joined, given_knots, i) and may_stay(joined, given_knots, i + 1))
       if verdict.chance <= significance
           and is_wanted
-          and not rests_on_a_level(points, knots, given, i) {
+          and not rests_on_a_level(points, knots, given_knots, i) {
         found.push(Break { knot, chance: verdict.chance, is_recovered, trial: verdict.trial })
       } else {
         rejected.push(verdict)
@@ -154,17 +171,17 @@ fn keep_earned(points: [Point], proposed: [F64], given: [F64], is_recovered: Boo
   }
 }
 
-fn may_stay(joined: Joined, given: [F64], segment: Size) -> Bool {
+fn may_stay(joined: Joined, given_knots: [F64], segment: Size) -> Bool {
   ends = joined.knots[max(segment - 1, 0)..min(segment + 1, joined.knots.size)]
-  joined.segments[segment].line().slope >= least_exponent or ends.any(knot => given.has(knot))
+  joined.segments[segment].line().slope >= least_exponent or ends.any(knot => given_knots.has(knot))
 }
 
 // Compares the curve with ones that lack this knot. The knot's neighbors may move to take over its
 // work, so that two knots can't both get credit for one bend. Only the segments that those
 // neighbors touch are compared.
-fn judge(points: [Point], knots: [F64], given: [F64], index: Size) -> Verdict {
+fn judge(points: [Point], knots: [F64], given_knots: [F64], index: Size) -> Verdict {
   claim if succeeds {
-    is_trial_of(result.trial, points, knots, given, index, result.chance)
+    is_trial_of(result.trial, points, knots, given_knots, index, result.chance)
   }
 
   first = max(index - 1, 0)
@@ -172,10 +189,10 @@ fn judge(points: [Point], knots: [F64], given: [F64], index: Size) -> Verdict {
   nearby = between(points, knots, first, last)
   bent = Joined.fit(nearby, knots[first..last])
   neighbors = knots[first..index] + knots[index + 1..last]
-  rival = Joined.fit(nearby, settle(nearby, neighbors, given))
+  rival = Joined.fit(nearby, settle(nearby, neighbors, given_knots))
   var chance = Contest.of(nearby, bent, rival).worst_chance(nearby)
   spec least = chance
-  prove survives_leaving_out(points, knots, given, index, bent, rival, least)
+  prove survives_leaving_out(points, knots, given_knots, index, bent, rival, least)
 
   // A stray can drag the neighbors off a real break, and any curve would beat that rival. So
   // they're also placed without each likely stray. One that lies apart can fit too well to be
@@ -185,19 +202,19 @@ fn judge(points: [Point], knots: [F64], given: [F64], index: Size) -> Verdict {
 
     if chance > significance { break }
     others = nearby[..suspect] + nearby[suspect + 1..]
-    undragged = Joined.fit(nearby, settle(others, neighbors, given))
+    undragged = Joined.fit(nearby, settle(others, neighbors, given_knots))
     chance = max(chance, Contest.of(nearby, bent, undragged).worst_chance(nearby))
   }
 
-  prove survives_leaving_out(points, knots, given, index, bent, rival, chance)
-  spec trial = Trial { points, knots, given, index, bent, rival, chance }
+  prove survives_leaving_out(points, knots, given_knots, index, bent, rival, chance)
+  spec trial = Trial { points, knots, given_knots, index, bent, rival, chance }
   knots_without = knots[..first] + rival.knots + knots[last..]
   Verdict { chance, gain: rival.error - bent.error, knots_without, trial: proof_only(trial) }
 }
 
 // Rows at one level may all be one stray, and leaving out one of them leaves the rest to speak for
 // it. So if the level is heavy, the other levels have to nearly prove the break.
-fn rests_on_a_level(points: [Point], knots: [F64], given: [F64], index: Size) -> Bool {
+fn rests_on_a_level(points: [Point], knots: [F64], given_knots: [F64], index: Size) -> Bool {
   first = max(index - 1, 0)
   last = min(index + 2, knots.size)
   nearby = between(points, knots, first, last)
@@ -206,7 +223,7 @@ fn rests_on_a_level(points: [Point], knots: [F64], given: [F64], index: Size) ->
   heavy_levels(beside, [knots[index]]).any(level => {
     others = nearby.filter(point => point.x != beside[level.start].x)
     bent = join_quickly(others, knots[first..last])
-    gain = join_quickly(others, settle(others, neighbors, given)).error - bent.error
+    gain = join_quickly(others, settle(others, neighbors, given_knots)).error - bent.error
     freedom = others.size - bent.parameter_count()
     chance = chance_of_gain(gain, variance(bent.error, freedom), freedom)
     in_any_of(others.size, chance) > nearly_significant
@@ -223,7 +240,7 @@ pub const suspect_count = least_segment_levels
 pub fn nearly_prove(
   points: [Point],
   knots: [F64],
-  given: [F64],
+  given_knots: [F64],
   fewer: [F64],
   is_wary: Bool,
 ) -> Bool {
@@ -231,8 +248,8 @@ pub fn nearly_prove(
   freedom = points.size - bent.parameter_count()
   var rivals = List<List<F64>>()
   for i, knot in knots {
-    if not given.has(knot) {
-      rivals.push(settle(points, knots[..i] + knots[i + 1..], given))
+    if not given_knots.has(knot) {
+      rivals.push(settle(points, knots[..i] + knots[i + 1..], given_knots))
     }
   }
 

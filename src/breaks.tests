@@ -70,7 +70,7 @@ fn gauge_with_gaps(river: River, scatter: F64, edit rng: random.Rng) -> List<Poi
   points.sorted_by(point => point.x)
 }
 
-// Returns how many records prove all of the river's breaks to a judge who's told where to look, and
+// Returns how many samples prove all of the river's breaks to a judge who's told where to look, and
 // the seeds of those among them in which the search misses one.
 fn shown_and_missed(river: River, scatter: F64) -> (Int, List<Int>) {
   var shown = 0, missed = List<Int>()
@@ -174,29 +174,29 @@ test "a break needs gaugings at eight levels" {
 }
 
 test "a given knot stays where it is, untested, even where there's no bend" {
-  given = [each(-1.0, 0.0, 0.5)]
-  [only] = find(points_of(rivers.plain.gauge(40, 0.02, each(0..20))), given)
+  given_knots = [each(-1.0, 0.0, 0.5)]
+  [only] = find(points_of(rivers.plain.gauge(40, 0.02, each(0..20))), given_knots)
     else panic("there's one break")
-  expect only.knot == given[0] and only.chance is none
+  expect only.knot == given_knots[0] and only.chance is none
 }
 
 test "the other breaks are still found, on either side of a given one" {
   river = rivers.compound
-  given = river.knots()[each(0..3)]
-  found = find(points_of(river.gauge(60, 0.02, each(0..10))), [given])
+  given_knot = river.knots()[each(0..3)]
+  found = find(points_of(river.gauge(60, 0.02, each(0..10))), [given_knot])
   expect found.size == 3
   for i, knot in river.knots() {
-    expect found[i].knot.is_near(knot, if knot == given { 0.0 } else { 0.15 })
-    expect (found[i].chance is none) == (knot == given)
+    expect found[i].knot.is_near(knot, if knot == given_knot { 0.0 } else { 0.15 })
+    expect (found[i].chance is none) == (knot == given_knot)
   }
 }
 
 test "a break needs four levels between it and a given one" {
   count = each(3, 4)
   points = List.filled_by(20, i => Point { x: F64(i), y: max(F64(i), 3.0 * F64(i) - 19.0) })
-  given = each(9.5 - F64(count), 9.5 + F64(count))
-  knots = find(points, [given]).map(found => found.knot)
-  expect knots.has(given) and knots.any(knot => knot.is_near(9.5, 1e-9)) == (count == 4)
+  given_knot = each(9.5 - F64(count), 9.5 + F64(count))
+  knots = find(points, [given_knot]).map(found => found.knot)
+  expect knots.has(given_knot) and knots.any(knot => knot.is_near(9.5, 1e-9)) == (count == 4)
   for segment in 0..=knots.size { expect between(points, knots, segment, segment).size >= 4 }
 }
 

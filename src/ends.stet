@@ -19,17 +19,22 @@ const most_levels = least_segment_levels - 1
 // Tries the curve without each choice of the lowest and highest levels. Of the choices that lie
 // clearly off that curve and would spoil it, returns the one that leaves the best fit.
 // `gauged` also has the strays that are already listed.
-pub fn find_spoilers(points: [Point], knots: [F64], given: [F64], gauged: [Point]) -> Bounds? {
-  if stretches.has_short(points, given) { return none }
+pub fn find_spoilers(
+  points: [Point],
+  knots: [F64],
+  given_knots: [F64],
+  gauged: [Point],
+) -> Bounds? {
+  if stretches.has_short(points, given_knots) { return none }
 
   with_all = Joined.fit(points, knots)
-  (most_low, most_high) = levels_to_try(points, given)
+  (most_low, most_high) = levels_to_try(points, given_knots)
   var choices = List<(F64, Bounds)>()
   for low in reverse 0..=most_low {
     for high in reverse 0..=most_high {
       cut = Cut.of(points, low, high) else continue
       if cut.low.size + cut.high.size < 2 { continue }  // One alone is for `strays.find_one`.
-      rest = Rest.of(cut.middle, given)
+      rest = Rest.of(cut.middle, given_knots)
       if rest.borrows_beside(cut) or rest.lacks_a_segment_of(points, knots) { continue }
       if high > 0 and rest.hides_a_rise_in(gauged) { continue }
       if rest.is_clear_of(cut.low) and rest.is_clear_of(cut.high) and rest.is_spoiled_in(with_all) {
@@ -42,10 +47,10 @@ pub fn find_spoilers(points: [Point], knots: [F64], given: [F64], gauged: [Point
 }
 
 // Trying every choice is slow, so an end is skipped if it's near a rough curve through the middle.
-fn levels_to_try(points: [Point], given: [F64]) -> (Size, Size) {
-  (most_low, most_high) = most_to_cut(points, given)
+fn levels_to_try(points: [Point], given_knots: [F64]) -> (Size, Size) {
+  (most_low, most_high) = most_to_cut(points, given_knots)
   cut = Cut.of(points, most_low, most_high) else return (most_low, most_high)
-  rough = Joined.fit(cut.middle, split_recursively(cut.middle, given))
+  rough = Joined.fit(cut.middle, split_recursively(cut.middle, given_knots))
 
   // This is about 70% of the standard deviations that it takes to be a stray among so many points.
   deviations = (F64(points.size) / significance).ln().sqrt()
@@ -57,10 +62,10 @@ fn levels_to_try(points: [Point], given: [F64]) -> (Size, Size) {
 }
 
 // A stretch beyond a given knot has to keep two levels, for its line.
-fn most_to_cut(points: [Point], given: [F64]) -> (Size, Size) {
-  if given.is_empty() { return (most_levels, most_levels) }
-  spare = stretches.level_counts(points, given).map(count => min(count - 2, most_levels))
-  (spare[0], spare[given.size])
+fn most_to_cut(points: [Point], given_knots: [F64]) -> (Size, Size) {
+  if given_knots.is_empty() { return (most_levels, most_levels) }
+  spare = stretches.level_counts(points, given_knots).map(count => min(count - 2, most_levels))
+  (spare[0], spare[given_knots.size])
 }
 
 fn are_near(points: [Point], joined: Joined, tolerance: F64) -> Bool {
@@ -83,14 +88,14 @@ fn Cut.bounds(self) -> Bounds {
 }
 
 // The points that a cut leaves, without their own strays, and their curve.
-type Rest { points: List<Point>, joined: Joined, given: List<F64> }
+type Rest { points: List<Point>, joined: Joined, given_knots: List<F64> }
 
-fn Rest.of(take middle: List<Point>, given: [F64]) -> Rest {
+fn Rest.of(take middle: List<Point>, given_knots: [F64]) -> Rest {
   var points = middle
   loop {
-    knots = knots_of(points, given)
-    stray = strays.find_one(points, knots, given)
-      else return Rest { joined: Joined.fit(points, knots), points, given }
+    knots = knots_of(points, given_knots)
+    stray = strays.find_one(points, knots, given_knots)
+      else return Rest { joined: Joined.fit(points, knots), points, given_knots }
 
     points.remove_range(stray.start, stray.end)
   }
@@ -106,9 +111,9 @@ fn Rest.borrows_beside(self, cut: Cut) -> Bool {
   if knots.is_empty() { return false }
   (lowest, _) = own_levels(@points, knots, 0)
   (_, highest) = own_levels(@points, knots, knots.size - 1)
-  (not cut.low.is_empty() and not @given.has(knots[0]) and lowest < least_segment_levels)
+  (not cut.low.is_empty() and not @given_knots.has(knots[0]) and lowest < least_segment_levels)
     or (not cut.high.is_empty()
-      and not @given.has(knots[knots.size - 1])
+      and not @given_knots.has(knots[knots.size - 1])
       and highest < least_segment_levels)
 }
 
@@ -121,7 +126,8 @@ fn Rest.lacks_a_segment_of(self, points: [Point], knots: [F64]) -> Bool {
 
 // A flat stretch isn't the top of the range if there are enough levels above it for a segment.
 fn Rest.hides_a_rise_in(self, gauged: [Point]) -> Bool {
-  plateau.first_knot(@points, @joined, @given) is not none and @levels_above(gauged) > most_levels
+  plateau.first_knot(@points, @joined, @given_knots) is not none
+    and @levels_above(gauged) > most_levels
 }
 
 fn Rest.levels_above(self, points: [Point]) -> Size {

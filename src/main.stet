@@ -77,8 +77,8 @@ fn read_bytes(file: cli.FileOrDash) -> List<u8> {
 // Only the gaugings' numbers and column names matter, so remarks may be in an older encoding.
 fn read_text(file: cli.FileOrDash) -> Text { read_bytes(file).utf8_lossy() }
 
-fn rate(text: Str, zero_level: F64, given: [F64] = []) -> Rating {
-  Rating.of(gaugings.parse(text, zero_level), zero_level, given) catch e {
+fn rate(text: Str, zero_level: F64, given_levels: [F64] = []) -> Rating {
+  Rating.of(gaugings.parse(text, zero_level), zero_level, given_levels) catch e {
     message: Text = match e {
       csv.ParseError(bad) => "{bad}"
       gaugings.BadLine(bad) => "line {bad.line}: {bad.problem.message}"
@@ -115,8 +115,8 @@ fn print(output: [u8]) {
 }
 
 fn run(options: Options) {
-  claim before Rating.of(_, zero_level, given) {
-    identical(zero_level, options.zero) and identical(given, options.breaks[..])
+  claim before Rating.of(_, zero_level, given_levels) {
+    identical(zero_level, options.zero) and identical(given_levels, options.breaks[..])
   }
 
   // With --levels, it's the record that's printed, and otherwise it's the report.

@@ -540,15 +540,15 @@ test "the printed range, strays and marks agree with the file" with scenarios {
 }
 
 // Returns the level above which flow is said to stop rising, or none if the gaugings are rated.
-fn refused_above(gaugings: [Gauging], given: [F64] = []) -> F64? {
-  message = try refusal(gaugings, given)
+fn refused_above(gaugings: [Gauging], given_levels: [F64] = []) -> F64? {
+  message = try refusal(gaugings, given_levels)
   expect message.starts_with("flow stops rising above about level ")
   number(message.words().list()[6].trim_suffix(","))
 }
 
-fn refusal(gaugings: [Gauging], given: [F64]) -> Text? {
+fn refusal(gaugings: [Gauging], given_levels: [F64]) -> Text? {
   file = gaugings.map(gauging => "{gauging.level},{gauging.flow}\n").join("")
-  _ = rate(file, rivers.plain.zero, given) catch failure { return failure.message }
+  _ = rate(file, rivers.plain.zero, given_levels) catch failure { return failure.message }
   none
 }
 
@@ -558,7 +558,7 @@ fn backed_up(exponent: F64, edit rng: random.Rng) -> River {
   River { ..river, changes: river.changes + [Change { level: 1.8, exponent }] }
 }
 
-// Gauges the usual levels, and `count` high ones. Half of the records also have a stray.
+// Gauges the usual levels, and `count` high ones. Half of the time, there's also a stray.
 fn gauge_to_top(river: River, count: Size, edit rng: random.Rng) -> List<Gauging> {
   usual = River { ..river, high: 1.75 }.gauge(rng.between(20, 40), 0.015, rng.below(1_000_000))
   top = River { ..river, low: 2.1, high: 5.0 }.gauge(count, 0.015, rng.below(1_000_000))
@@ -634,7 +634,7 @@ test "a flat stretch beside a given breakpoint is refused, with the lowest such 
     ],
   }
 
-  given = each<List<F64>>([1.5, 0.8], [1.5], [0.8])
-  expect refusal(river.gauge(40, 0.0, each(0..5)), given)
-    == "flow doesn't rise beside the breakpoint at level {given[given.size - 1]}"
+  given_levels = each<List<F64>>([1.5, 0.8], [1.5], [0.8])
+  expect refusal(river.gauge(40, 0.0, each(0..5)), given_levels)
+    == "flow doesn't rise beside the breakpoint at level {given_levels[given_levels.size - 1]}"
 }

@@ -19,13 +19,13 @@ const open_exponent = 1.0
 
 // Returns the index of the knot above which the points show that flow stops rising. Whether the
 // curve really bends there is for `breaks.find` to judge.
-pub fn first_knot(points: [Point], joined: Joined, given: [F64]) -> Size? {
+pub fn first_knot(points: [Point], joined: Joined, given_knots: [F64]) -> Size? {
   index = try joined.segments.find_last_where(sums => sums.line().slope >= most_tilt)
   knot = try joined.knots.get(index)
 
   // Levels that the top segment may have borrowed from below the bend don't count.
   nearby = between(points, joined.knots, index, index + 1)
-  highest = if given.has(knot) { knot } else { plausible_knots(nearby, knot).1 }
+  highest = if given_knots.has(knot) { knot } else { plausible_knots(nearby, knot).1 }
   start = points.partition_point(point => point.x <= highest)
   top = points[start..]
   if level_count(top) < least_segment_levels { return none }

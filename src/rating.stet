@@ -14,12 +14,12 @@ import ./stretches
 import ./thin { Thin }
 
 // `used` is in order of level, and `breaks` has the evidence for each of the curve's breakpoints.
-// `given` has the levels of those that the gauger gave, in order.
+// `given_levels` has the breakpoints that the gauger gave, in order.
 // Each of the `repeats` has the same level and flow as a gauging that's used or set aside.
 pub type Rating {
   pub readonly curve: Curve,
   pub readonly breaks: List<Break>,
-  pub readonly given: List<F64>,
+  pub readonly given_levels: List<F64>,
   pub readonly thin: Thin,
   pub readonly used: List<Gauging>,
   pub readonly set_aside: List<Gauging>,
@@ -32,28 +32,28 @@ pub type Rating {
   // No measurement counts twice, so leaving one out leaves no twin behind to speak for it.
   claim are_distinct(@used)
   // The curve bends at each given level, exactly, and just those breaks are let off their test.
-  claim keeps_given(@curve, @breaks, @given)
+  claim keeps_given(@curve, @breaks, @given_levels)
   // It bends nowhere else but at breaks that earned their place among the gaugings that are used,
   // apart from those in thin segments.
-  claim are_earned_within(@thin, @breaks, @used, knots_at(@given, @curve.zero_level))
+  claim are_earned_within(@thin, @breaks, @used, knots_at(@given_levels, @curve.zero_level))
   claim bends_within(@thin, @curve, @breaks, @used)
 
-fn keeps_given(curve: Curve, found: [Break], given: [F64]) -> Bool {
+fn keeps_given(curve: Curve, found: [Break], given_levels: [F64]) -> Bool {
   levels = curve.breakpoints()
   if levels.size != found.size { return false }
   for i, level in levels {
-    if (found[i].chance is none) != given.has(level) { return false }
+    if (found[i].chance is none) != given_levels.has(level) { return false }
   }
 
-  given.all(level => levels.has(level))
+  given_levels.all(level => levels.has(level))
 }
 
-spec fn are_earned_within(thin: Thin, found: [Break], used: [Gauging], given: [F64]) -> Bool {
+spec fn are_earned_within(thin: Thin, found: [Break], used: [Gauging], given_knots: [F64]) -> Bool {
   thin.fits(used.size, found.size)
-    and thin.fits(used.size, given.size)
+    and thin.fits(used.size, given_knots.size)
     and (thin.low == 0 or found[0].chance is none)
     and (thin.high == 0 or found[found.size - 1].chance is none)
-    and are_earned(thin.inner(found), points_of(thin.rest(used)), thin.inner(given))
+    and are_earned(thin.inner(found), points_of(thin.rest(used)), thin.inner(given_knots))
 }
 
 spec fn bends_within(thin: Thin, curve: Curve, found: [Break], used: [Gauging]) -> Bool {
@@ -121,9 +121,9 @@ pub data NotRisingBeside { level: F64 }
 // Two levels give a line, and it takes a third to say how good the line is.
 const least_levels = 3
 
-// The curve bends at each of the `given` levels, which may be in any order.
-pub fn Rating.of(gaugings: [Gauging], zero_level: F64, given: [F64] = []) -> Rating {
-  require given.all(level => level > zero_level)
+// The curve bends at each of the given levels, which may be in any order.
+pub fn Rating.of(gaugings: [Gauging], zero_level: F64, given_levels: [F64] = []) -> Rating {
+  require given_levels.all(level => level > zero_level)
 
   // Each gauging is used, set aside or a repeat, exactly once, and none is changed or made up.
   claim if succeeds {
@@ -142,44 +142,47 @@ pub fn Rating.of(gaugings: [Gauging], zero_level: F64, given: [F64] = []) -> Rat
 
   // Each level that was given is a breakpoint, exactly, and no other is let off its test.
   claim if succeeds {
-    every level in given { result.curve.breakpoints().has(level) }
+    every level in given_levels { result.curve.breakpoints().has(level) }
   }
 
   claim if succeeds {
-    every level in result.given { given.has(level) }
+    every level in result.given_levels { given_levels.has(level) }
   }
 
   (distinct, repeats) = split_off_repeats(gaugings)
-  levels = in_order(given)
-  stretches.check_counts(points_of(distinct), levels, zero_level)
+  sorted_levels = in_order(given_levels)
+  stretches.check_counts(points_of(distinct), sorted_levels, zero_level)
   if level_count(points_of(distinct)) < least_levels { fail RatingError.too_few }
 
-  (sifted, thin) = sift_around_thin(distinct, levels, zero_level)
+  (sifted, thin) = sift_around_thin(distinct, sorted_levels, zero_level)
   Sifted { used, set_aside, breaks: found } = take sifted
   prove is_permutation(used + set_aside + repeats, distinct + repeats)
   prove is_permutation(used + set_aside + repeats, gaugings)
   prove every kept in used { was_gauged(kept.level, gaugings) }
-  curve = curve_for(used, found, thin, levels, zero_level) catch StopsRising(top) {
-    if not given.is_empty() and not given.has(top.level) { check_for_plateau(distinct, zero_level) }
+  curve = curve_for(used, found, thin, sorted_levels, zero_level) catch StopsRising(top) {
+    if not given_levels.is_empty() and not given_levels.has(top.level) {
+      check_for_plateau(distinct, zero_level)
+    }
+
     fail top
   }
 
-  if not given.is_empty() { check_for_plateau(distinct, zero_level) }
-  if not keeps_given(curve, found, levels) {
+  if not given_levels.is_empty() { check_for_plateau(distinct, zero_level) }
+  if not keeps_given(curve, found, sorted_levels) {
     panic("the curve has just the given breakpoints untested")
   }
 
   prove was_gauged(used[0].level, gaugings) and was_gauged(used[used.size - 1].level, gaugings)
   prove was_gauged(curve.lowest(), gaugings) and was_gauged(curve.highest(), gaugings)
-  Rating { curve, breaks: found, given: levels, thin, used, set_aside, repeats }
+  Rating { curve, breaks: found, given_levels: sorted_levels, thin, used, set_aside, repeats }
 }
 
 // A repeated level counts once.
-fn in_order(given: [F64]) -> List<F64> {
-  claim every level in given { level.is_nan() or result.has(level) }
-  claim every level in result { level.is_nan() or given.has(level) }
+fn in_order(given_levels: [F64]) -> List<F64> {
+  claim every level in given_levels { level.is_nan() or result.has(level) }
+  claim every level in result { level.is_nan() or given_levels.has(level) }
 
-  var levels = given.sorted_by(level => level)
+  var levels = given_levels.sorted_by(level => level)
   levels.dedup()
   levels
 }
@@ -192,27 +195,27 @@ type Sifted { used: List<Gauging>, set_aside: List<Gauging>, breaks: List<Break>
 // Sifts the gaugings as if the thin stretches weren't there. If strays leave another stretch thin,
 // those in it stay listed, and the rest is sifted afresh without it. If that leaves the other end
 // thin too, the first is sifted again without that, so neither has a say in the other's strays.
-fn sift_around_thin(gaugings: [Gauging], levels: [F64], zero_level: F64) -> (Sifted, Thin) {
+fn sift_around_thin(gaugings: [Gauging], given_levels: [F64], zero_level: F64) -> (Sifted, Thin) {
   claim if succeeds { is_permutation(result.0.used + result.0.set_aside, gaugings) }
   claim if succeeds { not are_ascending(gaugings) or are_ascending(result.0.used) }
   claim if succeeds {
-    are_earned_within(result.1, result.0.breaks, result.0.used, knots_at(levels, zero_level))
+    are_earned_within(result.1, result.0.breaks, result.0.used, knots_at(given_levels, zero_level))
   }
 
-  given = knots_at(levels, zero_level)
-  var listed = low_strays_alone(gaugings, given), both_had_a_say = false
+  given_knots = knots_at(given_levels, zero_level)
+  var listed = low_strays_alone(gaugings, given_knots), both_had_a_say = false
   loop {
     kept = gaugings.filter(gauging => not listed.has(gauging))
-    thin = Thin.of(points_of(kept), given)
-    rest = sift(thin.rest(kept), thin.inner(given))
+    thin = Thin.of(points_of(kept), given_knots)
+    rest = sift(thin.rest(kept), thin.inner(given_knots))
     prove not are_ascending(gaugings) or are_ascending(kept)
     proof stays_ascending(kept, thin.low, kept.size - thin.high, rest.used, rest.set_aside)
     used = kept[..thin.low] + rest.used + kept[kept.size - thin.high..]
-    stretches.check_counts(points_of(used), levels, zero_level)
-    thinned = Thin.of(points_of(used), given)
+    stretches.check_counts(points_of(used), given_levels, zero_level)
+    thinned = Thin.of(points_of(used), given_knots)
     if thinned == thin {
-      low = given.first_items(min(thin.low, 1)).map(knot => Break.given(knot))
-      high = given.last_items(min(thin.high, 1)).map(knot => Break.given(knot))
+      low = given_knots.first_items(min(thin.low, 1)).map(knot => Break.given(knot))
+      high = given_knots.last_items(min(thin.high, 1)).map(knot => Break.given(knot))
       set_aside = rest.set_aside + gaugings.filter(gauging => listed.has(gauging))
       return (Sifted { used, set_aside, breaks: low + rest.breaks + high }, thin)
     }
@@ -220,41 +223,48 @@ fn sift_around_thin(gaugings: [Gauging], levels: [F64], zero_level: F64) -> (Sif
     if both_had_a_say { listed.clear() }
     both_had_a_say = thin == Thin { low: 0, high: 0 }
     settled = if both_had_a_say and thinned.low > 0 { Thin { ..thinned, high: 0 } } else { thinned }
-    listed.append(rest.set_aside.filter(stray => settled.covers(stray.point, given)))
+    listed.append(rest.set_aside.filter(stray => settled.covers(stray.point, given_knots)))
   }
 }
 
 // Strays in two short end stretches can hide each other. So this sifts without the highest stretch,
 // and returns the lowest one's strays if they leave it thin.
-fn low_strays_alone(gaugings: [Gauging], given: [F64]) -> List<Gauging> {
-  if given.size < 2 { return [] }
-  counts = stretches.level_counts(points_of(gaugings), given)
-  are_short = [counts[0], counts[given.size]].all(
+fn low_strays_alone(gaugings: [Gauging], given_knots: [F64]) -> List<Gauging> {
+  if given_knots.size < 2 { return [] }
+  counts = stretches.level_counts(points_of(gaugings), given_knots)
+  are_short = [counts[0], counts[given_knots.size]].all(
     count => least_segment_levels <= count < 2 * least_segment_levels
   )
   if not are_short { return [] }
 
-  top = given.size - 1
-  sifted = sift(gaugings.filter(gauging => gauging.point.x <= given[top]), given[..top])
-  if Thin.of(points_of(sifted.used), given[..top]).low == 0 { return [] }
-  sifted.set_aside.filter(stray => stray.point.x <= given[0])
+  top = given_knots.size - 1
+  sifted = sift(gaugings.filter(gauging => gauging.point.x <= given_knots[top]), given_knots[..top])
+  if Thin.of(points_of(sifted.used), given_knots[..top]).low == 0 { return [] }
+  sifted.set_aside.filter(stray => stray.point.x <= given_knots[0])
 }
 
 // Slips go first, so that they can't hide anything else. If the highest or lowest gaugings spoil
 // the fit, this starts again without them. They may have made true gaugings look like strays, so
 // those get another hearing.
-fn sift(gaugings: [Gauging], given: [F64]) -> Sifted {
+fn sift(gaugings: [Gauging], given_knots: [F64]) -> Sifted {
   claim if succeeds { is_permutation(result.used + result.set_aside, gaugings) }
   claim if succeeds { not are_ascending(gaugings) or are_ascending(result.used) }
-  claim if succeeds { are_earned(result.breaks, points_of(result.used), given) }
+  claim if succeeds {
+    are_earned(result.breaks, points_of(result.used), given_knots)
+  }
 
   gauged = points_of(gaugings)
-  slipped = slips.find(gauged, given)
+  slipped = slips.find(gauged, given_knots)
   kept = gaugings.filter(gauging => not slipped.has(gauging.point))
   var start = 0, end = kept.size
   loop {
-    (used, singles, found) = split_off_strays(kept[start..end], given)
-    bounds = ends.find_spoilers(points_of(used), found.map(each => each.knot), given, gauged) else {
+    (used, singles, found) = split_off_strays(kept[start..end], given_knots)
+    bounds = ends.find_spoilers(
+      points_of(used),
+      found.map(each => each.knot),
+      given_knots,
+      gauged,
+    ) else {
       set_aside = kept[..start]
         + singles
         + kept[end..]
@@ -271,11 +281,11 @@ fn sift(gaugings: [Gauging], given: [F64]) -> Sifted {
 // Returns the gaugings that are left, the strays, and the breaks that those left show.
 fn split_off_strays(
   gaugings: [Gauging],
-  given: [F64],
+  given_knots: [F64],
 ) -> (List<Gauging>, List<Gauging>, List<Break>) {
   claim if succeeds { is_permutation(result.0 + result.1, gaugings) }
   claim if succeeds { not are_ascending(gaugings) or are_ascending(result.0) }
-  claim if succeeds { are_earned(result.2, points_of(result.0), given) }
+  claim if succeeds { are_earned(result.2, points_of(result.0), given_knots) }
 
   var used = copy gaugings, set_aside = List<Gauging>()
   loop {
@@ -284,9 +294,10 @@ fn split_off_strays(
     invariant not are_ascending(gaugings) or are_ascending(used)
 
     points = points_of(used)
-    found = breaks.find(points, given)
+    found = breaks.find(points, given_knots)
     knots = found.map(each => each.knot)
-    stray = (strays.find_one(points, knots, given) else strays.find_mistyped(points, knots, given))
+    stray = (strays.find_one(points, knots, given_knots)
+        else strays.find_mistyped(points, knots, given_knots))
       else return (used, set_aside, found)
     set_aside.extend(used[stray.start..stray.end])
     used.remove_range(stray.start, stray.end)
@@ -344,20 +355,31 @@ pub fn Rating.is_thin(self, segment: Size) -> Bool {
   (segment == 0 and @thin.low > 0) or (segment == @breaks.size and @thin.high > 0)
 }
 
-fn curve_for(used: [Gauging], found: [Break], thin: Thin, given: [F64], zero_level: F64) -> Curve {
+fn curve_for(
+  used: [Gauging],
+  found: [Break],
+  thin: Thin,
+  given_levels: [F64],
+  zero_level: F64,
+) -> Curve {
   claim if succeeds { identical(result.zero_level, zero_level) }
   claim if succeeds { bends_within(thin, result, found, used) }
   claim if succeeds {
     result.lowest() == used[0].level and result.highest() == used[used.size - 1].level
   }
 
-  rest = nodes_through(thin.rest(used), thin.inner(found), thin.inner(given), zero_level)
-  nodes = thin.extend(rest, used, given, zero_level)
-  check_rises_beside(nodes, given, thin, zero_level)
+  rest = nodes_through(thin.rest(used), thin.inner(found), thin.inner(given_levels), zero_level)
+  nodes = thin.extend(rest, used, given_levels, zero_level)
+  check_rises_beside(nodes, given_levels, thin, zero_level)
   curve_through(nodes, zero_level)
 }
 
-fn nodes_through(used: [Gauging], found: [Break], given: [F64], zero_level: F64) -> List<Node> {
+fn nodes_through(
+  used: [Gauging],
+  found: [Break],
+  given_levels: [F64],
+  zero_level: F64,
+) -> List<Node> {
   claim if succeeds {
     bends_at(result, found.map(each => each.knot), used, zero_level)
   }
@@ -380,10 +402,10 @@ fn nodes_through(used: [Gauging], found: [Break], given: [F64], zero_level: F64)
     tolerance = min(knot - edges[i], edges[i + 2] - knot) / 1000.0
     beside =
       used.filter(each => (i == 0 or levels[i] < each.level) and each.point.x <= edges[i + 2])
-    levels.push(tidy_level(knot, tolerance, beside, given, zero_level))
+    levels.push(tidy_level(knot, tolerance, beside, given_levels, zero_level))
   }
 
-  if plateau.first_knot(points, joined, knots_at(given, zero_level)) is some(i) {
+  if plateau.first_knot(points, joined, knots_at(given_levels, zero_level)) is some(i) {
     fail StopsRising { level: levels[i + 1] }
   }
 
@@ -400,10 +422,10 @@ fn nodes_through(used: [Gauging], found: [Break], given: [F64], zero_level: F64)
 
 // Fails with the lowest of the given levels that has a segment beside it in which flow doesn't
 // rise.
-fn check_rises_beside(nodes: [Node], given: [F64], thin: Thin, zero_level: F64) {
+fn check_rises_beside(nodes: [Node], given_levels: [F64], thin: Thin, zero_level: F64) {
   for i in 1..nodes.size - 1 {
     level = nodes[i].level
-    if not given.has(level) { continue }
+    if not given_levels.has(level) { continue }
     if not rises(nodes[i - 1], nodes[i], zero_level) { fail NotRisingBeside { level } }
     if rises(nodes[i], nodes[i + 1], zero_level) { continue }
     if i == nodes.size - 2 and thin.high == 0 { fail StopsRising { level } }
@@ -441,10 +463,16 @@ fn curve_through(nodes: [Node], zero_level: F64) -> Curve {
 
 // The curve bends at the very level that's printed, so this picks a short one that's near the knot.
 // That may take it past some of the gaugings `beside` it, but each side has to keep enough.
-fn tidy_level(knot: F64, tolerance: F64, beside: [Gauging], given: [F64], zero_level: F64) -> F64 {
+fn tidy_level(
+  knot: F64,
+  tolerance: F64,
+  beside: [Gauging],
+  given_levels: [F64],
+  zero_level: F64,
+) -> F64 {
   claim is_rounded_from(result, knot, tolerance, zero_level)
 
-  if given.first_where(level => log_depth(level, zero_level) == knot) is some(exact) {
+  if given_levels.first_where(level => log_depth(level, zero_level) == knot) is some(exact) {
     return exact
   }
 

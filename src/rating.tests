@@ -39,11 +39,11 @@ test "a river with breaks gets its own equations back" {
   }
 }
 
-data Record { river: River, honest: List<Gauging>, stray: Gauging }
+data Sample { river: River, honest: List<Gauging>, stray: Gauging }
 
 // Draws a river, its gaugings, and a stray whose flow is out by a factor of 1.1 to 20, either way.
 // Drought, the usual levels and flood are about equally likely places for it.
-fn draw_record(seed: Int) -> Record {
+fn draw_sample(seed: Int) -> Sample {
   var rng = random.new(seed)
   all = [rivers.plain, rivers.weir, rivers.flood, rivers.weir_and_flood, rivers.compound]
   river = all[rng.below(all.size)]
@@ -53,14 +53,14 @@ fn draw_record(seed: Int) -> Record {
   level = river.level_at(shares[rng.below(shares.size)])
   log_error = 1.1.ln() * (20.0.ln() / 1.1.ln()).pow(rng.float())
   factor = if rng.chance(0.5) { log_error.exp() } else { (-log_error).exp() }
-  Record { river, honest, stray: river.gauging(99, level, river.flow(level) * factor) }
+  Sample { river, honest, stray: river.gauging(99, level, river.flow(level) * factor) }
 }
 
 // Whether scatter fakes a break is a matter of chance, so the seeds are fixed.
 test "one bad gauging, at any level and of any size, gives no river more breaks than it has"
     with Regression = QuickRegression {} {
   set_time_limit(120s)
-  Record { river, honest, stray } = draw_record(each(0..2000))
+  Sample { river, honest, stray } = draw_sample(each(0..2000))
   expect Rating.of(honest + [stray], river.zero).breaks.size <= river.changes.size
 }
 
@@ -68,14 +68,17 @@ test "one bad gauging adds no break to a river whose breakpoint is given"
     with Regression = QuickRegression {} {
   set_time_limit(120s)
   seed = each(0..400)
-  Record { river, honest, stray } = draw_record(seed)
+  Sample { river, honest, stray } = draw_sample(seed)
   known = river.changes.map(change => change.level)
-  given = if known.is_empty() { 1.0 } else { known[seed % known.size] }
+  given_level = if known.is_empty() { 1.0 } else { known[seed % known.size] }
   gaugings = honest + [stray]
-  rating = Rating.of(gaugings, river.zero, [given]) catch e {
+  rating = Rating.of(gaugings, river.zero, [given_level]) catch e {
     // A few chance visits may leave one side empty, or with just the stray, which is then used.
-    // In one record, a thin segment is just 14 mm high, and scatter makes its flow fall.
-    counts = [honest.count(each => each.level < given), honest.count(each => each.level > given)]
+    // In one sample, a thin segment is just 14 mm high, and scatter makes its flow fall.
+    counts = [
+      honest.count(each => each.level < given_level),
+      honest.count(each => each.level > given_level),
+    ]
     expect (counts.has(0) or seed == 52) and e is TooFewBeside(_) | NotRisingBeside(_)
     return
   }
@@ -99,7 +102,7 @@ test "a drought or flood gauging that's out by a factor of 2 to 20 leaves the cu
 }
 
 test "a stray can't split a real break in two, on either side of a gap in the gaugings" {
-  Record { river, honest, stray } = draw_record(21954)
+  Sample { river, honest, stray } = draw_sample(21954)
   tripled = river.gauging(99, stray.level, 3.08 * river.flow(stray.level))
   rating = Rating.of(honest + [tripled], river.zero)
   expect rating.breaks.size == river.changes.size
@@ -141,7 +144,7 @@ test "bad rows at one level, however many and however far off, give no river mor
   set_time_limit(120s)
   seed = each(0..400)
   var rng = random.new(seed)
-  Record { river, honest, stray } = draw_record(seed)
+  Sample { river, honest, stray } = draw_sample(seed)
   rows = entered_again(river, stray, edit rng)
   expect Rating.of(honest + rows, river.zero).breaks.size <= river.changes.size
 }
@@ -191,7 +194,7 @@ test "entering any of the gaugings again changes nothing in the rating"
     with Regression = QuickRegression {} {
   seed = each(0..100)
   var rng = random.new(seed)
-  Record { river, honest, stray } = draw_record(seed)
+  Sample { river, honest, stray } = draw_sample(seed)
   gaugings = honest + [stray]
   again = rng.sample(gaugings + gaugings + gaugings, rng.between(1, 2 * gaugings.size))
     .map(first => river.gauging(first.line + 100, first.level, first.flow))

@@ -27,9 +27,9 @@ test "the printed equations meet at given breakpoints too, wherever those are" (
   var rng = random.new(seed)
   river = each(rivers.weir_and_flood, rivers.compound)
   gaugings = river.gauge(40, 0.0, seed)
-  given = [rng.between(1, 15), rng.between(24, 38)].map(i => gaugings[i].level)
-  curve = Rating.of(gaugings, river.zero, given).curve
-  expect given.all(level => curve.breakpoints().has(level))
+  given_levels = [rng.between(1, 15), rng.between(24, 38)].map(i => gaugings[i].level)
+  curve = Rating.of(gaugings, river.zero, given_levels).curve
+  expect given_levels.all(level => curve.breakpoints().has(level))
   expect_equations_meet(curve)
 }
 
@@ -72,8 +72,8 @@ test "the order of the gaugings makes no difference" (seed: u32) {
   expect report_on(gaugings, rivers.weir.zero) == in_order
 }
 
-fn report_on(gaugings: [Gauging], zero_level: F64, given: [F64] = []) -> Text {
-  rating = Rating.of(gaugings, zero_level, given)
+fn report_on(gaugings: [Gauging], zero_level: F64, given_levels: [F64] = []) -> Text {
+  rating = Rating.of(gaugings, zero_level, given_levels)
   report(rating, Lookup.of(rating.curve, Request {}))
 }
 
@@ -83,15 +83,15 @@ const zero_warning_start =
 // Rates the gaugings afresh with this zero level. Returns how many breakpoints the report has, and
 // the level that it suggests instead.
 fn breaks_and_advice(gaugings: [Gauging], zero_level: F64) -> (Size, F64?) {
-  given = gaugings.map(each => Gauging(each.line, each.level, each.flow, zero_level))
-  rating = Rating.of(given, zero_level)
+  shifted = gaugings.map(each => Gauging(each.line, each.level, each.flow, zero_level))
+  rating = Rating.of(shifted, zero_level)
   text = report(rating, Lookup.of(rating.curve, Request {}))
   expect text.contains("with no flow at level {zero_level}\n")
   (_, after) = text.cut_text(zero_warning_start)
   (rating.breaks.size, after.map(rest => number(rest.cut_text(".\n\nEquations").0)))
 }
 
-// Returns how many of 100 records get a false break from a zero level that's 1 to 8 cm out, and the
+// Returns how many of 100 samples get a false break from a zero level that's 1 to 8 cm out, and the
 // seeds of those among them that get no warning.
 fn faked_and_missed(river: River) -> (Int, List<Int>) {
   var faked = 0, missed = List<Int>()
@@ -175,12 +175,12 @@ fn try_odd_gaugings(seed: u32, given_count: Size = 0) {
       gaugings.push(Gauging(line, level, flow, 0.0))
     }
 
-    given = List.filled_by(given_count, _ => {
+    given_levels = List.filled_by(given_count, _ => {
       gauged = gaugings[rng.below(gaugings.size)].level
       [gauged, gauged.nextafter(0.0), 1.01 * gauged][rng.below(3)]
     })
 
-    text = report_on(gaugings, 0.0, given) catch e {
+    text = report_on(gaugings, 0.0, given_levels) catch e {
       expect e is RatingError(_) | StopsRising(_) | LookupError(_)
         or (given_count > 0 and e is TooFewBeside(_) | NotRisingBeside(_))
       continue

@@ -1,6 +1,6 @@
 // Proposes knots. It tries every place, so it works from running sums and doesn't call Python.
 // What it proposes still has to be judged. Points are always in order of x. A list of knots
-// includes the `given` ones, which are those of the gauger's own breakpoints.
+// includes the given ones, which are those of the gauger's own breakpoints.
 import ./chance { chance_of_gain, in_any_of, variance }
 import ./fit { Point }
 import ./join { Joined, between, pulls_from_above }
@@ -18,13 +18,13 @@ const look_ahead = 2
 pub data Candidate { knot: F64, error: F64 }
 
 // Splits each stretch between the given knots, allowing for the pull of the other stretches.
-pub fn split_recursively(points: [Point], given: [F64] = []) -> List<F64> {
-  stretches = segment_sums(points, given)
-  from_above = pulls_from_above(stretches, given)
+pub fn split_recursively(points: [Point], given_knots: [F64] = []) -> List<F64> {
+  stretches = segment_sums(points, given_knots)
+  from_above = pulls_from_above(stretches, given_knots)
   var knots = List<F64>(), from_below = Sums {}
   for i, stretch in stretches {
-    knots.append(split(between(points, given, i, i), from_below, from_above[i], look_ahead))
-    knot = given.get(i) else break
+    knots.append(split(between(points, given_knots, i, i), from_below, from_above[i], look_ahead))
+    knot = given_knots.get(i) else break
     knots.push(knot)
     from_below = from_below.plus(stretch).pull_at(knot)
   }
@@ -56,12 +56,12 @@ const most_missed = 3
 // Where a river has several breaks, the one bend that fits best may be at none of them, and then no
 // split of either side finds them. So this places all of a stretch's knots at once. Returns the
 // lists with more knots than `found` that are worth judging.
-pub fn fuller_proposals(points: [Point], found: [F64], given: [F64]) -> List<List<F64>> {
+pub fn fuller_proposals(points: [Point], found: [F64], given_knots: [F64]) -> List<List<F64>> {
   var proposals = List<List<F64>>()
-  for i in 0..=given.size {
-    stretch = between(points, given, i, i)
-    below = found.first_items(found.count(knot => i > 0 and knot <= given[i - 1]))
-    above = found.last_items(found.count(knot => i < given.size and knot >= given[i]))
+  for i in 0..=given_knots.size {
+    stretch = between(points, given_knots, i, i)
+    below = found.first_items(found.count(knot => i > 0 and knot <= given_knots[i - 1]))
+    above = found.last_items(found.count(knot => i < given_knots.size and knot >= given_knots[i]))
     own = found[below.size..found.size - above.size]
     error = segment_sums(stretch, own).sum(sums => sums.error())
     for partition in partitions(stretch, own.size + most_missed) {
@@ -69,7 +69,7 @@ pub fn fuller_proposals(points: [Point], found: [F64], given: [F64]) -> List<Lis
       if not is_worth_adding(stretch.size, own.size, added, error, partition.error) { continue }
 
       // Separate lines can jump to meet strays, so the gain has to outlast joining them.
-      knots = settle(points, below + partition.knots + above, given)
+      knots = settle(points, below + partition.knots + above, given_knots)
       (before, after) = (join_quickly(points, found).error, join_quickly(points, knots).error)
       if is_worth_adding(points.size, found.size, added, before, after) { proposals.push(knots) }
     }
@@ -93,7 +93,7 @@ fn is_worth_adding(
   in_any_of(point_count, chance) <= worth_trying
 }
 
-// A long record is only cut at about this many of its levels, since the knots are settled later.
+// A long stretch is only cut at about this many of its levels, since the knots are settled later.
 const most_cuts = 40
 
 // Some neighboring levels, of which the highest is at `top`.
@@ -147,16 +147,18 @@ fn partitions(points: [Point], most_knots: Size) -> List<Partition> {
 const most_rounds = 50
 
 // Moves each knot in turn to its best place between its neighbors, until none of them moves.
-pub fn settle(points: [Point], start: [F64], given: [F64] = []) -> List<F64> {
+pub fn settle(points: [Point], start: [F64], given_knots: [F64] = []) -> List<F64> {
   claim result.size == start.size
-  claim every i in 0..start.size { not given.has(start[i]) or identical(result[i], start[i]) }
+  claim every i in 0..start.size {
+    not given_knots.has(start[i]) or identical(result[i], start[i])
+  }
 
   var knots = copy start
   for _ in 0..most_rounds {
     from_above = pulls_from_above(segment_sums(points, knots), knots)
     var from_below = Sums {}, has_moved = false
     for i in 0..knots.size {
-      if not given.has(knots[i])
+      if not given_knots.has(knots[i])
           and best_knot(between(points, knots, i, i + 1), from_below, from_above[i + 1])
             is some(best) {
         if not best.knot.is_near(knots[i], 1e-5) { has_moved = true }

@@ -13,11 +13,11 @@ const order_factor = 1.2
 
 // Returns the points that are slips. They all lie between gaugings that are trusted. Further out
 // they could be the first sign of a break, so they're left to `strays` and `ends`, as one alone is.
-pub fn find(points: [Point], given: [F64]) -> List<Point> {
-  least_trusted = if given.is_empty() { least_other_levels } else { least_other_levels - 1 }
+pub fn find(points: [Point], given_knots: [F64]) -> List<Point> {
+  least_trusted = if given_knots.is_empty() { least_other_levels } else { least_other_levels - 1 }
   var trusted = List<Point>(), suspects = List<Point>()
-  for i in 0..=given.size {
-    stretch = between(points, given, i, i)
+  for i in 0..=given_knots.size {
+    stretch = between(points, given_knots, i, i)
     (near, far) = split_by_neighbors(stretch)
     if level_count(near) < least_trusted {
       trusted.extend(stretch)
@@ -29,7 +29,7 @@ pub fn find(points: [Point], given: [F64]) -> List<Point> {
 
   out_of_order = suspects.filter(point => is_out_of_order(point, trusted))
   if suspects.size < 2 or out_of_order.is_empty() { return [] }
-  joined = Joined.fit(trusted, knots_of(trusted, given))
+  joined = Joined.fit(trusted, knots_of(trusted, given_knots))
   out_of_order.filter(
     point => is_far(point.y - joined.at(point.x))
       and Miss.of(point, trusted, joined).is_too_far(points.size)

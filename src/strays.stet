@@ -9,11 +9,11 @@ import ./search { join_quickly, least_segment_levels, settle, split_recursively 
 import ./stretches
 
 // Returns one stray, given the knots of the breaks that were found with it left in. Those include
-// the `given` knots. It has several rows if it was entered again with nearly the same flow.
-pub fn find_one(points: [Point], knots: [F64], given: [F64]) -> Span? {
-  if stretches.has_short(points, given) { return none }
+// the given knots. It has several rows if it was entered again with nearly the same flow.
+pub fn find_one(points: [Point], knots: [F64], given_knots: [F64]) -> Span? {
+  if stretches.has_short(points, given_knots) { return none }
 
-  single = find_row(points, knots, given)
+  single = find_row(points, knots, given_knots)
 
   // A level that isn't heavy can't make another look like a stray, so it can wait its turn.
   var levels = heavy_levels(points, knots)
@@ -25,7 +25,7 @@ pub fn find_one(points: [Point], knots: [F64], given: [F64]) -> Span? {
   }
 
   for level in levels {
-    if stray_at(points, level, knots, given, single) is some(row) {
+    if stray_at(points, level, knots, given_knots, single) is some(row) {
       return with_copies(points, row, knots)
     }
   }
@@ -35,22 +35,22 @@ pub fn find_one(points: [Point], knots: [F64], given: [F64]) -> Span? {
 
 // Rows at one level vouch for each other, so the worst of them is judged as if it were alone there.
 // A stray elsewhere can make it look bad, so it also has to spoil the fit more than `rival` does.
-fn stray_at(points: [Point], level: Span, knots: [F64], given: [F64], rival: Size?) -> Size? {
+fn stray_at(points: [Point], level: Span, knots: [F64], given_knots: [F64], rival: Size?) -> Size? {
   (below, rows, above) =
     (points[..level.start], points[level.start..level.end], points[level.end..])
   others = below + above
   if level_count(others) < least_other_levels { return none }
-  if not may_vouch(rows, others, knots, given) { return none }
+  if not may_vouch(rows, others, knots, given_knots) { return none }
   is_heavy = heavy_levels(points, knots).has(level)
-  theirs = Joined.fit(others, if is_heavy { knots_of(others, given) } else { copy knots })
+  theirs = Joined.fit(others, if is_heavy { knots_of(others, given_knots) } else { copy knots })
   worst = try rows.find_max_by(row => (row.y - theirs.at(row.x)).abs())
   alone = below + [rows[worst]] + above
-  is_off = is_stray(alone, level.start, theirs.knots, given)
-    and (spoils_fit(alone, knots, theirs) or is_stray(alone, level.start, knots, given))
+  is_off = is_stray(alone, level.start, theirs.knots, given_knots)
+    and (spoils_fit(alone, knots, theirs) or is_stray(alone, level.start, knots, given_knots))
   if not is_off { return none }
   if rival is some(row)
       and alone.find(points[row]) is some(index)
-      and fit_without(alone, index, given).error < theirs.error {
+      and fit_without(alone, index, given_knots).error < theirs.error {
     return none
   }
 
@@ -62,9 +62,9 @@ const worth_judging = 0.5
 
 // Finding the others' breaks is slow, so this first asks whether two rows are off the curve with
 // the knots so far, or the one with all that splitting proposes. One alone is for `find_row`.
-fn may_vouch(rows: [Point], others: [Point], knots: [F64], given: [F64]) -> Bool {
-  [copy knots, split_recursively(others, given)].any(start => {
-    rough = join_quickly(others, settle(others, start, given))
+fn may_vouch(rows: [Point], others: [Point], knots: [F64], given_knots: [F64]) -> Bool {
+  [copy knots, split_recursively(others, given_knots)].any(start => {
+    rough = join_quickly(others, settle(others, start, given_knots))
     chances = rows.map(row => in_any_of(others.size, Miss.of(row, others, rough).chance()))
     chances.count(chance => chance <= worth_judging) >= 2
   })
@@ -88,19 +88,22 @@ fn with_copies(points: [Point], index: Size, knots: [F64]) -> Span {
   Span { start, end }
 }
 
-fn find_row(points: [Point], knots: [F64], given: [F64]) -> Size? {
-  stray = try first_found(points, knots, given)
-  if given.is_empty() { return stray }
+fn find_row(points: [Point], knots: [F64], given_knots: [F64]) -> Size? {
+  stray = try first_found(points, knots, given_knots)
+  if given_knots.is_empty() { return stray }
 
   // In a stretch with no room for a knot, the curve tilts to meet a stray, which makes a true point
   // look like one. Without that point there may be too few left to judge, so the likely ones
   // compete.
-  stretch = given.count(knot => knot < points[stray].x)
-  if stretches.level_counts(points, given)[stretch] >= 2 * least_segment_levels { return stray }
-  var best = stray, least_error = fit_without(points, stray, given).error
+  stretch = given_knots.count(knot => knot < points[stray].x)
+  if stretches.level_counts(points, given_knots)[stretch] >= 2 * least_segment_levels {
+    return stray
+  }
+
+  var best = stray, least_error = fit_without(points, stray, given_knots).error
   for suspect in suspects(points, knots) {
-    without = fit_without(points, suspect, given)
-    if without.error < least_error and is_stray(points, suspect, without.knots, given) {
+    without = fit_without(points, suspect, given_knots)
+    if without.error < least_error and is_stray(points, suspect, without.knots, given_knots) {
       best = suspect
       least_error = without.error
     }
@@ -109,43 +112,45 @@ fn find_row(points: [Point], knots: [F64], given: [F64]) -> Size? {
   best
 }
 
-fn fit_without(points: [Point], index: Size, given: [F64]) -> Joined {
+fn fit_without(points: [Point], index: Size, given_knots: [F64]) -> Joined {
   others = points[..index] + points[index + 1..]
-  Joined.fit(others, knots_of(others, given))
+  Joined.fit(others, knots_of(others, given_knots))
 }
 
-fn first_found(points: [Point], knots: [F64], given: [F64]) -> Size? {
+fn first_found(points: [Point], knots: [F64], given_knots: [F64]) -> Size? {
   // The knots move to meet a point that lies apart, so it can fit well and still be a stray. These
   // points come first because such a stray makes its neighbors look like the strays.
   for suspect in isolated(points, knots) {
-    if distorts_knots(points, suspect, knots, given) { return suspect }
+    if distorts_knots(points, suspect, knots, given_knots) { return suspect }
   }
 
   for suspect in suspects(points, knots) {
-    if is_stray(points, suspect, knots, given) { return suspect }
+    if is_stray(points, suspect, knots, given_knots) { return suspect }
   }
 
   // A stray and a break can hide each other, since each makes the scatter look larger. A lone
   // stray can fit well, because a knot has been proposed just to meet it.
-  proposed = split_recursively(points, given)
+  proposed = split_recursively(points, given_knots)
   lone = isolated(points, proposed)
   loneliest_and_ends = lone.filter(i => i == lone[0] or i == 0 or i == points.size - 1)
   for suspect in suspects(points, proposed) + loneliest_and_ends {
-    revealed = knots_of(points[..suspect] + points[suspect + 1..], given)
-    if revealed.size > knots.size and is_stray(points, suspect, revealed, given) { return suspect }
+    revealed = knots_of(points[..suspect] + points[suspect + 1..], given_knots)
+    if revealed.size > knots.size and is_stray(points, suspect, revealed, given_knots) {
+      return suspect
+    }
   }
 
   none
 }
 
-// A mistyped level lies far beyond the others, where a short or narrow record says too little about
+// A mistyped level lies far beyond the others, where a few close gaugings say too little about
 // the curve to prove it a stray. But its flow has stayed behind, as no true flood's or drought's
 // does: it's this many times short of their curve, and rises less steeply than a river's.
 const mistyped_factor = 2.0
 const mistyped_exponent = 0.5
 
-pub fn find_mistyped(points: [Point], knots: [F64], given: [F64]) -> Span? {
-  if stretches.has_short(points, given) { return none }
+pub fn find_mistyped(points: [Point], knots: [F64], given_knots: [F64]) -> Span? {
+  if stretches.has_short(points, given_knots) { return none }
   for (index, outward) in [(points.size - 1, 1.0), (0, -1.0)] {
     point = points[index]
     others = points.filter(other => other.x != point.x)
@@ -167,19 +172,19 @@ fn suspects(points: [Point], knots: [F64]) -> List<Int> {
   Joined.fit(points, knots).worst_fitted(points).first_items(suspect_count)
 }
 
-pub fn knots_of(points: [Point], given: [F64]) -> List<F64> {
-  breaks.find(points, given).map(found => found.knot)
+pub fn knots_of(points: [Point], given_knots: [F64]) -> List<F64> {
+  breaks.find(points, given_knots).map(found => found.knot)
 }
 
 // Compares the knots with those that the other points find by themselves. One more point may tip a
 // bend that they nearly prove, but it can't make one that they don't show, or spoil their curve.
-fn distorts_knots(points: [Point], index: Size, knots: [F64], given: [F64]) -> Bool {
+fn distorts_knots(points: [Point], index: Size, knots: [F64], given_knots: [F64]) -> Bool {
   others = points[..index] + points[index + 1..]
-  their_knots = knots_of(others, given)
-  is_far_off = is_stray(points, index, their_knots, given)
+  their_knots = knots_of(others, given_knots)
+  is_far_off = is_stray(points, index, their_knots, given_knots)
   if is_far_off and spoils_fit(points, knots, Joined.fit(others, their_knots)) { return true }
   their_knots.size < knots.size
-    and not breaks.nearly_prove(others, knots, given, their_knots, is_wary: is_far_off)
+    and not breaks.nearly_prove(others, knots, given_knots, their_knots, is_wary: is_far_off)
 }
 
 // A true point can be far from the others' curve just because they misplace a knot or miss one.
@@ -195,7 +200,7 @@ fn spoils_fit(points: [Point], knots: [F64], without_one: Joined) -> Bool {
 pub const least_other_levels = 4
 
 // Asks whether a point is further from the other points' curve than their scatter can explain.
-fn is_stray(points: [Point], index: Size, knots: [F64], given: [F64]) -> Bool {
+fn is_stray(points: [Point], index: Size, knots: [F64], given_knots: [F64]) -> Bool {
   others = points[..index] + points[index + 1..]
   if level_count(others) < least_other_levels { return false }
 
@@ -203,7 +208,7 @@ fn is_stray(points: [Point], index: Size, knots: [F64], given: [F64]) -> Bool {
   if not miss.is_too_far(points.size) { return false }
 
   // The inner points may bend too, and the scatter that they get from losing the knot is no excuse.
-  inner = miss_if_borrowed(points, index, knots, given) else return true
+  inner = miss_if_borrowed(points, index, knots, given_knots) else return true
   inner.overall > 2.0 * miss.overall
     or Miss { ..inner, nearby: min(inner.nearby, miss.nearby) }.is_too_far(points.size)
 }
@@ -211,13 +216,15 @@ fn is_stray(points: [Point], index: Size, knots: [F64], given: [F64]) -> Bool {
 // Two or three flood or drought levels are too few for a segment, so theirs borrows points from
 // across the real break, and fits those badly. If this could be such a point, returns how far it is
 // from the curve of the points on its inner side. Nothing is borrowed across a given knot.
-fn miss_if_borrowed(points: [Point], index: Size, knots: [F64], given: [F64]) -> Miss? {
+fn miss_if_borrowed(points: [Point], index: Size, knots: [F64], given_knots: [F64]) -> Miss? {
   (first, last) = (try knots.first(), try knots.last())
   (below, point, above) = (points[..index], points[index], points[index + 1..])
-  if point.x > last and not given.has(last) and 2 <= level_count(above) < least_segment_levels {
+  if point.x > last
+      and not given_knots.has(last)
+      and 2 <= level_count(above) < least_segment_levels {
     Miss.of(point, below, Joined.fit(below, knots[..knots.size - 1]))
   } else if point.x <= first
-      and not given.has(first)
+      and not given_knots.has(first)
       and 2 <= level_count(below) < least_segment_levels {
     Miss.of(point, above, Joined.fit(above, knots[1..]))
   } else {

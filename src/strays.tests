@@ -31,7 +31,7 @@ test "a mistyped level is set aside, and doesn't stretch the measured range" {
   expect rating.curve.read(stray.level).is_extrapolated
 }
 
-test "a stray that hides a break in a short record is found" {
+test "a stray that hides a break among 14 gaugings is found" {
   var gaugings = rivers.weir.gauge(14, 0.01, 1)
   index = each(0..14)
   gaugings[index] =
@@ -119,7 +119,7 @@ test "four to six true flood or drought gaugings are all used, and keep their br
   expect rating.set_aside.map(stray => stray.level) == stray_levels
 }
 
-// Returns how many of 150 records show all of the river's breaks with every gauging left in, and
+// Returns how many of 150 samples show all of the river's breaks with every gauging left in, and
 // the seeds of those among them that lose one when the strays are set aside.
 fn Extreme.shown_and_lost(self, scatter: F64) -> (Int, List<Int>) {
   river = @usual
@@ -303,7 +303,7 @@ test "a halved flow among five true flood gaugings isn't excused as borrowed" {
   honest = River { ..river, high: 1.4 }.gauge(35, 0.04, seed) + floods
   stray = river.gauging(99, 2.176, river.flow(2.176) / 2.0)
 
-  // In one record the true gaugings don't prove the break, and the floods' misfit hides the stray.
+  // In one sample the true gaugings don't prove the break, and the floods' misfit hides the stray.
   expect rate(river, honest).breaks.is_empty() == (seed == 7)
   expect rate(river, honest + [stray]).set_aside.has(stray) == (seed != 7)
 }
@@ -359,7 +359,7 @@ fn gauge_briefly(seed: Int, edit rng: random.Rng) -> List<Gauging> {
   River { ..rivers.plain, low, high }.gauge(rng.between(4, 12), 0.05, seed)
 }
 
-test "a level that's ten times out never stretches the measured range, even in a short record"
+test "a level that's ten times out never stretches the measured range, even among a few gaugings"
     with Regression = QuickRegression {} {
   seed = each(0..150)
   var rng = random.new(seed)
@@ -372,7 +372,7 @@ test "a level that's ten times out never stretches the measured range, even in a
   expect rating.curve.read(typed).is_extrapolated
 }
 
-test "a true lone flood or drought is used, however far it is from a short record"
+test "a true lone flood or drought is used, however far it is from a few other gaugings"
     with Regression = QuickRegression {} {
   seed = each(0..150)
   var rng = random.new(seed)

@@ -10,8 +10,8 @@ fn square(top: Size) -> List<Gauging> {
 }
 
 // Returns the given level that has too few gaugings beside it, or none if they're rated.
-fn too_few_beside(gaugings: [Gauging], given: [F64]) -> F64? {
-  _ = Rating.of(gaugings, 0.0, given) catch TooFewBeside(beside) { return beside.level }
+fn too_few_beside(gaugings: [Gauging], given_levels: [F64]) -> F64? {
+  _ = Rating.of(gaugings, 0.0, given_levels) catch TooFewBeside(beside) { return beside.level }
   none
 }
 
@@ -59,12 +59,13 @@ test "with any of its breakpoints given, a river's stray is listed and leaves th
   seed = each(0..100)
   var rng = random.new(seed)
   river = each(bent_rivers)
-  given = rng.sample(river.changes, rng.between(1, river.changes.size)).map(change => change.level)
+  given_levels =
+    rng.sample(river.changes, rng.between(1, river.changes.size)).map(change => change.level)
   honest = river.gauge(rng.between(30, 60), 0.03 * rng.float(), seed)
   level = river.level_at(1.6 * rng.float() - 0.3)
   factor = (2.0 * 10.0.pow(rng.float())).powi(if rng.chance(0.5) { 1 } else { -1 })
   stray = river.gauging(99, level, river.flow(level) * factor)
-  rating = Rating.of(honest + [stray], river.zero, given)
-  expect rating.curve.nodes == Rating.of(honest, river.zero, given).curve.nodes
+  rating = Rating.of(honest + [stray], river.zero, given_levels)
+  expect rating.curve.nodes == Rating.of(honest, river.zero, given_levels).curve.nodes
   expect rating.set_aside.has(stray) and rating.breaks.size == river.changes.size
 }

@@ -10,11 +10,11 @@ import ./search { least_segment_levels }
 // How many of the lowest and the highest gaugings are in a thin segment.
 pub data Thin { low: Size, high: Size }
 
-pub fn Thin.of(points: [Point], given: [F64]) -> Thin {
-  if given.is_empty() { return Thin { low: 0, high: 0 } }
+pub fn Thin.of(points: [Point], given_knots: [F64]) -> Thin {
+  if given_knots.is_empty() { return Thin { low: 0, high: 0 } }
   Thin {
-    low: thin_count(between(points, given, 0, 0)),
-    high: thin_count(between(points, given, given.size, given.size)),
+    low: thin_count(between(points, given_knots, 0, 0)),
+    high: thin_count(between(points, given_knots, given_knots.size, given_knots.size)),
   }
 }
 
@@ -34,8 +34,9 @@ pub fn Thin.inner<T>(self, breakpoints: [T]) -> [T] {
   breakpoints[min(@low, 1)..breakpoints.size - min(@high, 1)]
 }
 
-pub fn Thin.covers(self, point: Point, given: [F64]) -> Bool {
-  (@low > 0 and point.x <= given[0]) or (@high > 0 and point.x > given[given.size - 1])
+pub fn Thin.covers(self, point: Point, given_knots: [F64]) -> Bool {
+  (@low > 0 and point.x <= given_knots[0])
+    or (@high > 0 and point.x > given_knots[given_knots.size - 1])
 }
 
 // Adds the thin segments to the nodes of the rest's curve.
@@ -43,7 +44,7 @@ pub fn Thin.extend(
   self,
   rest: [Node],
   used: [Gauging],
-  given: [F64],
+  given_levels: [F64],
   zero_level: F64,
 ) -> List<Node> {
   // The rest's breakpoints stay as they are.
@@ -58,12 +59,12 @@ pub fn Thin.extend(
   last = rest.size - 1
   var low: List<Node> = [rest[0]], high: List<Node> = [rest[last]]
   if @low > 0 {
-    join = carry_on(rest[0], rest[1], given[0], zero_level)
+    join = carry_on(rest[0], rest[1], given_levels[0], zero_level)
     low = [far_end(join, used[..@low], used[0], zero_level), join]
   }
 
   if @high > 0 {
-    join = carry_on(rest[last - 1], rest[last], given[given.size - 1], zero_level)
+    join = carry_on(rest[last - 1], rest[last], given_levels[given_levels.size - 1], zero_level)
     high = [join, far_end(join, used[used.size - @high..], used[used.size - 1], zero_level)]
   }
 

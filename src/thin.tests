@@ -30,15 +30,15 @@ test "the rest is rated just as it is without the thin segments"
   many.push(river.gauging(99, level, river.flow(level) * [0.5, 1.0, 2.0][rng.below(3)]))
   inner: List<F64> = if rng.chance(0.5) { [0.2] } else { [] }
   (has_low, has_high) = each((true, false), (false, true), (true, true))
-  var few = List<Gauging>(), given = copy inner
+  var few = List<Gauging>(), given_levels = copy inner
   for (is_gauged, beyond, breakpoint) in [(has_low, drought, -0.25), (has_high, flood, 1.4)] {
     if not is_gauged { continue }
     few.append(gauge_thinly(beyond, edit rng))
-    given.push(breakpoint)
+    given_levels.push(breakpoint)
   }
 
   without = Rating.of(many, river.zero, inner)
-  rating = Rating.of(many + few, river.zero, given)
+  rating = Rating.of(many + few, river.zero, given_levels)
   expect rating.thin.inner(rating.curve.breakpoints()) == without.curve.breakpoints()
   expect rating.set_aside == without.set_aside
   expect few.all(gauging => rating.used.has(gauging))
@@ -79,15 +79,15 @@ test "a stray that leaves a stretch thin is listed, and the rating is as it is w
   set_time_limit(120s)
   seed = each(0..150)
   var rng = random.new(seed)
-  (beyond, given) = each((drought, -0.25), (flood, 1.4))
+  (beyond, given_level) = each((drought, -0.25), (flood, 1.4))
   var few = beyond.gauge(4, 0.02, seed)
   spoiled = few.remove(rng.below(4))
   factor = (2.0 * 10.0.pow(rng.float())).powi(if rng.chance(0.5) { 1 } else { -1 })
   stray = river.gauging(99, spoiled.level, spoiled.flow * factor)
   honest = usual.gauge(rng.between(20, 60), 0.02, seed) + few
-  rating = Rating.of(honest + [stray], river.zero, [given])
+  rating = Rating.of(honest + [stray], river.zero, [given_level])
   expect rating.set_aside.has(stray)
-  expect rating.curve.nodes == Rating.of(honest, river.zero, [given]).curve.nodes
+  expect rating.curve.nodes == Rating.of(honest, river.zero, [given_level]).curve.nodes
 }
 
 test "a wrong zero level gets the same advice beside thin segments, if that's below their gaugings" {

@@ -16,20 +16,20 @@ pub fn rival_level(rating: Rating) -> F64? {
     every gauging in rating.used { level < gauging.level }
   }
 
-  if rating.breaks.size == rating.given.size { return none }
+  if rating.breaks.size == rating.given_levels.size { return none }
   thin = rating.thin
   used = thin.rest(rating.used)
   knots = thin.inner(rating.breaks).map(each => each.knot)
   own = join_quickly(used.map(gauging => gauging.point), knots)
   freedom = used.size - own.parameter_count()
-  given = thin.inner(rating.given).map(level => level - used[0].level)
+  given_heights = thin.inner(rating.given_levels).map(level => level - used[0].level)
   var heights = thin.inner(rating.curve.breakpoints()).map(level => level - used[0].level)
   var least_error = own.error, found: F64? = none
   loop {
     rival = List
         .filled_by(heights.size, i => i)
-        .filter(i => not given.has(heights[i]))
-        .map(i => Rival.best(used, heights[..i] + heights[i + 1..], given))
+        .filter(i => not given_heights.has(heights[i]))
+        .map(i => Rival.best(used, heights[..i] + heights[i + 1..], given_heights))
         .min_by(each => each.error)
       else break
     chance = chance_of_gain(rival.error - least_error, variance(least_error, freedom), freedom)
@@ -55,18 +55,18 @@ const steps_down = 18
 const steps_up = 9
 const halvings = 24
 
-fn Rival.best(used: [Gauging], heights: [F64], given: [F64]) -> Rival {
+fn Rival.best(used: [Gauging], heights: [F64], given_heights: [F64]) -> Rival {
   log_range = (used[used.size - 1].level - used[0].level).ln()
-  var best = Rival.at(used, heights, given, log_range)
+  var best = Rival.at(used, heights, given_heights, log_range)
   for i in -steps_down..=steps_up {
-    tried = Rival.at(used, heights, given, log_range + F64(i) * first_step)
+    tried = Rival.at(used, heights, given_heights, log_range + F64(i) * first_step)
     if tried.error < best.error { best = tried }
   }
 
   for i in 1..=halvings {
     step = first_step * 0.5.powi(i)
     for lowest_x in [best.lowest_x - step, best.lowest_x + step] {
-      tried = Rival.at(used, best.heights, given, lowest_x)
+      tried = Rival.at(used, best.heights, given_heights, lowest_x)
       if tried.error < best.error { best = tried }
     }
   }
@@ -74,19 +74,19 @@ fn Rival.best(used: [Gauging], heights: [F64], given: [F64]) -> Rival {
   best
 }
 
-// The breakpoints start at `heights`, and all but the `given` ones move to where they fit best.
-fn Rival.at(used: [Gauging], heights: [F64], given: [F64], lowest_x: F64) -> Rival {
+// The breakpoints start at `heights`, and all but the given ones move to where they fit best.
+fn Rival.at(used: [Gauging], heights: [F64], given_heights: [F64], lowest_x: F64) -> Rival {
   depth = lowest_x.exp()
   points = used.map(gauging => Point {
     ..gauging.point,
     x: log_depth(gauging.level - used[0].level, -depth),
   })
 
-  knots = settle(points, knots_at(heights, -depth), knots_at(given, -depth))
+  knots = settle(points, knots_at(heights, -depth), knots_at(given_heights, -depth))
   error = join_quickly(points, knots).error
   Rival {
     lowest_x,
-    heights: List.filled_by(knots.size, i => if given.has(heights[i]) {
+    heights: List.filled_by(knots.size, i => if given_heights.has(heights[i]) {
       heights[i]
     } else {
       knots[i].exp() - depth

@@ -52,16 +52,16 @@ test "a zero level that's out by less than the gauge can show gets advice that d
 test "the right level gets no advice" { expect advice(0.2, 0.2, 0.35, 3) is none }
 
 // Rates exact gaugings as if flow stopped 3 cm lower than it does.
-fn rate_wrongly(river: River, given: [F64]) -> Rating {
+fn rate_wrongly(river: River, given_levels: [F64]) -> Rating {
   exact = river.gauge(40, 0.0, 1).map(each => Gauging(each.line, each.level, each.flow, 0.17))
-  Rating.of(exact, 0.17, given)
+  Rating.of(exact, 0.17, given_levels)
 }
 
 test "a given breakpoint isn't dropped, even if another zero level would make it needless" {
   found = rate_wrongly(rivers.plain, [])
-  given = rate_wrongly(rivers.plain, found.curve.breakpoints())
-  expect given.curve.breakpoints() == found.curve.breakpoints()
-  expect rival_level(found) == 0.2 and rival_level(given) is none
+  rating = rate_wrongly(rivers.plain, found.curve.breakpoints())
+  expect rating.curve.breakpoints() == found.curve.breakpoints()
+  expect rival_level(found) == 0.2 and rival_level(rating) is none
 }
 
 test "a false break beside a given one gets advice" {
