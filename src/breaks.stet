@@ -1,6 +1,8 @@
 // Judges which of the proposed knots earn their place. Points are always in order of x. The
 // given knots are among those of every curve, and each has points at two levels on either side.
-import ./chance { Chance, chance_of_gain, in_any_of, nearly_significant, significance, variance }
+import ./chance {
+  Chance, chance_in_search, chance_of_gain, in_any_of, nearly_significant, significance, variance,
+}
 import ./fit { Point }
 import ./join { Joined, between, heavy_levels }
 import ./plateau { least_exponent }
@@ -35,6 +37,7 @@ type Trial {
   claim 0 <= @index < @knots.size
   claim survives_leaving_out(@points, @knots, @given_knots, @index, @bent, @rival, @chance)
 
+// This cuts out the knot's neighborhood for itself, so that a slip in `Neighborhood` can't hide.
 spec fn survives_leaving_out(
   points: [Point],
   knots: [F64],
@@ -176,20 +179,39 @@ fn may_stay(joined: Joined, given_knots: [F64], segment: Size) -> Bool {
   joined.segments[segment].line().slope >= least_exponent or ends.any(knot => given_knots.has(knot))
 }
 
+// The part of the curve in which a knot is judged: the segments that it and its neighbors touch.
+// `knots` has the knot and those neighbors, and `below` and `above` have all the others.
+type Neighborhood {
+  points: [Point],
+  knots: [F64],
+  neighbors: List<F64>,
+  below: [F64],
+  above: [F64],
+}
+
+fn Neighborhood.of(points: [Point], knots: [F64], index: Size) -> Neighborhood {
+  first = max(index - 1, 0)
+  last = min(index + 2, knots.size)
+  Neighborhood {
+    points: between(points, knots, first, last),
+    knots: knots[first..last],
+    neighbors: knots[first..index] + knots[index + 1..last],
+    below: knots[..first],
+    above: knots[last..],
+  }
+}
+
 // Compares the curve with ones that lack this knot. The knot's neighbors may move to take over its
-// work, so that two knots can't both get credit for one bend. Only the segments that those
-// neighbors touch are compared.
+// work, so that two knots can't both get credit for one bend.
 fn judge(points: [Point], knots: [F64], given_knots: [F64], index: Size) -> Verdict {
   claim if succeeds {
     is_trial_of(result.trial, points, knots, given_knots, index, result.chance)
   }
 
-  first = max(index - 1, 0)
-  last = min(index + 2, knots.size)
-  nearby = between(points, knots, first, last)
-  bent = Joined.fit(nearby, knots[first..last])
-  neighbors = knots[first..index] + knots[index + 1..last]
-  rival = Joined.fit(nearby, settle(nearby, neighbors, given_knots))
+  around = Neighborhood.of(points, knots, index)
+  nearby = around.points
+  bent = Joined.fit(nearby, around.knots)
+  rival = Joined.fit(nearby, settle(nearby, around.neighbors, given_knots))
   var chance = Contest.of(nearby, bent, rival).worst_chance(nearby)
   spec least = chance
   prove survives_leaving_out(points, knots, given_knots, index, bent, rival, least)
@@ -202,31 +224,27 @@ fn judge(points: [Point], knots: [F64], given_knots: [F64], index: Size) -> Verd
 
     if chance > significance { break }
     others = nearby[..suspect] + nearby[suspect + 1..]
-    undragged = Joined.fit(nearby, settle(others, neighbors, given_knots))
+    undragged = Joined.fit(nearby, settle(others, around.neighbors, given_knots))
     chance = max(chance, Contest.of(nearby, bent, undragged).worst_chance(nearby))
   }
 
   prove survives_leaving_out(points, knots, given_knots, index, bent, rival, chance)
   spec trial = Trial { points, knots, given_knots, index, bent, rival, chance }
-  knots_without = knots[..first] + rival.knots + knots[last..]
+  knots_without = around.below + rival.knots + around.above
   Verdict { chance, gain: rival.error - bent.error, knots_without, trial: proof_only(trial) }
 }
 
 // Rows at one level may all be one stray, and leaving out one of them leaves the rest to speak for
 // it. So if the level is heavy, the other levels have to nearly prove the break.
 fn rests_on_a_level(points: [Point], knots: [F64], given_knots: [F64], index: Size) -> Bool {
-  first = max(index - 1, 0)
-  last = min(index + 2, knots.size)
-  nearby = between(points, knots, first, last)
-  neighbors = knots[first..index] + knots[index + 1..last]
+  around = Neighborhood.of(points, knots, index)
   beside = between(points, knots, index, index + 1)
   heavy_levels(beside, [knots[index]]).any(level => {
-    others = nearby.filter(point => point.x != beside[level.start].x)
-    bent = join_quickly(others, knots[first..last])
-    gain = join_quickly(others, settle(others, neighbors, given_knots)).error - bent.error
+    others = around.points.filter(point => point.x != beside[level.start].x)
+    bent = join_quickly(others, around.knots)
+    gain = join_quickly(others, settle(others, around.neighbors, given_knots)).error - bent.error
     freedom = others.size - bent.parameter_count()
-    chance = chance_of_gain(gain, variance(bent.error, freedom), freedom)
-    in_any_of(others.size, chance) > nearly_significant
+    chance_in_search(others.size, gain, bent.error, freedom) > nearly_significant
   })
 }
 
@@ -259,8 +277,7 @@ pub fn nearly_prove(
     chance = if is_wary {
       Contest.of(points, bent, rival).chance(rival.error, bent.error, freedom)
     } else {
-      gain = rival.error - bent.error
-      in_any_of(points.size, chance_of_gain(gain, variance(bent.error, freedom), freedom))
+      chance_in_search(points.size, rival.error - bent.error, bent.error, freedom)
     }
 
     if chance > nearly_significant { return false }

@@ -30,6 +30,12 @@ pub fn chance_of_gain(gain: F64, scatter: F64, freedom: Int) -> Chance {
 // A bound on the chance that at least one of several tries comes out that well (Bonferroni's).
 pub fn in_any_of(tries: Size, chance: Chance) -> Chance { min(F64(tries) * chance, 1.0) }
 
+// The chance that scatter alone gives such a gain at any of several tries, where the scatter is
+// judged by the `error` that the better fit leaves.
+pub fn chance_in_search(tries: Size, gain: F64, error: F64, freedom: Int) -> Chance {
+  in_any_of(tries, chance_of_gain(gain, variance(error, freedom), freedom))
+}
+
 // From printed tables, F(2, 10) is above 4.103 with chance 5%, and F(2, 30) above 5.390 with 1%.
 expect chance_of_gain(2.0 * 4.103, 1.0, 10).is_near(0.05, 1e-4)
 expect chance_of_gain(2.0 * 5.390, 1.0, 30).is_near(0.01, 1e-4)

@@ -1,7 +1,7 @@
 // Proposes knots. It tries every place, so it works from running sums and doesn't call Python.
 // What it proposes still has to be judged. Points are always in order of x. A list of knots
 // includes the given ones, which are those of the gauger's own breakpoints.
-import ./chance { chance_of_gain, in_any_of, variance }
+import ./chance { chance_in_search, chance_of_gain, variance }
 import ./fit { Point }
 import ./join { Joined, between, pulls_from_above }
 import ./log_scale { by_level, level_count }
@@ -89,8 +89,7 @@ fn is_worth_adding(
 ) -> Bool {
   if added < 1 { return false }
   freedom = point_count - 2 * (knot_count + added + 1)
-  chance = chance_of_gain((before - after) / F64(added), variance(after, freedom), freedom)
-  in_any_of(point_count, chance) <= worth_trying
+  chance_in_search(point_count, (before - after) / F64(added), after, freedom) <= worth_trying
 }
 
 // A long stretch is only cut at about this many of its levels, since the knots are settled later.

@@ -1,7 +1,7 @@
 // Finds stray gaugings. Left in, a stray would bend the equations and could hide a real break, or
 // even make a false one if it lies apart. Points are always in order of x.
 import ./breaks { suspect_count }
-import ./chance { Chance, chance_of_gain, in_any_of, significance, variance }
+import ./chance { Chance, chance_in_search, chance_of_gain, in_any_of, significance, variance }
 import ./fit { Point }
 import ./join { Joined, Span, heavy_levels, isolated }
 import ./log_scale { level_count }
@@ -192,8 +192,7 @@ fn distorts_knots(points: [Point], index: Size, knots: [F64], given_knots: [F64]
 fn spoils_fit(points: [Point], knots: [F64], without_one: Joined) -> Bool {
   gain = Joined.fit(points, knots).error - without_one.error
   freedom = points.size - 1 - without_one.parameter_count()
-  scatter = variance(without_one.error, freedom)
-  in_any_of(points.size, chance_of_gain(gain, scatter, freedom)) <= significance
+  chance_in_search(points.size, gain, without_one.error, freedom) <= significance
 }
 
 // With fewer others than this, it's unclear which gauging is the odd one out.
