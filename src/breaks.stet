@@ -10,13 +10,7 @@ import ./search { join_quickly, least_segment_levels, settle, split_recursively,
 
 // `chance` is how likely scatter alone is to give such a bend, once the gauging that does most for
 // it has been left out. It's none for a break that was given, which isn't tested.
-// `is_recovered` says that it comes from the second search, because splitting had missed a break.
-pub type Break {
-  pub readonly knot: F64,
-  pub readonly chance: Chance?,
-  pub readonly is_recovered: Bool = false,
-  trial: ProofOnly<Trial?>,
-}
+pub type Break { pub readonly knot: F64, pub readonly chance: Chance?, trial: ProofOnly<Trial?> }
   // This is written out, so that a change to `significance` can't loosen it.
   claim if @chance is some(chance) { chance <= 0.01 }
 
@@ -105,22 +99,32 @@ spec fn is_trial_of(
 // it.
 type Verdict { chance: Chance, gain: F64, knots_without: List<F64>, trial: ProofOnly<Trial?> }
 
-// Judges the knots that splitting proposes, and then any others that might show more breaks.
-pub fn find(points: [Point], given_knots: [F64] = []) -> List<Break> {
-  claim if succeeds { are_earned(result, points, given_knots) }
+// `splitting_missed` says that it took the second search to find all of these breaks.
+pub data Finding { breaks: List<Break>, splitting_missed: Bool }
 
-  var found =
-    keep_earned(points, split_recursively(points, given_knots), given_knots, is_recovered: false)
+// Judges the knots that splitting proposes, and then any others that might show more breaks.
+pub fn find(points: [Point], given_knots: [F64] = []) -> Finding {
+  claim if succeeds { are_earned(result.breaks, points, given_knots) }
+
+  by_splitting = keep_earned(points, split_recursively(points, given_knots), given_knots)
+  var found = Finding { breaks: by_splitting, splitting_missed: false }
   loop {
-    found = find_more(points, found.map(each => each.knot), given_knots) else return found
+    more = find_more(points, knots_of(found.breaks), given_knots) else return found
+    found = Finding { breaks: more, splitting_missed: true }
   }
 }
+
+pub fn find_knots(points: [Point], given_knots: [F64]) -> List<F64> {
+  knots_of(find(points, given_knots).breaks)
+}
+
+pub fn knots_of(found: [Break]) -> List<F64> { found.map(each => each.knot) }
 
 fn find_more(points: [Point], knots: [F64], given_knots: [F64]) -> List<Break>? {
   claim if succeeds and result is some(more) { are_earned(more, points, given_knots) }
 
   for proposed in fuller_proposals(points, knots, given_knots) {
-    more = keep_earned(points, proposed, given_knots, is_recovered: true)
+    more = keep_earned(points, proposed, given_knots)
     if more.size > knots.size { return more }
   }
 
@@ -131,12 +135,7 @@ fn find_more(points: [Point], knots: [F64], given_knots: [F64]) -> List<Break>? 
 // are none. They go one at a time because a real break fails too while a spare knot could replace
 // it. Flow has to rise on both sides of a break, except where it stops rising for good or beside a
 // given knot. Those gaugings are refused later, and dropping the break would hide the reason.
-fn keep_earned(
-  points: [Point],
-  proposed: [F64],
-  given_knots: [F64],
-  is_recovered: Bool,
-) -> List<Break> {
+fn keep_earned(points: [Point], proposed: [F64], given_knots: [F64]) -> List<Break> {
   claim if succeeds { are_earned(result, points, given_knots) }
 
   var knots = copy proposed
@@ -163,7 +162,7 @@ fn keep_earned(
       if verdict.chance <= significance
           and is_wanted
           and not rests_on_a_level(points, knots, given_knots, i) {
-        found.push(Break { knot, chance: verdict.chance, is_recovered, trial: verdict.trial })
+        found.push(Break { knot, chance: verdict.chance, trial: verdict.trial })
       } else {
         rejected.push(verdict)
       }

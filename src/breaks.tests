@@ -3,9 +3,7 @@ import random
 import ./regression { Regression }
 import ./rivers { QuickRegression, River, points_of }
 
-fn knots_found(points: [Point]) -> List<F64> {
-  find(points.sorted_by(point => point.x)).map(found => found.knot)
-}
+fn knots_found(points: [Point]) -> List<F64> { find_knots(points.sorted_by(point => point.x), []) }
 
 fn has_breaks_of(river: River, points: [Point], tolerance: F64) -> Bool {
   found = knots_found(points)
@@ -85,7 +83,7 @@ fn shown_and_missed(river: River, scatter: F64) -> (Int, List<Int>) {
     }
 
     shown += 1
-    if find(points).size < knots.size { missed.push(seed) }
+    if find(points).breaks.size < knots.size { missed.push(seed) }
   }
 
   (shown, missed)
@@ -155,7 +153,7 @@ test "a gentle bend is a break only if it passes a plain F test without each gau
   var break_count = 0, equal_count = 0
   for seed in 0..100 {
     points = points_of(river.gauge(20, 0.02, seed))
-    [found] = find(points) else continue
+    [found] = find(points).breaks else continue
     chance = found.chance else panic("the break was tested")
     plain = plain_worst_chance(points, found.knot)
     expect plain <= 0.01 and plain <= chance * (1.0 + 1e-6)
@@ -175,7 +173,7 @@ test "a break needs gaugings at eight levels" {
 
 test "a given knot stays where it is, untested, even where there's no bend" {
   given_knots = [each(-1.0, 0.0, 0.5)]
-  [only] = find(points_of(rivers.plain.gauge(40, 0.02, each(0..20))), given_knots)
+  [only] = find(points_of(rivers.plain.gauge(40, 0.02, each(0..20))), given_knots).breaks
     else panic("there's one break")
   expect only.knot == given_knots[0] and only.chance is none
 }
@@ -183,7 +181,7 @@ test "a given knot stays where it is, untested, even where there's no bend" {
 test "the other breaks are still found, on either side of a given one" {
   river = rivers.compound
   given_knot = river.knots()[each(0..3)]
-  found = find(points_of(river.gauge(60, 0.02, each(0..10))), [given_knot])
+  found = find(points_of(river.gauge(60, 0.02, each(0..10))), [given_knot]).breaks
   expect found.size == 3
   for i, knot in river.knots() {
     expect found[i].knot.is_near(knot, if knot == given_knot { 0.0 } else { 0.15 })
@@ -195,7 +193,7 @@ test "a break needs four levels between it and a given one" {
   count = each(3, 4)
   points = List.filled_by(20, i => Point { x: F64(i), y: max(F64(i), 3.0 * F64(i) - 19.0) })
   given_knot = each(9.5 - F64(count), 9.5 + F64(count))
-  knots = find(points, [given_knot]).map(found => found.knot)
+  knots = find_knots(points, [given_knot])
   expect knots.has(given_knot) and knots.any(knot => knot.is_near(9.5, 1e-9)) == (count == 4)
   for segment in 0..=knots.size { expect between(points, knots, segment, segment).size >= 4 }
 }
@@ -204,5 +202,5 @@ test "one wrong flow, anywhere, adds no break to a given one" {
   river = each(rivers.weir, rivers.flood)
   var points = points_of(river.gauge(30, 0.01, 1))
   points[each(0..30)].y += each(stray_sizes)
-  expect find(points, river.knots()).size == 1
+  expect find(points, river.knots()).breaks.size == 1
 }

@@ -1,13 +1,14 @@
 // Finds flood and drought gaugings that spoil the fit to the rest. Two or three levels beyond a
 // break are too few for a segment, and they vouch for each other, so none of them looks like a
 // stray by itself. Points are always in order of x.
+import ./breaks { find_knots }
 import ./chance { chance_of_gain, least_scatter, nearly_significant, significance, variance }
 import ./fit { Point }
 import ./join { Joined }
 import ./log_scale { by_level, level_count }
 import ./plateau
 import ./search { least_segment_levels, own_levels, split_recursively }
-import ./strays { Miss, knots_of, least_other_levels, typical_miss }
+import ./strays { Miss, least_other_levels, typical_miss }
 import ./stretches
 
 // The points to keep lie strictly between these values of x.
@@ -93,7 +94,7 @@ type Rest { points: List<Point>, joined: Joined, given_knots: List<F64> }
 fn Rest.of(take middle: List<Point>, given_knots: [F64]) -> Rest {
   var points = middle
   loop {
-    knots = knots_of(points, given_knots)
+    knots = find_knots(points, given_knots)
     stray = strays.find_one(points, knots, given_knots)
       else return Rest { joined: Joined.fit(points, knots), points, given_knots }
 

@@ -1,5 +1,5 @@
 // Turns gaugings into a rating curve.
-import ./breaks { Break, are_earned }
+import ./breaks { Break, are_earned, knots_of }
 import ./curve { Curve, Node, line_between }
 import ./ends
 import ./fit { Point }
@@ -155,11 +155,11 @@ pub fn Rating.of(gaugings: [Gauging], zero_level: F64, given_levels: [F64] = [])
   if level_count(points_of(distinct)) < least_levels { fail RatingError.too_few }
 
   (sifted, thin) = sift_around_thin(distinct, sorted_levels, zero_level)
-  Sifted { used, set_aside, breaks: found } = take sifted
+  (used, set_aside, found) = (sifted.used, sifted.set_aside, sifted.breaks)
   prove is_permutation(used + set_aside + repeats, distinct + repeats)
   prove is_permutation(used + set_aside + repeats, gaugings)
   prove every kept in used { was_gauged(kept.level, gaugings) }
-  curve = curve_for(used, found, thin, sorted_levels, zero_level) catch StopsRising(top) {
+  curve = curve_for(sifted, thin, sorted_levels, zero_level) catch StopsRising(top) {
     if not given_levels.is_empty() and not given_levels.has(top.level) {
       check_for_plateau(distinct, zero_level)
     }
@@ -189,8 +189,13 @@ fn in_order(given_levels: [F64]) -> List<F64> {
 
 fn points_of(gaugings: [Gauging]) -> List<Point> { gaugings.map(gauging => gauging.point) }
 
-// The gaugings that are used, the strays, and the breaks that those used show.
-type Sifted { used: List<Gauging>, set_aside: List<Gauging>, breaks: List<Break> }
+// The gaugings that are used, the strays, and what `breaks.find` makes of those used.
+type Sifted {
+  used: List<Gauging>,
+  set_aside: List<Gauging>,
+  breaks: List<Break>,
+  splitting_missed: Bool,
+}
 
 // Sifts the gaugings as if the thin stretches weren't there. If strays leave another stretch thin,
 // those in it stay listed, and the rest is sifted afresh without it. If that leaves the other end
@@ -217,7 +222,7 @@ fn sift_around_thin(gaugings: [Gauging], given_levels: [F64], zero_level: F64) -
       low = given_knots.first_items(min(thin.low, 1)).map(knot => Break.given(knot))
       high = given_knots.last_items(min(thin.high, 1)).map(knot => Break.given(knot))
       set_aside = rest.set_aside + gaugings.filter(gauging => listed.has(gauging))
-      return (Sifted { used, set_aside, breaks: low + rest.breaks + high }, thin)
+      return (Sifted { ..rest, used, set_aside, breaks: low + rest.breaks + high }, thin)
     }
 
     if both_had_a_say { listed.clear() }
@@ -258,18 +263,14 @@ fn sift(gaugings: [Gauging], given_knots: [F64]) -> Sifted {
   kept = gaugings.filter(gauging => not slipped.has(gauging.point))
   var start = 0, end = kept.size
   loop {
-    (used, singles, found) = split_off_strays(kept[start..end], given_knots)
-    bounds = ends.find_spoilers(
-      points_of(used),
-      found.map(each => each.knot),
-      given_knots,
-      gauged,
-    ) else {
+    middle = split_off_strays(kept[start..end], given_knots)
+    knots = knots_of(middle.breaks)
+    bounds = ends.find_spoilers(points_of(middle.used), knots, given_knots, gauged) else {
       set_aside = kept[..start]
-        + singles
+        + middle.set_aside
         + kept[end..]
         + gaugings.filter(gauging => slipped.has(gauging.point))
-      return Sifted { used, set_aside, breaks: found }
+      return Sifted { ..middle, set_aside }
     }
 
     start = max(start, kept.partition_point(gauging => gauging.point.x <= bounds.below))
@@ -278,14 +279,12 @@ fn sift(gaugings: [Gauging], given_knots: [F64]) -> Sifted {
 }
 
 // Sets strays aside one at a time, and starts afresh after each, so they have no say in the curve.
-// Returns the gaugings that are left, the strays, and the breaks that those left show.
-fn split_off_strays(
-  gaugings: [Gauging],
-  given_knots: [F64],
-) -> (List<Gauging>, List<Gauging>, List<Break>) {
-  claim if succeeds { is_permutation(result.0 + result.1, gaugings) }
-  claim if succeeds { not are_ascending(gaugings) or are_ascending(result.0) }
-  claim if succeeds { are_earned(result.2, points_of(result.0), given_knots) }
+fn split_off_strays(gaugings: [Gauging], given_knots: [F64]) -> Sifted {
+  claim if succeeds { is_permutation(result.used + result.set_aside, gaugings) }
+  claim if succeeds { not are_ascending(gaugings) or are_ascending(result.used) }
+  claim if succeeds {
+    are_earned(result.breaks, points_of(result.used), given_knots)
+  }
 
   var used = copy gaugings, set_aside = List<Gauging>()
   loop {
@@ -295,10 +294,16 @@ fn split_off_strays(
 
     points = points_of(used)
     found = breaks.find(points, given_knots)
-    knots = found.map(each => each.knot)
+    knots = knots_of(found.breaks)
     stray = (strays.find_one(points, knots, given_knots)
         else strays.find_mistyped(points, knots, given_knots))
-      else return (used, set_aside, found)
+      else return Sifted {
+        used,
+        set_aside,
+        breaks: found.breaks,
+        splitting_missed: found.splitting_missed,
+      }
+
     set_aside.extend(used[stray.start..stray.end])
     used.remove_range(stray.start, stray.end)
   }
@@ -349,47 +354,48 @@ spec fn is_before(a: Gauging, b: Gauging) -> Bool {
 }
 
 pub fn Rating.points(self) -> List<Point> { points_of(@used) }
-pub fn Rating.knots(self) -> List<F64> { @breaks.map(found => found.knot) }
+pub fn Rating.knots(self) -> List<F64> { knots_of(@breaks) }
 
 pub fn Rating.is_thin(self, segment: Size) -> Bool {
   (segment == 0 and @thin.low > 0) or (segment == @breaks.size and @thin.high > 0)
 }
 
-fn curve_for(
-  used: [Gauging],
-  found: [Break],
-  thin: Thin,
-  given_levels: [F64],
-  zero_level: F64,
-) -> Curve {
+fn curve_for(sifted: Sifted, thin: Thin, given_levels: [F64], zero_level: F64) -> Curve {
   claim if succeeds { identical(result.zero_level, zero_level) }
-  claim if succeeds { bends_within(thin, result, found, used) }
+  claim if succeeds { bends_within(thin, result, sifted.breaks, sifted.used) }
   claim if succeeds {
-    result.lowest() == used[0].level and result.highest() == used[used.size - 1].level
+    result.lowest() == sifted.used[0].level
+      and result.highest() == sifted.used[sifted.used.size - 1].level
   }
 
-  rest = nodes_through(thin.rest(used), thin.inner(found), thin.inner(given_levels), zero_level)
-  nodes = thin.extend(rest, used, given_levels, zero_level)
+  rest = nodes_through(
+    thin.rest(sifted.used),
+    knots_of(thin.inner(sifted.breaks)),
+    thin.inner(given_levels),
+    zero_level,
+    fits_again: sifted.splitting_missed,
+  )
+  nodes = thin.extend(rest, sifted.used, given_levels, zero_level)
   check_rises_beside(nodes, given_levels, thin, zero_level)
   curve_through(nodes, zero_level)
 }
 
+// Returns a node at each end of the gaugings, and one at each knot as that's printed. With
+// `fits_again`, their flows are fitted at the printed levels. NOTES.md says when, and why only
+// then.
 fn nodes_through(
   used: [Gauging],
-  found: [Break],
+  knots: [F64],
   given_levels: [F64],
   zero_level: F64,
+  fits_again: Bool,
 ) -> List<Node> {
-  claim if succeeds {
-    bends_at(result, found.map(each => each.knot), used, zero_level)
-  }
-
+  claim if succeeds { bends_at(result, knots, used, zero_level) }
   claim if succeeds {
     result[0].level == used[0].level and result[result.size - 1].level == used[used.size - 1].level
   }
 
   points = points_of(used)
-  knots = found.map(each => each.knot)
   joined = Joined.fit(points, knots)
   edges = [points[0].x] + knots + [points[points.size - 1].x]
   var levels: List<F64> = [used[0].level]
@@ -409,13 +415,7 @@ fn nodes_through(
     fail StopsRising { level: levels[i + 1] }
   }
 
-  // NOTES.md says why only these ratings are fitted again at their printed breakpoints.
-  fitted = if found.any(each => each.is_recovered) {
-    Joined.fit(points, knots_at(levels[1..], zero_level))
-  } else {
-    joined
-  }
-
+  fitted = if fits_again { Joined.fit(points, knots_at(levels[1..], zero_level)) } else { joined }
   levels.push(used[used.size - 1].level)
   levels.map(level => Node { level, log_flow: fitted.at(log_depth(level, zero_level)) })
 }
@@ -441,7 +441,7 @@ fn rises(low: Node, high: Node, zero_level: F64) -> Bool {
 // it. So this looks for that bend without them.
 fn check_for_plateau(gaugings: [Gauging], zero_level: F64) {
   sifted = sift(gaugings, [])
-  _ = nodes_through(sifted.used, sifted.breaks, [], zero_level)
+  _ = nodes_through(sifted.used, knots_of(sifted.breaks), [], zero_level, sifted.splitting_missed)
 }
 
 fn curve_through(nodes: [Node], zero_level: F64) -> Curve {

@@ -1,11 +1,12 @@
 // Finds slips, which are gaugings that are far out, as when a decimal point is misplaced. Each
 // makes the scatter look so large that the others pass as true, so they have to be found together.
 // Points are always in order of x.
+import ./breaks { find_knots }
 import ./fit { Point }
 import ./join { Joined, between }
 import ./log_scale { by_level, level_count }
 import ./regression { Line }
-import ./strays { Miss, knots_of, least_other_levels }
+import ./strays { Miss, least_other_levels }
 
 // A slip's flow is off the curve by at least the first factor, and out of order by the second.
 const least_factor = 1.5
@@ -29,7 +30,7 @@ pub fn find(points: [Point], given_knots: [F64]) -> List<Point> {
 
   out_of_order = suspects.filter(point => is_out_of_order(point, trusted))
   if suspects.size < 2 or out_of_order.is_empty() { return [] }
-  joined = Joined.fit(trusted, knots_of(trusted, given_knots))
+  joined = Joined.fit(trusted, find_knots(trusted, given_knots))
   out_of_order.filter(
     point => is_far(point.y - joined.at(point.x))
       and Miss.of(point, trusted, joined).is_too_far(points.size)

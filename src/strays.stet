@@ -1,6 +1,6 @@
 // Finds stray gaugings. Left in, a stray would bend the equations and could hide a real break, or
 // even make a false one if it lies apart. Points are always in order of x.
-import ./breaks { suspect_count }
+import ./breaks { find_knots, suspect_count }
 import ./chance { Chance, chance_in_search, chance_of_gain, in_any_of, significance, variance }
 import ./fit { Point }
 import ./join { Joined, Span, heavy_levels, isolated }
@@ -42,7 +42,7 @@ fn stray_at(points: [Point], level: Span, knots: [F64], given_knots: [F64], riva
   if level_count(others) < least_other_levels { return none }
   if not may_vouch(rows, others, knots, given_knots) { return none }
   is_heavy = heavy_levels(points, knots).has(level)
-  theirs = Joined.fit(others, if is_heavy { knots_of(others, given_knots) } else { copy knots })
+  theirs = Joined.fit(others, if is_heavy { find_knots(others, given_knots) } else { copy knots })
   worst = try rows.find_max_by(row => (row.y - theirs.at(row.x)).abs())
   alone = below + [rows[worst]] + above
   is_off = is_stray(alone, level.start, theirs.knots, given_knots)
@@ -114,7 +114,7 @@ fn find_row(points: [Point], knots: [F64], given_knots: [F64]) -> Size? {
 
 fn fit_without(points: [Point], index: Size, given_knots: [F64]) -> Joined {
   others = points[..index] + points[index + 1..]
-  Joined.fit(others, knots_of(others, given_knots))
+  Joined.fit(others, find_knots(others, given_knots))
 }
 
 fn first_found(points: [Point], knots: [F64], given_knots: [F64]) -> Size? {
@@ -134,7 +134,7 @@ fn first_found(points: [Point], knots: [F64], given_knots: [F64]) -> Size? {
   lone = isolated(points, proposed)
   loneliest_and_ends = lone.filter(i => i == lone[0] or i == 0 or i == points.size - 1)
   for suspect in suspects(points, proposed) + loneliest_and_ends {
-    revealed = knots_of(points[..suspect] + points[suspect + 1..], given_knots)
+    revealed = find_knots(points[..suspect] + points[suspect + 1..], given_knots)
     if revealed.size > knots.size and is_stray(points, suspect, revealed, given_knots) {
       return suspect
     }
@@ -172,15 +172,11 @@ fn suspects(points: [Point], knots: [F64]) -> List<Int> {
   Joined.fit(points, knots).worst_fitted(points).first_items(suspect_count)
 }
 
-pub fn knots_of(points: [Point], given_knots: [F64]) -> List<F64> {
-  breaks.find(points, given_knots).map(found => found.knot)
-}
-
 // Compares the knots with those that the other points find by themselves. One more point may tip a
 // bend that they nearly prove, but it can't make one that they don't show, or spoil their curve.
 fn distorts_knots(points: [Point], index: Size, knots: [F64], given_knots: [F64]) -> Bool {
   others = points[..index] + points[index + 1..]
-  their_knots = knots_of(others, given_knots)
+  their_knots = find_knots(others, given_knots)
   is_far_off = is_stray(points, index, their_knots, given_knots)
   if is_far_off and spoils_fit(points, knots, Joined.fit(others, their_knots)) { return true }
   their_knots.size < knots.size

@@ -125,7 +125,7 @@ fn Extreme.shown_and_lost(self, scatter: F64) -> (Int, List<Int>) {
   river = @usual
   shown = List.filled_by(150, seed => seed).filter(seed => {
     points = points_of(@gauge(scatter, seed)).sorted_by(point => point.x)
-    breaks.find(points).size == river.changes.size
+    breaks.find(points).breaks.size == river.changes.size
   })
 
   lost = shown.filter(seed => rate(river, @gauge(scatter, seed)).breaks.size < river.changes.size)

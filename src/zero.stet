@@ -1,5 +1,6 @@
 // Checks the level at which flow stops. A wrong one bends the gaugings on the logarithmic scale,
 // and the bend can pass as a break. Like `search`, this works from sums and doesn't call Python.
+import ./breaks { knots_of }
 import ./chance { chance_of_gain, nearly_significant, variance }
 import ./fit { Point }
 import ./gaugings { Gauging }
@@ -19,7 +20,7 @@ pub fn rival_level(rating: Rating) -> F64? {
   if rating.breaks.size == rating.given_levels.size { return none }
   thin = rating.thin
   used = thin.rest(rating.used)
-  knots = thin.inner(rating.breaks).map(each => each.knot)
+  knots = knots_of(thin.inner(rating.breaks))
   own = join_quickly(used.map(gauging => gauging.point), knots)
   freedom = used.size - own.parameter_count()
   given_heights = thin.inner(rating.given_levels).map(level => level - used[0].level)
