@@ -4,7 +4,8 @@ import ./chance {
   Chance, chance_in_search, chance_of_gain, in_any_of, nearly_significant, significance, variance,
 }
 import ./fit { Point }
-import ./join { Joined, between, heavy_levels }
+import ./join { Joined, between }
+import ./leverage { heavy_levels }
 import ./plateau { least_exponent }
 import ./search { join_quickly, least_segment_levels, settle, split_recursively, fuller_proposals }
 

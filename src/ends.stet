@@ -6,9 +6,10 @@ import ./chance { chance_of_gain, least_scatter, nearly_significant, significanc
 import ./fit { Point }
 import ./join { Joined }
 import ./log_scale { by_level, level_count }
+import ./miss { Miss, least_other_levels, typical_miss }
 import ./plateau
 import ./search { least_segment_levels, own_levels, split_recursively }
-import ./strays { Miss, least_other_levels, typical_miss }
+import ./strays
 import ./stretches
 
 // The points to keep lie strictly between these values of x.

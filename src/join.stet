@@ -3,7 +3,6 @@
 //
 // A knot is a breakpoint on the logarithmic scale. A point that's on a knot belongs below it.
 import ./fit { Fit, Point }
-import ./log_scale { by_level }
 import ./sums { Sums }
 
 // Each segment's sums include its neighbors' pulls, so their lines meet at the knots.
@@ -70,51 +69,9 @@ pub fn between(points: [Point], knots: [F64], first: Size, last: Size) -> [Point
   points[start..end]
 }
 
-// A point with more leverage than this draws its segment's line over a fifth of the way to itself.
-// A segment's leverages add up to 2, so it has fewer than ten such points.
-const most_usual_leverage = 0.2
-
-// Returns the indexes of the points that lie apart from the rest of their segment, starting with
-// the loneliest.
-pub fn isolated(points: [Point], knots: [F64]) -> List<Int> {
-  var leverages = List<F64>()
-  for segment in 0..=knots.size {
-    own = between(points, knots, segment, segment)
-    sums = Sums.of(own)
-    for point in own { leverages.push(sums.leverage(point.x)) }
-  }
-
-  List
-    .filled_by(points.size, i => i)
-    .filter(i => leverages[i] > most_usual_leverage)
-    .sorted_by(i => -leverages[i])
+pub fn count_up_to(points: [Point], x: F64) -> Size {
+  points.partition_point(point => point.x <= x)
 }
-
-// Returns the levels that have several points, which together pull as hard as one that lies apart.
-pub fn heavy_levels(points: [Point], knots: [F64]) -> List<Span> {
-  var heavy = List<Span>()
-  for segment in 0..=knots.size {
-    own = between(points, knots, segment, segment)
-    sums = Sums.of(own)
-    for level in by_level(own) {
-      leverage = F64(level.size) * sums.leverage(level[0].x)
-      if level.size > 1 and leverage > most_usual_leverage {
-        heavy.push(Span.at_level(points, level[0].x))
-      }
-    }
-  }
-
-  heavy
-}
-
-// The indexes of some neighboring points, from `start` up to but not including `end`.
-pub data Span { start: Size, end: Size }
-
-pub fn Span.at_level(points: [Point], x: F64) -> Span {
-  Span { start: points.partition_point(point => point.x < x), end: count_up_to(points, x) }
-}
-
-fn count_up_to(points: [Point], x: F64) -> Size { points.partition_point(point => point.x <= x) }
 
 pub fn Joined.segment_at(self, x: F64) -> Sums {
   @segments[@knots.partition_point(knot => knot < x)]

@@ -5,8 +5,8 @@ import ./breaks { find_knots }
 import ./fit { Point }
 import ./join { Joined, between }
 import ./log_scale { by_level, level_count }
+import ./miss { Miss, least_other_levels }
 import ./regression { Line }
-import ./strays { Miss, least_other_levels }
 
 // A slip's flow is off the curve by at least the first factor, and out of order by the second.
 const least_factor = 1.5
