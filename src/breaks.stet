@@ -218,7 +218,7 @@ fn judge(points: [Point], knots: [F64], given_knots: [F64], index: Size) -> Verd
 
   // A stray can drag the neighbors off a real break, and any curve would beat that rival. So
   // they're also placed without each likely stray. One that lies apart can fit too well to be
-  // suspected here, and `strays.find_one` catches that kind.
+  // suspected here, and rule 1 in `strays` catches that kind.
   for suspect in bent.worst_fitted(nearby).first_items(suspect_count) {
     invariant least <= chance
 

@@ -35,7 +35,7 @@ pub fn find_spoilers(
   for low in reverse 0..=most_low {
     for high in reverse 0..=most_high {
       cut = Cut.of(points, low, high) else continue
-      if cut.low.size + cut.high.size < 2 { continue }  // One alone is for `strays.find_one`.
+      if cut.low.size + cut.high.size < 2 { continue }  // One alone is for `strays`.
       rest = Rest.of(cut.middle, given_knots)
       if rest.borrows_beside(cut) or rest.lacks_a_segment_of(points, knots) { continue }
       if high > 0 and rest.hides_a_rise_in(gauged) { continue }
@@ -96,7 +96,7 @@ fn Rest.of(take middle: List<Point>, given_knots: [F64]) -> Rest {
   var points = middle
   loop {
     knots = find_knots(points, given_knots)
-    stray = strays.find_one(points, knots, given_knots)
+    stray = strays.next_stray(points, knots, given_knots, tries_mistyped: false)
       else return Rest { joined: Joined.fit(points, knots), points, given_knots }
 
     points.remove_range(stray.start, stray.end)

@@ -295,14 +295,12 @@ fn split_off_strays(gaugings: [Gauging], given_knots: [F64]) -> Sifted {
     points = points_of(used)
     found = breaks.find(points, given_knots)
     knots = knots_of(found.breaks)
-    stray = (strays.find_one(points, knots, given_knots)
-        else strays.find_mistyped(points, knots, given_knots))
-      else return Sifted {
-        used,
-        set_aside,
-        breaks: found.breaks,
-        splitting_missed: found.splitting_missed,
-      }
+    stray = strays.next_stray(points, knots, given_knots, tries_mistyped: true) else return Sifted {
+      used,
+      set_aside,
+      breaks: found.breaks,
+      splitting_missed: found.splitting_missed,
+    }
 
     set_aside.extend(used[stray.start..stray.end])
     used.remove_range(stray.start, stray.end)

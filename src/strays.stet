@@ -1,5 +1,17 @@
-// Finds stray gaugings. Left in, a stray would bend the equations and could hide a real break, or
-// even make a false one if it lies apart. Points are always in order of x.
+// Finds stray gaugings, one at a time. Left in, a stray would bend the equations and could hide a
+// real break, or even make a false one if it lies apart. Points are always in order of x.
+//
+// The rules, in the order that they're tried, and the bad gauging that each one catches:
+// 1. `row_that_distorts_knots`: a lone flood or drought, which the curve has bent to meet.
+// 2. `row_off_the_curve`: the ordinary stray, which is further off than scatter explains.
+// 3. `row_that_hides_a_break`: one that's only plain on a curve with the break that it hides.
+// 4. `likeliest_in_short_stretch`: the real stray, where one of those has blamed its neighbor.
+// 5. `row_at_bad_level`: several bad rows at one level, which vouch for each other.
+// 6. `row_with_mistyped_level`: the highest or lowest, if its flow has stayed behind its level.
+//
+// The first of rules 1 to 3 that finds a row names it, and rules 4 and 5 may then overrule that.
+// Rule 6 is only tried if there's nothing else. Bad gaugings that hide each other at several levels
+// are for `slips`, which comes before these rules, and `ends`, which comes after them.
 import ./breaks { find_knots, suspect_count }
 import ./chance { chance_in_search, in_any_of, significance }
 import ./fit { Point }
@@ -12,14 +24,105 @@ import ./stretches
 
 // Returns one stray, given the knots of the breaks that were found with it left in. Those include
 // the given knots. It has several rows if it was entered again with nearly the same flow.
-pub fn find_one(points: [Point], knots: [F64], given_knots: [F64]) -> Span? {
+pub fn next_stray(
+  points: [Point],
+  knots: [F64],
+  given_knots: [F64],
+  tries_mistyped: Bool,
+) -> Span? {
   if stretches.has_short(points, given_knots) { return none }
 
-  single = find_row(points, knots, given_knots)
+  var row = row_that_distorts_knots(points, knots, given_knots)
+  if row is none { row = row_off_the_curve(points, knots, given_knots) }
+  if row is none { row = row_that_hides_a_break(points, knots, given_knots) }
+  if row is some(blamed) {
+    row = likeliest_in_short_stretch(points, blamed, knots, given_knots)
+  }
 
+  row = row_at_bad_level(points, knots, given_knots, rival: row) else row
+  if row is none and tries_mistyped { row = row_with_mistyped_level(points, knots) }
+  with_copies(points, try row, knots)
+}
+
+// Rule 1. The knots move to meet a point that lies apart, so it can fit well and still be a stray.
+// These points come first because such a stray makes its neighbors look like the strays.
+fn row_that_distorts_knots(points: [Point], knots: [F64], given_knots: [F64]) -> Size? {
+  for suspect in isolated(points, knots) {
+    if distorts_knots(points, suspect, knots, given_knots) { return suspect }
+  }
+
+  none
+}
+
+// Compares the knots with those that the other points find by themselves. One more point may tip a
+// bend that they nearly prove, but it can't make one that they don't show, or spoil their curve.
+fn distorts_knots(points: [Point], index: Size, knots: [F64], given_knots: [F64]) -> Bool {
+  others = points[..index] + points[index + 1..]
+  their_knots = find_knots(others, given_knots)
+  is_far_off = is_stray(points, index, their_knots, given_knots)
+  if is_far_off and spoils_fit(points, knots, Joined.fit(others, their_knots)) { return true }
+  their_knots.size < knots.size
+    and not breaks.nearly_prove(others, knots, given_knots, their_knots, is_wary: is_far_off)
+}
+
+// Rule 2.
+fn row_off_the_curve(points: [Point], knots: [F64], given_knots: [F64]) -> Size? {
+  for suspect in suspects(points, knots) {
+    if is_stray(points, suspect, knots, given_knots) { return suspect }
+  }
+
+  none
+}
+
+// Rule 3. A stray and a break can hide each other, since each makes the scatter look larger. A lone
+// stray can fit well, because a knot has been proposed just to meet it.
+fn row_that_hides_a_break(points: [Point], knots: [F64], given_knots: [F64]) -> Size? {
+  proposed = split_recursively(points, given_knots)
+  lone = isolated(points, proposed)
+  loneliest_and_ends = lone.filter(i => i == lone[0] or i == 0 or i == points.size - 1)
+  for suspect in suspects(points, proposed) + loneliest_and_ends {
+    revealed = find_knots(points[..suspect] + points[suspect + 1..], given_knots)
+    if revealed.size > knots.size and is_stray(points, suspect, revealed, given_knots) {
+      return suspect
+    }
+  }
+
+  none
+}
+
+// Rule 4. In a stretch with no room for a knot, the curve tilts to meet a stray, which makes a true
+// point look like one. Without that point there may be too few left to judge, so the likely ones
+// compete with the one that's `blamed`. In any other stretch, that one stands.
+fn likeliest_in_short_stretch(
+  points: [Point],
+  blamed: Size,
+  knots: [F64],
+  given_knots: [F64],
+) -> Size {
+  if given_knots.is_empty() { return blamed }
+  stretch = given_knots.count(knot => knot < points[blamed].x)
+  if stretches.level_counts(points, given_knots)[stretch] >= 2 * least_segment_levels {
+    return blamed
+  }
+
+  var best = blamed, least_error = fit_without(points, blamed, given_knots).error
+  for suspect in suspects(points, knots) {
+    without = fit_without(points, suspect, given_knots)
+    if without.error < least_error and is_stray(points, suspect, without.knots, given_knots) {
+      best = suspect
+      least_error = without.error
+    }
+  }
+
+  best
+}
+
+// Rule 5. Rows at one level vouch for each other, so they're judged by the other levels alone.
+// `rival` is the row that the earlier rules found.
+fn row_at_bad_level(points: [Point], knots: [F64], given_knots: [F64], rival: Size?) -> Size? {
   // A level that isn't heavy can't make another look like a stray, so it can wait its turn.
   var levels = heavy_levels(points, knots)
-  if single is none {
+  if rival is none {
     for index in suspects(points, knots) {
       level = Span.at_level(points, points[index].x)
       if level.end - level.start > 1 { levels.push_unique(level) }
@@ -27,17 +130,21 @@ pub fn find_one(points: [Point], knots: [F64], given_knots: [F64]) -> Span? {
   }
 
   for level in levels {
-    if stray_at(points, level, knots, given_knots, single) is some(row) {
-      return with_copies(points, row, knots)
-    }
+    if worst_row_if_off(points, level, knots, given_knots, rival) is some(row) { return row }
   }
 
-  with_copies(points, try single, knots)
+  none
 }
 
-// Rows at one level vouch for each other, so the worst of them is judged as if it were alone there.
-// A stray elsewhere can make it look bad, so it also has to spoil the fit more than `rival` does.
-fn stray_at(points: [Point], level: Span, knots: [F64], given_knots: [F64], rival: Size?) -> Size? {
+// Judges the level's worst row as if it were alone there. A stray elsewhere can make it look bad,
+// so it also has to spoil the fit more than `rival` does.
+fn worst_row_if_off(
+  points: [Point],
+  level: Span,
+  knots: [F64],
+  given_knots: [F64],
+  rival: Size?,
+) -> Size? {
   (below, rows, above) =
     (points[..level.start], points[level.start..level.end], points[level.end..])
   others = below + above
@@ -63,13 +170,37 @@ fn stray_at(points: [Point], level: Span, knots: [F64], given_knots: [F64], riva
 const worth_judging = 0.5
 
 // Finding the others' breaks is slow, so this first asks whether two rows are off the curve with
-// the knots so far, or the one with all that splitting proposes. One alone is for `find_row`.
+// the knots so far, or the one with all that splitting proposes. One alone is for rules 1 to 3.
 fn may_vouch(rows: [Point], others: [Point], knots: [F64], given_knots: [F64]) -> Bool {
   [copy knots, split_recursively(others, given_knots)].any(start => {
     rough = join_quickly(others, settle(others, start, given_knots))
     chances = rows.map(row => in_any_of(others.size, Miss.of(row, others, rough).chance()))
     chances.count(chance => chance <= worth_judging) >= 2
   })
+}
+
+// Rule 6. A mistyped level lies far beyond the others, where a few close gaugings say too little
+// about the curve to prove it a stray. But its flow has stayed behind, as no true flood's or
+// drought's does: it's this many times short of their curve, and rises less steeply than a river's.
+const mistyped_factor = 2.0
+const mistyped_exponent = 0.5
+
+fn row_with_mistyped_level(points: [Point], knots: [F64]) -> Size? {
+  for (index, outward) in [(points.size - 1, 1.0), (0, -1.0)] {
+    point = points[index]
+    others = points.filter(other => other.x != point.x)
+    if level_count(others) < least_other_levels { continue }
+    joined = Joined.fit(others, knots)
+    edge = others[min(index, others.size - 1)].x
+    expected = outward * (joined.at(point.x) - joined.at(edge))
+    actual = outward * (point.y - joined.at(edge))
+    if min(expected, expected - actual) >= mistyped_factor.ln()
+        and actual < mistyped_exponent * (point.x - edge).abs() {
+      return index
+    }
+  }
+
+  none
 }
 
 // A row is a copy of a stray if it differs by at most this share of the stray's miss.
@@ -90,99 +221,13 @@ fn with_copies(points: [Point], index: Size, knots: [F64]) -> Span {
   Span { start, end }
 }
 
-fn find_row(points: [Point], knots: [F64], given_knots: [F64]) -> Size? {
-  stray = try first_found(points, knots, given_knots)
-  if given_knots.is_empty() { return stray }
-
-  // In a stretch with no room for a knot, the curve tilts to meet a stray, which makes a true point
-  // look like one. Without that point there may be too few left to judge, so the likely ones
-  // compete.
-  stretch = given_knots.count(knot => knot < points[stray].x)
-  if stretches.level_counts(points, given_knots)[stretch] >= 2 * least_segment_levels {
-    return stray
-  }
-
-  var best = stray, least_error = fit_without(points, stray, given_knots).error
-  for suspect in suspects(points, knots) {
-    without = fit_without(points, suspect, given_knots)
-    if without.error < least_error and is_stray(points, suspect, without.knots, given_knots) {
-      best = suspect
-      least_error = without.error
-    }
-  }
-
-  best
+fn suspects(points: [Point], knots: [F64]) -> List<Int> {
+  Joined.fit(points, knots).worst_fitted(points).first_items(suspect_count)
 }
 
 fn fit_without(points: [Point], index: Size, given_knots: [F64]) -> Joined {
   others = points[..index] + points[index + 1..]
   Joined.fit(others, find_knots(others, given_knots))
-}
-
-fn first_found(points: [Point], knots: [F64], given_knots: [F64]) -> Size? {
-  // The knots move to meet a point that lies apart, so it can fit well and still be a stray. These
-  // points come first because such a stray makes its neighbors look like the strays.
-  for suspect in isolated(points, knots) {
-    if distorts_knots(points, suspect, knots, given_knots) { return suspect }
-  }
-
-  for suspect in suspects(points, knots) {
-    if is_stray(points, suspect, knots, given_knots) { return suspect }
-  }
-
-  // A stray and a break can hide each other, since each makes the scatter look larger. A lone
-  // stray can fit well, because a knot has been proposed just to meet it.
-  proposed = split_recursively(points, given_knots)
-  lone = isolated(points, proposed)
-  loneliest_and_ends = lone.filter(i => i == lone[0] or i == 0 or i == points.size - 1)
-  for suspect in suspects(points, proposed) + loneliest_and_ends {
-    revealed = find_knots(points[..suspect] + points[suspect + 1..], given_knots)
-    if revealed.size > knots.size and is_stray(points, suspect, revealed, given_knots) {
-      return suspect
-    }
-  }
-
-  none
-}
-
-// A mistyped level lies far beyond the others, where a few close gaugings say too little about
-// the curve to prove it a stray. But its flow has stayed behind, as no true flood's or drought's
-// does: it's this many times short of their curve, and rises less steeply than a river's.
-const mistyped_factor = 2.0
-const mistyped_exponent = 0.5
-
-pub fn find_mistyped(points: [Point], knots: [F64], given_knots: [F64]) -> Span? {
-  if stretches.has_short(points, given_knots) { return none }
-  for (index, outward) in [(points.size - 1, 1.0), (0, -1.0)] {
-    point = points[index]
-    others = points.filter(other => other.x != point.x)
-    if level_count(others) < least_other_levels { continue }
-    joined = Joined.fit(others, knots)
-    edge = others[min(index, others.size - 1)].x
-    expected = outward * (joined.at(point.x) - joined.at(edge))
-    actual = outward * (point.y - joined.at(edge))
-    if min(expected, expected - actual) >= mistyped_factor.ln()
-        and actual < mistyped_exponent * (point.x - edge).abs() {
-      return with_copies(points, index, knots)
-    }
-  }
-
-  none
-}
-
-fn suspects(points: [Point], knots: [F64]) -> List<Int> {
-  Joined.fit(points, knots).worst_fitted(points).first_items(suspect_count)
-}
-
-// Compares the knots with those that the other points find by themselves. One more point may tip a
-// bend that they nearly prove, but it can't make one that they don't show, or spoil their curve.
-fn distorts_knots(points: [Point], index: Size, knots: [F64], given_knots: [F64]) -> Bool {
-  others = points[..index] + points[index + 1..]
-  their_knots = find_knots(others, given_knots)
-  is_far_off = is_stray(points, index, their_knots, given_knots)
-  if is_far_off and spoils_fit(points, knots, Joined.fit(others, their_knots)) { return true }
-  their_knots.size < knots.size
-    and not breaks.nearly_prove(others, knots, given_knots, their_knots, is_wary: is_far_off)
 }
 
 // A true point can be far from the others' curve just because they misplace a knot or miss one.
