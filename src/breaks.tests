@@ -1,7 +1,8 @@
 // Whether scatter fakes a break is a matter of chance, so these tests use fixed seeds.
 import random
+import ./gaugings { points_of }
 import ./regression { Regression }
-import ./rivers { QuickRegression, River, points_of }
+import ./rivers { QuickRegression, River }
 
 fn knots_found(points: [Point]) -> List<F64> { find_knots(points.sorted_by(point => point.x), []) }
 

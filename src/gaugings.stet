@@ -43,6 +43,8 @@ pub fn Gauging.new(line: Size, level: F64, flow: F64, zero_level: F64) -> Gaugin
   Gauging { line, level, flow, point: Point { x: log_depth(level, zero_level), y: flow.ln() } }
 }
 
+pub fn points_of(gaugings: [Gauging]) -> List<Point> { gaugings.map(gauging => gauging.point) }
+
 // Returns the gaugings in the file's order. Without a header, each row is a level and a flow.
 pub fn parse(text: Str, zero_level: F64) -> List<Gauging> {
   var reader = csv.reader(text, ','), gaugings = List<Gauging>()

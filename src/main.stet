@@ -10,8 +10,9 @@ import system
 import ./fit
 import ./gaugings
 import ./lookup { Lookup, Request, Step }
-import ./rating { NotRisingBeside, Rating, RatingError, StopsRising }
+import ./rating { Rating }
 import ./record { NoLevelColumn, Record, WrongCellCount }
+import ./refusals { NotRisingBeside, RatingError, StopsRising }
 import ./report { report }
 import ./stretches { TooFewBeside }
 

@@ -1,5 +1,6 @@
 import random
 import ./gaugings
+import ./refusals { NotRisingBeside }
 import ./regression { Regression }
 import ./rivers { QuickRegression, River }
 import ./stretches { TooFewBeside }

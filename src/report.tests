@@ -2,7 +2,7 @@ import random
 import ./curve { Node }
 import ./gaugings { Gauging }
 import ./lookup { LookupError, Request }
-import ./rating { NotRisingBeside, RatingError, StopsRising }
+import ./refusals { NotRisingBeside, RatingError, StopsRising }
 import ./regression { Regression }
 import ./rivers { QuickRegression, River }
 import ./stretches { TooFewBeside }

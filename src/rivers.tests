@@ -85,8 +85,6 @@ pub fn River.level_at(self, share: F64) -> F64 {
   (@zero + (@low - @zero) * ((@high - @zero) / (@low - @zero)).pow(share)).round_to(3)
 }
 
-pub fn points_of(gaugings: [Gauging]) -> List<Point> { gaugings.map(gauging => gauging.point) }
-
 // Stands in for Python in tests that rate hundreds of rivers, where its calls take most of the
 // time.
 pub data QuickRegression {}

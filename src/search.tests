@@ -1,4 +1,5 @@
-import ./rivers { points_of }
+import ./gaugings { points_of }
+import ./rivers
 
 test "an exact single curve isn't split" {
   expect split_recursively(points_of(rivers.plain.gauge(40, 0.0, 1))).is_empty()

@@ -1,8 +1,8 @@
 import random
-import ./gaugings { Gauging }
+import ./gaugings { Gauging, points_of }
 import ./rating { Rating }
 import ./regression { Regression }
-import ./rivers { Change, QuickRegression, River, points_of }
+import ./rivers { Change, QuickRegression, River }
 
 fn rate(river: River, gaugings: [Gauging]) -> Rating { Rating.of(gaugings, river.zero) }
 

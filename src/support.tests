@@ -68,7 +68,7 @@ fn expect_support_as_printed(rating: Rating) {
   for i in 0..curve.segment_count() {
     (from, to) = (curve.nodes[i].level, curve.nodes[i + 1].level)
     own = rating.used.filter(each => (i == 0 or from < each.level) and each.level <= to)
-    expect level_count(rivers.points_of(own)) >= 3
+    expect level_count(gaugings.points_of(own)) >= 3
     mean_x = own.sum(each => each.point.x) / F64(own.size)
     rows.push(
       (

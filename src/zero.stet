@@ -3,7 +3,7 @@
 import ./breaks { knots_of }
 import ./chance { chance_of_gain, nearly_significant, variance }
 import ./fit { Point }
-import ./gaugings { Gauging }
+import ./gaugings { Gauging, points_of }
 import ./log_scale { knots_at, log_depth }
 import ./rating { Rating }
 import ./search { join_quickly, settle }
@@ -21,7 +21,7 @@ pub fn rival_level(rating: Rating) -> F64? {
   thin = rating.thin
   used = thin.rest(rating.used)
   knots = knots_of(thin.inner(rating.breaks))
-  own = join_quickly(used.map(gauging => gauging.point), knots)
+  own = join_quickly(points_of(used), knots)
   freedom = used.size - own.parameter_count()
   given_heights = thin.inner(rating.given_levels).map(level => level - used[0].level)
   var heights = thin.inner(rating.curve.breakpoints()).map(level => level - used[0].level)
