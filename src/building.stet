@@ -6,8 +6,8 @@ import ./gaugings { Gauging, points_of }
 import ./join { Joined }
 import ./log_scale { knots_at, level_count, log_depth }
 import ./plateau { least_exponent }
-import ./rating { Sifted }
 import ./refusals { NotRisingBeside, RatingError, StopsRising }
+import ./strays { Sifted }
 import ./thin { Thin }
 
 // Two levels give a line, and it takes a third to say how good the line is.

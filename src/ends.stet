@@ -1,15 +1,16 @@
 // Finds flood and drought gaugings that spoil the fit to the rest. Two or three levels beyond a
 // break are too few for a segment, and they vouch for each other, so none of them looks like a
 // stray by itself. Points are always in order of x.
-import ./breaks { find_knots }
+import ./breaks { knots_of }
 import ./chance { chance_of_gain, least_scatter, nearly_significant, significance, variance }
 import ./fit { Point }
+import ./gaugings { Gauging, points_of }
 import ./join { Joined }
 import ./log_scale { by_level, level_count }
 import ./miss { Miss, least_other_levels, typical_miss }
 import ./plateau
 import ./search { least_segment_levels, own_levels, split_recursively }
-import ./strays
+import ./strays { Sifted }
 import ./stretches
 
 // The points to keep lie strictly between these values of x.
@@ -21,12 +22,9 @@ const most_levels = least_segment_levels - 1
 // Tries the curve without each choice of the lowest and highest levels. Of the choices that lie
 // clearly off that curve and would spoil it, returns the one that leaves the best fit.
 // `gauged` also has the strays that are already listed.
-pub fn find_spoilers(
-  points: [Point],
-  knots: [F64],
-  given_knots: [F64],
-  gauged: [Point],
-) -> Bounds? {
+pub fn find_spoilers(sifted: Sifted, given_knots: [F64], gauged: [Point]) -> Bounds? {
+  points = points_of(sifted.used)
+  knots = knots_of(sifted.breaks)
   if stretches.has_short(points, given_knots) { return none }
 
   with_all = Joined.fit(points, knots)
@@ -36,7 +34,7 @@ pub fn find_spoilers(
     for high in reverse 0..=most_high {
       cut = Cut.of(points, low, high) else continue
       if cut.low.size + cut.high.size < 2 { continue }  // One alone is for `strays`.
-      rest = Rest.of(cut.middle, given_knots)
+      rest = Rest.of(cut.middle_of(sifted.used), given_knots)
       if rest.borrows_beside(cut) or rest.lacks_a_segment_of(points, knots) { continue }
       if high > 0 and rest.hides_a_rise_in(gauged) { continue }
       if rest.is_clear_of(cut.low) and rest.is_clear_of(cut.high) and rest.is_spoiled_in(with_all) {
@@ -85,6 +83,10 @@ fn Cut.of(points: [Point], low: Size, high: Size) -> Cut? {
   Cut { low: points[..start], middle: points[start..end], high: points[end..] }
 }
 
+fn Cut.middle_of(self, gaugings: [Gauging]) -> [Gauging] {
+  gaugings[@low.size..gaugings.size - @high.size]
+}
+
 fn Cut.bounds(self) -> Bounds {
   Bounds { below: @low.last()?.x else -F64.infinity(), above: @high.first()?.x else F64.infinity() }
 }
@@ -92,15 +94,12 @@ fn Cut.bounds(self) -> Bounds {
 // The points that a cut leaves, without their own strays, and their curve.
 type Rest { points: List<Point>, joined: Joined, given_knots: List<F64> }
 
-fn Rest.of(take middle: List<Point>, given_knots: [F64]) -> Rest {
-  var points = middle
-  loop {
-    knots = find_knots(points, given_knots)
-    stray = strays.next_stray(points, knots, given_knots, tries_mistyped: false)
-      else return Rest { joined: Joined.fit(points, knots), points, given_knots }
-
-    points.remove_range(stray.start, stray.end)
-  }
+// Mistyped levels were looked for at the real ends before any cut. Looking again at the ends of
+// each trial cut would ask Python for many more lines.
+fn Rest.of(middle: [Gauging], given_knots: [F64]) -> Rest {
+  sifted = strays.split_off(middle, given_knots, tries_mistyped: false)
+  points = points_of(sifted.used)
+  Rest { joined: Joined.fit(points, knots_of(sifted.breaks)), points, given_knots }
 }
 
 fn Rest.freedom(self) -> Int { @points.size - @joined.parameter_count() }

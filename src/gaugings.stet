@@ -45,6 +45,16 @@ pub fn Gauging.new(line: Size, level: F64, flow: F64, zero_level: F64) -> Gaugin
 
 pub fn points_of(gaugings: [Gauging]) -> List<Point> { gaugings.map(gauging => gauging.point) }
 
+pub spec fn are_ascending(gaugings: [Gauging]) -> Bool {
+  every j in 0..gaugings.size {
+    every i in 0..j { is_before(gaugings[i], gaugings[j]) }
+  }
+}
+
+spec fn is_before(a: Gauging, b: Gauging) -> Bool {
+  a.level < b.level or (a.level == b.level and a.flow < b.flow)
+}
+
 // Returns the gaugings in the file's order. Without a header, each row is a level and a flow.
 pub fn parse(text: Str, zero_level: F64) -> List<Gauging> {
   var reader = csv.reader(text, ','), gaugings = List<Gauging>()

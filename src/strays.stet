@@ -12,9 +12,10 @@
 // The first of rules 1 to 3 that finds a row names it, and rules 4 and 5 may then overrule that.
 // Rule 6 is only tried if there's nothing else. Bad gaugings that hide each other at several levels
 // are for `slips`, which comes before these rules, and `ends`, which comes after them.
-import ./breaks { find_knots, suspect_count }
+import ./breaks { Break, are_earned, find_knots, knots_of, suspect_count }
 import ./chance { chance_in_search, in_any_of, significance }
 import ./fit { Point }
+import ./gaugings { Gauging, are_ascending, points_of }
 import ./join { Joined }
 import ./leverage { Span, heavy_levels, isolated }
 import ./log_scale { level_count }
@@ -22,14 +23,47 @@ import ./miss { Miss, least_other_levels }
 import ./search { join_quickly, least_segment_levels, settle, split_recursively }
 import ./stretches
 
+// The gaugings that are used, the strays, and what `breaks.find` makes of those used.
+pub data Sifted {
+  used: List<Gauging>,
+  set_aside: List<Gauging>,
+  breaks: List<Break>,
+  splitting_missed: Bool,
+}
+
+// Sets strays aside one at a time, and starts afresh after each, so they have no say in the curve.
+// Rule 6 is only tried with `tries_mistyped`.
+pub fn split_off(gaugings: [Gauging], given_knots: [F64], tries_mistyped: Bool) -> Sifted {
+  claim if succeeds { is_permutation(result.used + result.set_aside, gaugings) }
+  claim if succeeds { not are_ascending(gaugings) or are_ascending(result.used) }
+  claim if succeeds {
+    are_earned(result.breaks, points_of(result.used), given_knots)
+  }
+
+  var used = copy gaugings, set_aside = List<Gauging>()
+  loop {
+    // Setting a stray aside loses no gauging, and leaves the others in order.
+    invariant is_permutation(used + set_aside, gaugings)
+    invariant not are_ascending(gaugings) or are_ascending(used)
+
+    points = points_of(used)
+    found = breaks.find(points, given_knots)
+    knots = knots_of(found.breaks)
+    stray = next_stray(points, knots, given_knots, tries_mistyped) else return Sifted {
+      used,
+      set_aside,
+      breaks: found.breaks,
+      splitting_missed: found.splitting_missed,
+    }
+
+    set_aside.extend(used[stray.start..stray.end])
+    used.remove_range(stray.start, stray.end)
+  }
+}
+
 // Returns one stray, given the knots of the breaks that were found with it left in. Those include
 // the given knots. It has several rows if it was entered again with nearly the same flow.
-pub fn next_stray(
-  points: [Point],
-  knots: [F64],
-  given_knots: [F64],
-  tries_mistyped: Bool,
-) -> Span? {
+fn next_stray(points: [Point], knots: [F64], given_knots: [F64], tries_mistyped: Bool) -> Span? {
   if stretches.has_short(points, given_knots) { return none }
 
   var row = row_that_distorts_knots(points, knots, given_knots)
