@@ -92,7 +92,8 @@ pub fn Rating.of(gaugings: [Gauging], zero_level: F64, given_levels: [F64] = [])
   stretches.check_counts(points_of(distinct), sorted_levels, zero_level)
   if level_count(points_of(distinct)) < least_levels { fail RatingError.too_few }
 
-  (sifted, thin) = sift_around_thin(distinct, sorted_levels, zero_level)
+  pass = sift_around_thin(distinct, sorted_levels, zero_level)
+  (sifted, thin) = (pass.sifted, pass.thin)
   (used, set_aside, found) = (sifted.used, sifted.set_aside, sifted.breaks)
   prove is_permutation(used + set_aside + repeats, distinct + repeats)
   prove is_permutation(used + set_aside + repeats, gaugings)

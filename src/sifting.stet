@@ -10,48 +10,104 @@ import ./strays { Sifted }
 import ./stretches
 import ./thin { Thin }
 
-// Sifts the gaugings as if the thin stretches weren't there. If strays leave another stretch thin,
-// those in it stay listed, and the rest is sifted afresh without it. If that leaves the other end
-// thin too, the first is sifted again without that, so neither has a say in the other's strays.
-pub fn sift_around_thin(
+// Sifts the gaugings as if the thin stretches weren't there. Strays can leave an end thin. Those
+// stay listed, and the rest is sifted afresh without that end. Two ends that both turn out thin may
+// have no say in each other's strays, so this goes on until a pass thins no further end.
+pub fn sift_around_thin(gaugings: [Gauging], given_levels: [F64], zero_level: F64) -> Pass {
+  claim if succeeds { result.is_of(gaugings, knots_at(given_levels, zero_level)) }
+
+  // An end may be thin as it was gauged, or the low one may turn thin with the high one left out.
+  // That end has no more say, and only the other is left to decide.
+  low_strays = low_strays_without_high(gaugings, knots_at(given_levels, zero_level))
+  if not low_strays.is_empty() or has_thin_end(gaugings, given_levels, zero_level) {
+    return decide_other_end(gaugings, low_strays, given_levels, zero_level)
+  }
+
+  // Otherwise both ends take part.
+  with_both = Pass.of(gaugings, [], given_levels, zero_level)
+  if with_both.thins_no_end() { return with_both }
+
+  // Leave out the end that turned thin, or the low one if both did.
+  first_strays = if with_both.low_strays.is_empty() {
+    with_both.high_strays
+  } else {
+    with_both.low_strays
+  }
+
+  without_first = Pass.of(gaugings, first_strays, given_levels, zero_level)
+  if without_first.thins_no_end() { return without_first }
+
+  // The second end is thin too, but it had a say in the first one's strays. So those are put back,
+  // and the first end is decided again without it.
+  decide_other_end(gaugings, without_first.end_strays(), given_levels, zero_level)
+}
+
+fn has_thin_end(gaugings: [Gauging], given_levels: [F64], zero_level: F64) -> Bool {
+  Thin.of(points_of(gaugings), knots_at(given_levels, zero_level)) != Thin { low: 0, high: 0 }
+}
+
+// One end is thin without the `listed` strays. If the other turns thin too, the middle is sifted by
+// itself.
+fn decide_other_end(
   gaugings: [Gauging],
+  listed: [Gauging],
   given_levels: [F64],
   zero_level: F64,
-) -> (Sifted, Thin) {
-  claim if succeeds { is_permutation(result.0.used + result.0.set_aside, gaugings) }
-  claim if succeeds { not are_ascending(gaugings) or are_ascending(result.0.used) }
-  claim if succeeds {
-    are_earned_within(result.1, result.0.breaks, result.0.used, knots_at(given_levels, zero_level))
-  }
+) -> Pass {
+  claim if succeeds { result.is_of(gaugings, knots_at(given_levels, zero_level)) }
+
+  pass = Pass.of(gaugings, listed, given_levels, zero_level)
+  if pass.thins_no_end() { return pass }
+  Pass.of(gaugings, listed + pass.end_strays(), given_levels, zero_level)
+}
+
+// One sifting of all the gaugings, in which the `thin` ones had no part. If its strays leave
+// another end thin, `low_strays` or `high_strays` has those in that end.
+pub type Pass {
+  pub readonly sifted: Sifted,
+  pub readonly thin: Thin,
+  low_strays: List<Gauging>,
+  high_strays: List<Gauging>,
+}
+
+// The `listed` gaugings are taken to be strays, and an end that's thin without them is left out.
+fn Pass.of(gaugings: [Gauging], listed: [Gauging], given_levels: [F64], zero_level: F64) -> Pass {
+  claim if succeeds { result.is_of(gaugings, knots_at(given_levels, zero_level)) }
 
   given_knots = knots_at(given_levels, zero_level)
-  var listed = low_strays_alone(gaugings, given_knots), both_had_a_say = false
-  loop {
-    kept = gaugings.filter(gauging => not listed.has(gauging))
-    thin = Thin.of(points_of(kept), given_knots)
-    rest = sift(thin.rest(kept), thin.inner(given_knots))
-    prove not are_ascending(gaugings) or are_ascending(kept)
-    proof stays_ascending(kept, thin.low, kept.size - thin.high, rest.used, rest.set_aside)
-    used = kept[..thin.low] + rest.used + kept[kept.size - thin.high..]
-    stretches.check_counts(points_of(used), given_levels, zero_level)
-    thinned = Thin.of(points_of(used), given_knots)
-    if thinned == thin {
-      low = given_knots.first_items(min(thin.low, 1)).map(knot => Break.given(knot))
-      high = given_knots.last_items(min(thin.high, 1)).map(knot => Break.given(knot))
-      set_aside = rest.set_aside + gaugings.filter(gauging => listed.has(gauging))
-      return (Sifted { ..rest, used, set_aside, breaks: low + rest.breaks + high }, thin)
-    }
+  kept = gaugings.filter(gauging => not listed.has(gauging))
+  thin = Thin.of(points_of(kept), given_knots)
+  rest = sift(thin.rest(kept), thin.inner(given_knots))
+  prove not are_ascending(gaugings) or are_ascending(kept)
+  proof stays_ascending(kept, thin.low, kept.size - thin.high, rest.used, rest.set_aside)
+  used = kept[..thin.low] + rest.used + kept[kept.size - thin.high..]
+  stretches.check_counts(points_of(used), given_levels, zero_level)
 
-    if both_had_a_say { listed.clear() }
-    both_had_a_say = thin == Thin { low: 0, high: 0 }
-    settled = if both_had_a_say and thinned.low > 0 { Thin { ..thinned, high: 0 } } else { thinned }
-    listed.append(rest.set_aside.filter(stray => settled.covers(stray.point, given_knots)))
+  low = given_knots.first_items(min(thin.low, 1)).map(knot => Break.given(knot))
+  high = given_knots.last_items(min(thin.high, 1)).map(knot => Break.given(knot))
+  set_aside = rest.set_aside + gaugings.filter(gauging => listed.has(gauging))
+  thinned = Thin.of(points_of(used), given_knots)
+  Pass {
+    sifted: Sifted { ..rest, used, set_aside, breaks: low + rest.breaks + high },
+    thin,
+    low_strays: rest.set_aside.filter(stray => thinned.low_covers(stray.point, given_knots)),
+    high_strays: rest.set_aside.filter(stray => thinned.high_covers(stray.point, given_knots)),
   }
+}
+
+fn Pass.end_strays(self) -> List<Gauging> { @low_strays + @high_strays }
+fn Pass.thins_no_end(self) -> Bool { @low_strays.is_empty() and @high_strays.is_empty() }
+
+// No gauging is lost, those that are used stay in order, and the breaks are earned among them.
+pub spec fn Pass.is_of(self, gaugings: [Gauging], given_knots: [F64]) -> Bool {
+  is_permutation(@sifted.used + @sifted.set_aside, gaugings)
+    and (not are_ascending(gaugings) or are_ascending(@sifted.used))
+    and are_earned_within(@thin, @sifted.breaks, @sifted.used, given_knots)
 }
 
 // Strays in two short end stretches can hide each other. So this sifts without the highest stretch,
 // and returns the lowest one's strays if they leave it thin.
-fn low_strays_alone(gaugings: [Gauging], given_knots: [F64]) -> List<Gauging> {
+fn low_strays_without_high(gaugings: [Gauging], given_knots: [F64]) -> List<Gauging> {
   if given_knots.size < 2 { return [] }
   counts = stretches.level_counts(points_of(gaugings), given_knots)
   are_short = [counts[0], counts[given_knots.size]].all(

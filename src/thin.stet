@@ -34,9 +34,12 @@ pub fn Thin.inner<T>(self, breakpoints: [T]) -> [T] {
   breakpoints[min(@low, 1)..breakpoints.size - min(@high, 1)]
 }
 
-pub fn Thin.covers(self, point: Point, given_knots: [F64]) -> Bool {
-  (@low > 0 and point.x <= given_knots[0])
-    or (@high > 0 and point.x > given_knots[given_knots.size - 1])
+pub fn Thin.low_covers(self, point: Point, given_knots: [F64]) -> Bool {
+  @low > 0 and point.x <= given_knots[0]
+}
+
+pub fn Thin.high_covers(self, point: Point, given_knots: [F64]) -> Bool {
+  @high > 0 and point.x > given_knots[given_knots.size - 1]
 }
 
 // Adds the thin segments to the nodes of the rest's curve.
