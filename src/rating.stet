@@ -98,15 +98,19 @@ pub fn Rating.of(gaugings: [Gauging], zero_level: F64, given_levels: [F64] = [])
   prove is_permutation(used + set_aside + repeats, distinct + repeats)
   prove is_permutation(used + set_aside + repeats, gaugings)
   prove every kept in used { was_gauged(kept.level, gaugings) }
-  curve = curve_for(sifted, thin, sorted_levels, zero_level) catch StopsRising(top) {
-    if not given_levels.is_empty() and not given_levels.has(top.level) {
-      check_for_plateau(distinct, zero_level)
-    }
-
-    fail top
+  built = Built.curve(curve_for(sifted, thin, sorted_levels, zero_level)) catch StopsRising(top) {
+    Built.stops_rising(top)
   }
 
-  if not given_levels.is_empty() { check_for_plateau(distinct, zero_level) }
+  // Given breakpoints can leave no room for the bend where flow stops rising, which hides it or
+  // moves it. So unless it's at one of them, it's looked for without them, and that level is named.
+  stops_at_given = built is :stops_rising(top) and given_levels.has(top.level)
+  if not given_levels.is_empty() and not stops_at_given { check_for_plateau(distinct, zero_level) }
+  curve = match take built {
+    :curve(rising) => rising
+    :stops_rising(top) => fail top
+  }
+
   if not keeps_given(curve, found, sorted_levels) {
     panic("the curve has just the given breakpoints untested")
   }
@@ -116,8 +120,10 @@ pub fn Rating.of(gaugings: [Gauging], zero_level: F64, given_levels: [F64] = [])
   Rating { curve, breaks: found, given_levels: sorted_levels, thin, used, set_aside, repeats }
 }
 
-// Given breakpoints can leave no room for the bend where flow stops rising, which hides it or moves
-// it. So this looks for that bend without them.
+// A refusal for backwater is held back until it's known which level to name.
+type Built = curve(Curve) | stops_rising(StopsRising)
+
+// Fails if flow stops rising when the gaugings are rated with no given breakpoints.
 fn check_for_plateau(gaugings: [Gauging], zero_level: F64) {
   sifted = sift(gaugings, [])
   _ = nodes_through(sifted.used, knots_of(sifted.breaks), [], zero_level, sifted.splitting_missed)
