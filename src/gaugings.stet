@@ -2,6 +2,7 @@
 import csv
 import ./fit { Point }
 import ./log_scale { log_depth }
+import ./titles
 
 // `line` is where it is in the file, and `point` is the same pair on the logarithmic scales.
 pub type Gauging {
@@ -78,69 +79,7 @@ pub fn parse(text: Str, zero_level: F64) -> List<Gauging> {
 }
 
 fn find_columns(header: [Text]) -> Columns? {
-  level = try level_column(header)
-  flow = try only_column(header, ["flow", "flow rate", "discharge"], is_flow: true)
+  level = try titles.level_column(header)
+  flow = try titles.flow_column(header)
   Columns { level, flow, count: header.size }
 }
-
-pub fn level_column(header: [Text]) -> Size? {
-  only_column(header, ["level", "stage", "stage height"], is_flow: false)
-}
-
-fn only_column(header: [Text], names: [Str], is_flow: Bool) -> Size? {
-  var found: Size? = none
-  for column, written in header {
-    title = written.trim().lower_ascii().replace("\u{a0}", " ")
-    if not names.has(without_unit(title)) or is_summary(title, is_flow) { continue }
-    if found is not none { return none }
-    found = column
-  }
-
-  found
-}
-
-// Both "flow (gallons a day)" and "flow_m3s" are "flow", but "flow area" is something else.
-fn without_unit(title: Str) -> Text {
-  before_bracket = title[..title.find_in(opening_brackets) else title.size]
-  plain = before_bracket.replace("s-1", "s")
-  var words = plain.split_in(word_separators).filter(word => not word.is_empty())
-  while words.last() is some(last) and (is_volume(last) or other_units.words().has(last)) {
-    _ = words.pop()
-  }
-
-  words.join(" ")
-}
-
-// Asks whether a title has "min", "max" or "mean" outside its brackets. But after a flow's volume,
-// as in "flow l per min", that's minutes.
-fn is_summary(title: Str, is_flow: Bool) -> Bool {
-  spaced = title.replace("[", "(").replace("]", ")").replace("(", " ( ").replace(")", " ) ")
-  var depth = 0, follows_volume = false
-  for word in spaced.split_in(word_separators) {
-    match word {
-      "" | "per" => {}
-      "(" => depth += 1
-      ")" => depth -= 1
-      else => {
-        is_minutes = word == "min" and is_flow and follows_volume
-        if depth <= 0 and word is "min" | "max" | "mean" and not is_minutes { return true }
-        follows_volume = is_volume(word)
-      }
-    }
-  }
-
-  false
-}
-
-const opening_brackets = ascii_set("([")
-const word_separators = ascii_set(" \t\r\n_-.,:/")
-
-// In an older encoding, the ³ is read as U+FFFD.
-fn is_volume(word: Str) -> Bool {
-  "m3 m³ m\u{fffd} m^3 ft3 ft³ ft\u{fffd} ft^3 l ml".words().has(word)
-}
-
-const other_units = """
-  in per m cm mm ft meters metres feet inches aod asl maod masl
-  s sec min h hr d day m3s ls lps cms cfs cumecs cusecs gpm mgd
-  """

@@ -1,9 +1,9 @@
 // A logger's record of levels, which is read from CSV and written back with its flows.
 import csv
 import ./curve { Curve }
-import ./gaugings
 import ./lookup { usual_digits }
 import ./numbers { just_significant }
+import ./titles
 
 // The file may be in UTF-8 or an older encoding. So that its cells come out as they went in,
 // they're held as Latin-1, with one character for each byte.
@@ -33,8 +33,8 @@ pub fn Record.parse(contents: [u8]) -> Record {
   var reader = csv.reader(text, ','), rows = List<List<Text>>()
   if not reader.next() { fail NoLevelColumn {} }
   header = copy reader.row
-  titles = header.map(title => to_latin1(title).utf8_lossy())
-  level_column = gaugings.level_column(titles) else fail NoLevelColumn {}
+  readable = header.map(title => to_latin1(title).utf8_lossy())
+  level_column = titles.level_column(readable) else fail NoLevelColumn {}
   spec table = csv.table_of(csv.without_bom(text, true), ',')
   while reader.next() {
     // What's been kept is the start of the table, and what's left to read is the rest.
