@@ -1,10 +1,4 @@
-import ./curve { Node }
-
-// Flow is level^2, measured from 0.3 to 2.45.
-fn square() -> Curve {
-  nodes = [0.3, 2.45].map(level => Node { level, log_flow: 2.0 * level.ln() })
-  Curve.through(nodes, 0.0) else panic("it rises")
-}
+import ./fixtures { square }
 
 fn levels(request: Request) -> List<F64> { Lookup.of(square(), request).rows.map(row => row.level) }
 

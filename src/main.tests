@@ -1,6 +1,7 @@
 // These tests run the real main, and the real Python, on a simulated machine.
 import random
 import server/scenarios { CommandResult, run_command, write_file }
+import ./fixtures { number, single_curve }
 import ./gaugings { Gauging }
 import ./regression { Line, Regression }
 import ./rivers { Change, QuickRegression, River }
@@ -92,7 +93,6 @@ test "the lookup table marks each row that's beyond the measured range" with sce
   })
 }
 
-const single_curve: [u8] = embed "../examples/single-curve.csv"
 const weir_and_flood: [u8] = embed "../examples/weir-and-flood.csv"
 const weir_and_flood_report: [u8] = embed "../examples/weir-and-flood.txt"
 
@@ -495,8 +495,6 @@ fn table_in(output: Str, title: Str) -> List<List<Str>> {
   rows = lines[start + 2..].map(line => line.words().list())
   copy rows[..rows.find_where(row => row.is_empty() or row[0].to_float() is none) else rows.size]
 }
-
-fn number(word: Str) -> F64 { word.to_float() else panic("{word} isn't a number") }
 
 // The proofs start after the file is read, and stop before the tables are laid out. This goes from
 // text to text.

@@ -52,8 +52,7 @@ fn draw_sample(seed: Int) -> Sample {
   honest = river.gauge_on_visits(visits, rng.between(20, 40), 0.05 * rng.float(), edit rng)
   shares = [-0.4 * rng.float(), rng.float(), 1.0 + 0.4 * rng.float()]
   level = river.level_at(shares[rng.below(shares.size)])
-  log_error = 1.1.ln() * (20.0.ln() / 1.1.ln()).pow(rng.float())
-  factor = if rng.chance(0.5) { log_error.exp() } else { (-log_error).exp() }
+  factor = rivers.draw_factor(1.1, 20.0, edit rng)
   Sample { river, honest, stray: river.gauging(99, level, river.flow(level) * factor) }
 }
 
@@ -95,7 +94,7 @@ test "a drought or flood gauging that's out by a factor of 2 to 20 leaves the cu
   river = each(rivers.weir, rivers.flood, rivers.weir_and_flood, rivers.compound)
   honest = river.gauge(rng.between(30, 60), 0.03 * rng.float(), seed)
   level = river.level_at(if rng.chance(0.5) { -0.3 * rng.float() } else { 1.0 + 0.3 * rng.float() })
-  factor = (2.0 * 10.0.pow(rng.float())).powi(if rng.chance(0.5) { 1 } else { -1 })
+  factor = rivers.draw_gross_factor(edit rng)
   stray = river.gauging(99, level, river.flow(level) * factor)
   rating = Rating.of(honest + [stray], river.zero)
   expect rating.curve.nodes == Rating.of(honest, river.zero).curve.nodes
@@ -163,7 +162,7 @@ test "rows at one level that are out by a factor of 2 to 20 are all listed, and 
     river.level_at(1.6 * rng.float() - 0.3)
   }
 
-  factor = (2.0 * 10.0.pow(rng.float())).powi(if rng.chance(0.5) { 1 } else { -1 })
+  factor = rivers.draw_gross_factor(edit rng)
   rows = entered_again(river, river.gauging(99, level, river.flow(level) * factor), edit rng)
   expect Rating.of(honest + rows, river.zero).used == Rating.of(honest, river.zero).used
 }

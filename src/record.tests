@@ -1,11 +1,5 @@
 import random
-import ./curve { Node }
-
-// Flow is level^2, measured from 0.3 to 2.45.
-fn square() -> Curve {
-  nodes = [0.3, 2.45].map(level => Node { level, log_flow: 2.0 * level.ln() })
-  Curve.through(nodes, 0.0) else panic("it rises")
-}
+import ./fixtures { square }
 
 fn rated(text: Str) -> Text {
   Record.parse(text).with_flows(square()).into_text() else panic("UTF-8 stays UTF-8")

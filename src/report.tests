@@ -1,13 +1,12 @@
 import random
 import ./curve { Node }
+import ./fixtures { number }
 import ./gaugings { Gauging }
 import ./lookup { LookupError, Request }
 import ./refusals { NotRisingBeside, RatingError, StopsRising }
 import ./regression { Regression }
 import ./rivers { QuickRegression, River }
 import ./stretches { TooFewBeside }
-
-fn number(word: Str) -> F64 { word.to_float() else panic("{word} isn't a number") }
 
 // Works out a printed row such as "1  0.35  0.7  flow = 8.1 * (level - 0.2)^1.8" at a level.
 fn printed_flow(row: Str, level: F64) -> F64 {

@@ -85,6 +85,17 @@ pub fn River.level_at(self, share: F64) -> F64 {
   (@zero + (@low - @zero) * ((@high - @zero) / (@low - @zero)).pow(share)).round_to(3)
 }
 
+// What a bad flow is multiplied by, to be out by a factor of 2 to 20, either way.
+pub fn draw_gross_factor(edit rng: random.Rng) -> F64 {
+  (2.0 * 10.0.pow(rng.float())).powi(if rng.chance(0.5) { 1 } else { -1 })
+}
+
+// The same for a factor of `least` to `most`, but with the small errors far more likely.
+pub fn draw_factor(least: F64, most: F64, edit rng: random.Rng) -> F64 {
+  log_error = least.ln() * (most.ln() / least.ln()).pow(rng.float())
+  (if rng.chance(0.5) { log_error } else { -log_error }).exp()
+}
+
 // Stands in for Python in tests that rate hundreds of rivers, where its calls take most of the
 // time.
 pub data QuickRegression {}

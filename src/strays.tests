@@ -1,4 +1,5 @@
 import random
+import ./fixtures { single_curve }
 import ./gaugings { Gauging, points_of }
 import ./rating { Rating }
 import ./regression { Regression }
@@ -320,8 +321,6 @@ fn expect_slips_listed(river: River, gaugings: [Gauging], factors: [(Int, F64)])
   without = rate(river, honest)
   expect rating.curve.nodes == without.curve.nodes and rating.used == without.used
 }
-
-const single_curve: [u8] = embed "../examples/single-curve.csv"
 
 test "any two of the example's flows that are ten times out are both listed"
     with Regression = QuickRegression {} {

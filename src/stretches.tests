@@ -63,7 +63,7 @@ test "with any of its breakpoints given, a river's stray is listed and leaves th
     rng.sample(river.changes, rng.between(1, river.changes.size)).map(change => change.level)
   honest = river.gauge(rng.between(30, 60), 0.03 * rng.float(), seed)
   level = river.level_at(1.6 * rng.float() - 0.3)
-  factor = (2.0 * 10.0.pow(rng.float())).powi(if rng.chance(0.5) { 1 } else { -1 })
+  factor = rivers.draw_gross_factor(edit rng)
   stray = river.gauging(99, level, river.flow(level) * factor)
   rating = Rating.of(honest + [stray], river.zero, given_levels)
   expect rating.curve.nodes == Rating.of(honest, river.zero, given_levels).curve.nodes

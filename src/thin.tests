@@ -82,7 +82,7 @@ test "a stray that leaves a stretch thin is listed, and the rating is as it is w
   (beyond, given_level) = each((drought, -0.25), (flood, 1.4))
   var few = beyond.gauge(4, 0.02, seed)
   spoiled = few.remove(rng.below(4))
-  factor = (2.0 * 10.0.pow(rng.float())).powi(if rng.chance(0.5) { 1 } else { -1 })
+  factor = rivers.draw_gross_factor(edit rng)
   stray = river.gauging(99, spoiled.level, spoiled.flow * factor)
   honest = usual.gauge(rng.between(20, 60), 0.02, seed) + few
   rating = Rating.of(honest + [stray], river.zero, [given_level])
@@ -110,8 +110,7 @@ test "the true gauging beside a stray isn't listed in its place" {
 fn gauge_with_stray(beyond: River, edit rng: random.Rng) -> List<Gauging> {
   var few = beyond.gauge([4, 4, 4, 5][rng.below(4)], 0.02, rng.below(1_000_000))
   spoiled = few.remove(rng.below(few.size))
-  log_error = 1.15.ln() * (10.0.ln() / 1.15.ln()).pow(rng.float())
-  factor = (if rng.chance(0.5) { log_error } else { -log_error }).exp()
+  factor = rivers.draw_factor(1.15, 10.0, edit rng)
   few + [river.gauging(99, spoiled.level, spoiled.flow * factor)]
 }
 
