@@ -1,5 +1,7 @@
 // Small things that the tests of several modules share. Invented rivers are in rivers.tests.
 import ./curve { Curve, Node }
+import ./gaugings
+import ./rating { Rating }
 
 pub const single_curve: [u8] = embed "../examples/single-curve.csv"
 
@@ -10,3 +12,7 @@ pub fn square() -> Curve {
 }
 
 pub fn number(word: Str) -> F64 { word.to_float() else panic("{word} isn't a number") }
+
+pub fn rate_csv(text: Str, zero_level: F64 = 0.0) -> Rating {
+  Rating.of(gaugings.parse(text, zero_level), zero_level)
+}

@@ -1,11 +1,15 @@
+// Strays that are found one at a time. Those that hide each other are in slips.tests and
+// ends.tests, and those that leave a stretch thin are in thin.tests. Whether scatter fakes a break
+// is a matter of chance, so the seeds are fixed.
 import random
-import ./fixtures { single_curve }
-import ./gaugings { Gauging, points_of }
+import ./fixtures { rate_csv }
 import ./rating { Rating }
+import ./refusals { NotRisingBeside }
 import ./regression { Regression }
-import ./rivers { Change, QuickRegression, River }
+import ./rivers { QuickRegression, River, Sample, bending_at, bent_rivers, draw_sample, rate }
+import ./stretches { TooFewBeside }
 
-fn rate(river: River, gaugings: [Gauging]) -> Rating { Rating.of(gaugings, river.zero) }
+// ---- A bad flow at any level
 
 test "honest gaugings are all used" {
   river = each(rivers.plain, rivers.weir_and_flood)
@@ -22,14 +26,6 @@ test "a mistyped flow is set aside, and leaves the curve exactly as it is withou
   expect rating.set_aside == [stray]
   expect rating.curve.nodes == rate(river, honest).curve.nodes
   expect rating.breaks.size == river.changes.size
-}
-
-test "a mistyped level is set aside, and doesn't stretch the measured range" {
-  honest = rivers.weir.gauge(30, 0.02, 1)
-  stray = rivers.weir.gauging(99, each(0.201, 15.0), rivers.weir.flow(1.5))
-  rating = rate(rivers.weir, honest + [stray])
-  expect rating.set_aside == [stray] and rating.breaks.size == 1
-  expect rating.curve.read(stray.level).is_extrapolated
 }
 
 test "a stray that hides a break among 14 gaugings is found" {
@@ -61,98 +57,75 @@ test "four others are enough to show a stray" {
   expect rate(rivers.plain, rivers.plain.gauge(4, 0.0, 1) + [stray]).set_aside == [stray]
 }
 
-test "a few true gaugings beyond the rest keep the break that they show" {
-  river = each(rivers.flood, rivers.weir_and_flood)
-  usual = River { ..river, high: 1.75 }.gauge(30, each(0.0, 0.02), each(0..5))
-  floods = River { ..river, low: 1.9, high: 5.0 }.gauge(each(4, 5, 6), 0.02, 9)
-  rating = rate(river, usual + floods)
-  expect rating.set_aside.is_empty() and rating.breaks.size == river.changes.size
+test "one bad gauging, at any level and of any size, gives no river more breaks than it has"
+    with Regression = QuickRegression {} {
+  set_time_limit(120s)
+  Sample { river, honest, stray } = draw_sample(each(0..2000))
+  expect Rating.of(honest + [stray], river.zero).breaks.size <= river.changes.size
 }
 
-// A river's usual levels, and the flood or drought levels beyond its outermost break.
-data Extreme { usual: River, beyond: River }
-
-fn in_flood(river: River) -> Extreme {
-  Extreme { usual: River { ..river, high: 1.75 }, beyond: River { ..river, low: 1.9, high: 5.0 } }
-}
-
-fn in_drought(river: River) -> Extreme {
-  level = river.changes[0].level
-  Extreme {
-    usual: River { ..river, low: level + 0.05 },
-    beyond: River { ..river, high: level - 0.05 },
+test "one bad gauging adds no break to a river whose breakpoint is given"
+    with Regression = QuickRegression {} {
+  set_time_limit(120s)
+  seed = each(0..400)
+  Sample { river, honest, stray } = draw_sample(seed)
+  known = river.changes.map(change => change.level)
+  given_level = if known.is_empty() { 1.0 } else { known[seed % known.size] }
+  gaugings = honest + [stray]
+  rating = Rating.of(gaugings, river.zero, [given_level]) catch e {
+    // A few chance visits may leave one side empty, or with just the stray, which is then used.
+    // In one sample, a thin segment is just 14 mm high, and scatter makes its flow fall.
+    counts = [
+      honest.count(each => each.level < given_level),
+      honest.count(each => each.level > given_level),
+    ]
+    expect (counts.has(0) or seed == 52) and e is TooFewBeside(_) | NotRisingBeside(_)
+    return
   }
+
+  expect rating.breaks.size <= max(known.size, 1)
 }
 
-// Returns 30 usual gaugings with this scatter, and then four to six beyond them that scatter by 2%.
-// Those fall where they may, so often one of them lies apart.
-fn Extreme.gauge(self, scatter: F64, seed: Int) -> List<Gauging> {
+test "with any of its breakpoints given, a river's stray is listed and leaves the curve as it was"
+    with Regression = QuickRegression {} {
+  set_time_limit(120s)
+  seed = each(0..100)
   var rng = random.new(seed)
-  count = rng.between(4, 6)
-  beyond = @beyond.gauge_on_visits(count, count, 0.02, edit rng)
-  @usual.gauge(30, scatter, rng.below(1_000_000)) + beyond
+  river = each(bent_rivers)
+  given_levels =
+    rng.sample(river.changes, rng.between(1, river.changes.size)).map(change => change.level)
+  honest = river.gauge(rng.between(30, 60), 0.03 * rng.float(), seed)
+  level = river.level_at(1.6 * rng.float() - 0.3)
+  factor = rivers.draw_gross_factor(edit rng)
+  stray = river.gauging(99, level, river.flow(level) * factor)
+  rating = Rating.of(honest + [stray], river.zero, given_levels)
+  expect rating.curve.nodes == Rating.of(honest, river.zero, given_levels).curve.nodes
+  expect rating.set_aside.has(stray) and rating.breaks.size == river.changes.size
 }
 
-test "four to six true flood or drought gaugings are all used, and keep their break"
+// ---- A bad flow in a drought, a flood or a wide gap
+
+test "a drought or flood gauging that's out by a factor of 2 to 20 leaves the curve as it was"
     with Regression = QuickRegression {} {
   set_time_limit(120s)
-  extreme = each(
-    in_flood(rivers.flood),
-    in_flood(rivers.weir_and_flood),
-    in_drought(rivers.weir),
-    in_drought(rivers.weir_and_flood),
-  )
-  seed = each(0..150)
-  rating = rate(extreme.usual, extreme.gauge(0.02, seed))
-
-  // In this drought, three of the four are bunched beside the break, so it rests on the fourth
-  // alone. No one gauging may make a break, so those that would then spoil the curve are strays.
-  rests_on_one = seed == 113 and extreme.beyond.high < extreme.usual.low
-  stray_levels: List<F64> = if not rests_on_one {
-    []
-  } else if extreme == in_drought(rivers.weir) {
-    [0.49, 0.755, 0.901]
-  } else {
-    [0.435, 0.566, 0.63]
-  }
-
-  expect rating.breaks.size == extreme.usual.changes.size - Int(rests_on_one)
-  expect rating.set_aside.map(stray => stray.level) == stray_levels
+  seed = each(0..250)
+  var rng = random.new(seed)
+  river = each(rivers.weir, rivers.flood, rivers.weir_and_flood, rivers.compound)
+  honest = river.gauge(rng.between(30, 60), 0.03 * rng.float(), seed)
+  level = river.level_at(if rng.chance(0.5) { -0.3 * rng.float() } else { 1.0 + 0.3 * rng.float() })
+  factor = rivers.draw_gross_factor(edit rng)
+  stray = river.gauging(99, level, river.flow(level) * factor)
+  rating = Rating.of(honest + [stray], river.zero)
+  expect rating.curve.nodes == Rating.of(honest, river.zero).curve.nodes
+  expect rating.set_aside.has(stray) and rating.breaks.size == river.changes.size
 }
 
-// Returns how many of 150 samples show all of the river's breaks with every gauging left in, and
-// the seeds of those among them that lose one when the strays are set aside.
-fn Extreme.shown_and_lost(self, scatter: F64) -> (Int, List<Int>) {
-  river = @usual
-  shown = List.filled_by(150, seed => seed).filter(seed => {
-    points = points_of(@gauge(scatter, seed)).sorted_by(point => point.x)
-    breaks.find(points).breaks.size == river.changes.size
-  })
-
-  lost = shown.filter(seed => rate(river, @gauge(scatter, seed)).breaks.size < river.changes.size)
-  (shown.size, lost)
-}
-
-// In each that's lost, one of just four gaugings is out by 5% or more. Beside exact gaugings that
-// is a stray, and the three that are left are too few for a segment.
-test "flood or drought gaugings that scatter more than the rest seldom lose their break"
-    with Regression = QuickRegression {} {
-  set_time_limit(120s)
-  expect in_flood(rivers.flood).shown_and_lost(0.0) == (150, [51, 113, 131])
-  expect in_drought(rivers.weir).shown_and_lost(0.0) == (149, [131])
-}
-
-// The plain river's exponent is 1.8.
-fn bending_at(level: F64, exponent: F64) -> River {
-  River { ..rivers.plain, changes: [Change { level, exponent }] }
-}
-
-// These bends are so gentle that they're only just proved, so a stricter rule loses them first.
-test "no gentle bend that a few flood or drought gaugings prove is lost by setting them aside"
-    with Regression = QuickRegression {} {
-  set_time_limit(120s)
-  expect in_flood(bending_at(1.8, 1.95)).shown_and_lost(0.02) == (96, [])
-  expect in_drought(bending_at(1.0, 1.68)).shown_and_lost(0.02) == (89, [])
+test "a stray can't split a real break in two, on either side of a gap in the gaugings" {
+  Sample { river, honest, stray } = draw_sample(21954)
+  tripled = river.gauging(99, stray.level, 3.08 * river.flow(stray.level))
+  rating = Rating.of(honest + [tripled], river.zero)
+  expect rating.breaks.size == river.changes.size
+  expect rating.set_aside == [tripled]
 }
 
 fn expect_no_say(river: River, levels: [F64], stray_level: F64, factor: F64) {
@@ -191,88 +164,6 @@ test "a bad drought gauging adds no break where low water scatters five times as
   expect has_extra == (seed == 130 or seed == 363)
 }
 
-test "two flood gaugings don't get the true gaugings below them listed as strays" {
-  river = rivers.flood
-  usual: List<F64> = [0.352, 0.415, 0.455, 0.5, 0.644, 0.807, 0.912, 0.976, 1.206, 1.303, 1.585]
-  exact = (usual + [4.326, 4.955]).map(level => river.gauging(1, level, river.flow(level)))
-  expect rate(river, exact).set_aside.filter(stray => stray.level < 1.8) == []
-}
-
-test "too few flood or drought gaugings for a segment make no usual gauging a stray"
-    with Regression = QuickRegression {} {
-  set_time_limit(120s)
-  Extreme { usual, beyond } = each(
-    in_flood(rivers.flood),
-    in_flood(rivers.weir_and_flood),
-    in_drought(rivers.weir),
-    in_drought(rivers.weir_and_flood),
-  )
-  var rng = random.new(each(0..100))
-  count = rng.between(1, 3)
-  many = usual.gauge_on_visits(40, rng.between(20, 40), 0.02 * rng.float(), edit rng)
-  few = beyond.gauge_on_visits(count, count, 0.02, edit rng)
-  listed = rate(usual, many + few).set_aside.filter(stray => many.has(stray))
-  expect listed.all(stray => rate(usual, many).set_aside.has(stray))
-}
-
-// Returns true gaugings at two or three of the river's levels, with one to three at each.
-fn too_few_for_a_segment(river: River, edit rng: random.Rng) -> List<Gauging> {
-  var gaugings = List<Gauging>()
-  for _ in 0..rng.between(2, 3) {
-    level = river.level_at(rng.float())
-    for _ in 0..[1, 1, 2, 3][rng.below(4)] {
-      gaugings.push(river.gauging(1, level, river.flow(level) * (0.02 * rng.normal()).exp()))
-    }
-  }
-
-  gaugings
-}
-
-// The few may be used or listed, so long as the well-gauged levels are rated as they are without
-// them, to within 5%. Where a segment borrows a level, that one may be 10% out.
-fn expect_unspoiled(river: River, many: [Gauging], few: [Gauging]) {
-  without = rate(river, many)
-  rating = rate(river, many + few)
-  expect rating.breaks.size >= without.breaks.size
-  shifts = without.used
-    .map(kept => (rating.curve.log_flow(kept.level) - without.curve.log_flow(kept.level)).abs())
-    .sorted_by(shift => -shift)
-  expect shifts[0] <= 0.1 and shifts[1] <= 0.05
-  if few.all(gauging => rating.set_aside.has(gauging)) {
-    expect rating.curve.nodes == without.curve.nodes
-  }
-}
-
-test "flood or drought gaugings that are too few for a segment don't spoil the usual levels"
-    with Regression = QuickRegression {} {
-  set_time_limit(120s)
-  Extreme { usual, beyond } = each(
-    in_flood(rivers.flood),
-    in_flood(rivers.weir_and_flood),
-    in_drought(rivers.weir),
-    in_drought(rivers.weir_and_flood),
-  )
-  seed = each(0..100)
-  var rng = random.new(seed), many = usual.gauge(rng.between(20, 40), 0.02, seed)
-  if rng.chance(0.3) {
-    level = usual.level_at(rng.float())
-    many.push(usual.gauging(99, level, usual.flow(level) * if rng.chance(0.5) { 0.5 } else { 2.0 }))
-  }
-
-  expect_unspoiled(usual, many, too_few_for_a_segment(beyond, edit rng))
-}
-
-test "a few floods and a few droughts together don't spoil the usual levels"
-    with Regression = QuickRegression {} {
-  set_time_limit(120s)
-  river = rivers.weir_and_flood
-  seed = each(0..100)
-  var rng = random.new(seed)
-  many = River { ..river, low: 0.75, high: 1.75 }.gauge(rng.between(20, 40), 0.02, seed)
-  droughts = too_few_for_a_segment(in_drought(river).beyond, edit rng)
-  expect_unspoiled(river, many, droughts + too_few_for_a_segment(in_flood(river).beyond, edit rng))
-}
-
 test "a flow that's 30% low, alone in a wide gap, doesn't hide the break that's there" {
   honest = """
     0.396,0.4289 0.439,0.6125 0.486,0.8388 0.502,0.9359 0.519,1.032 0.524,1.023 0.559,1.247
@@ -309,47 +200,80 @@ test "a halved flow among five true flood gaugings isn't excused as borrowed" {
   expect rate(river, honest + [stray]).set_aside.has(stray) == (seed != 7)
 }
 
-// Multiplies some of the flows by these factors, and expects just the rating of the others.
-fn expect_slips_listed(river: River, gaugings: [Gauging], factors: [(Int, F64)]) {
-  slips =
-    factors.map(((i, factor)) => river.gauging(99, gaugings[i].level, gaugings[i].flow * factor))
-  honest = List
-    .filled_by(gaugings.size, i => i)
-    .filter(i => not factors.any(slip => slip.0 == i))
-    .map(i => gaugings[i])
-  rating = rate(river, honest + slips)
-  without = rate(river, honest)
-  expect rating.curve.nodes == without.curve.nodes and rating.used == without.used
+// ---- Several rows at one level
+
+test "a stray that's entered twice puts no break in a single curve" {
+  honest = """
+    0.386,0.3891 0.447,0.6285 0.522,1.003 0.539,1.162 0.657,1.907 0.688,2.07 0.802,3.245 0.835,3.607
+    1.143,7.37 1.207,8.111 1.373,10.65 1.655,15.67 2.022,23.11 2.302,30.59 2.596,37.24 2.69,40.45
+    """.replace(" ", "\n")
+  rating = rate_csv(honest + "\n0.295,0.3468".repeat(2), 0.2)
+  expect rating.curve.breakpoints().is_empty()
+  expect rating.set_aside.map(stray => stray.level) == [0.295]
 }
 
-test "any two of the example's flows that are ten times out are both listed"
-    with Regression = QuickRegression {} {
-  set_time_limit(120s)
-  all = gaugings.parse(single_curve.utf8_lossy(), 0.2)
-  second = each(1..all.size)
-  factors = [(each(0..second), each(0.1, 10.0)), (second, each(0.1, 10.0))]
-  expect_slips_listed(rivers.plain, all, factors)
+// Returns two to twelve rows at the stray's level, whose flows differ by rounding or by a few
+// percent.
+fn entered_again(river: River, stray: Gauging, edit rng: random.Rng) -> List<Gauging> {
+  spread = if rng.chance(0.7) { 0.001 } else { 0.03 }
+  List.filled_by(
+    [2, 2, 3, 5, 12][rng.below(5)],
+    _ => river.gauging(99, stray.level, stray.flow * (spread * rng.normal()).exp()),
+  )
 }
 
-test "up to one slip in ten leaves any river's rating as it is without them"
+test "bad rows at one level, however many and however far off, give no river more breaks than it has"
     with Regression = QuickRegression {} {
   set_time_limit(120s)
-  river = each(rivers.plain, rivers.weir, rivers.flood, rivers.weir_and_flood, rivers.compound)
-  seed = each(0..30)
+  seed = each(0..400)
   var rng = random.new(seed)
-  count = rng.between(30, 50)
-  factors = rng.sample(List.filled_by(count, i => i), rng.between(2, count / 10))
-    .map(i => (i, [0.01, 0.1, 0.33, 3.0, 10.0][rng.below(5)]))
-  expect_slips_listed(river, river.gauge(count, 0.03 * rng.float(), seed), factors)
+  Sample { river, honest, stray } = draw_sample(seed)
+  rows = entered_again(river, stray, edit rng)
+  expect Rating.of(honest + rows, river.zero).breaks.size <= river.changes.size
 }
 
-// These are far from the line through their neighbors, just as slips are.
-test "true gaugings around a very sharp bend aren't taken for slips"
+test "rows at one level that are out by a factor of 2 to 20 are all listed, and no others are"
     with Regression = QuickRegression {} {
   set_time_limit(120s)
-  Extreme { usual, beyond } = in_flood(bending_at(1.8, 6.0))
-  rating = rate(usual, Extreme { usual, beyond }.gauge(0.02, each(0..100)))
-  expect rating.set_aside.is_empty() and rating.breaks.size == 1
+  seed = each(0..50)
+  var rng = random.new(seed)
+  river = each(rivers.plain, rivers.weir, rivers.flood, rivers.weir_and_flood)
+  honest = river.gauge(rng.between(20, 40), 0.03 * rng.float(), seed)
+  level = if rng.chance(0.3) {
+    honest[rng.below(honest.size)].level
+  } else {
+    river.level_at(1.6 * rng.float() - 0.3)
+  }
+
+  factor = rivers.draw_gross_factor(edit rng)
+  rows = entered_again(river, river.gauging(99, level, river.flow(level) * factor), edit rng)
+  expect Rating.of(honest + rows, river.zero).used == Rating.of(honest, river.zero).used
+}
+
+test "four flood levels that are each gauged several times keep their break, and are all used"
+    with Regression = QuickRegression {} {
+  set_time_limit(120s)
+  seed = each(0..100)
+  var rng = random.new(seed)
+  river = rivers.flood
+  floods = River { ..river, low: 1.9, high: 5.0 }.gauge(4, 0.0, seed).flat_map(
+    exact => List.filled_by(
+      rng.between(1, 4),
+      _ => river.gauging(1, exact.level, exact.flow * (0.02 * rng.normal()).exp()),
+    )
+  )
+  rating = Rating.of(River { ..river, high: 1.75 }.gauge(20, 0.02, seed) + floods, river.zero)
+  expect rating.breaks.size == 1 and rating.set_aside.is_empty()
+}
+
+// ---- A mistyped level
+
+test "a mistyped level is set aside, and doesn't stretch the measured range" {
+  honest = rivers.weir.gauge(30, 0.02, 1)
+  stray = rivers.weir.gauging(99, each(0.201, 15.0), rivers.weir.flow(1.5))
+  rating = rate(rivers.weir, honest + [stray])
+  expect rating.set_aside == [stray] and rating.breaks.size == 1
+  expect rating.curve.read(stray.level).is_extrapolated
 }
 
 // Draws four to twelve gaugings, over a narrow range or a wide one.

@@ -2,7 +2,7 @@ import random
 import ./gaugings { Gauging }
 import ./rating { Rating }
 import ./regression { Regression }
-import ./rivers { QuickRegression, River }
+import ./rivers { QuickRegression, bent_rivers }
 
 // Flow is the square of the level, at each whole level up to `top`.
 fn square(top: Size) -> List<Gauging> {
@@ -42,30 +42,10 @@ test "a stretch between two given levels is counted without its strays" {
   expect too_few_beside(gaugings, [4.5, 8.5]) == 4.5
 }
 
-const bent_rivers: List<River> = [rivers.weir, rivers.flood, rivers.weir_and_flood, rivers.compound]
-
 test "a given level is a breakpoint exactly, however many digits it has" (seed: u32)
     with Regression = QuickRegression {} {
   var rng = random.new(seed)
   river = bent_rivers[rng.below(bent_rivers.size)]
   level = river.level_at(0.3 + 0.4 * rng.float()) + 0.001 * rng.float()
   expect Rating.of(river.gauge(40, 0.0, seed), river.zero, [level]).curve.breakpoints().has(level)
-}
-
-// Whether scatter fakes a break or a stray is a matter of chance, so the seeds are fixed.
-test "with any of its breakpoints given, a river's stray is listed and leaves the curve as it was"
-    with Regression = QuickRegression {} {
-  set_time_limit(120s)
-  seed = each(0..100)
-  var rng = random.new(seed)
-  river = each(bent_rivers)
-  given_levels =
-    rng.sample(river.changes, rng.between(1, river.changes.size)).map(change => change.level)
-  honest = river.gauge(rng.between(30, 60), 0.03 * rng.float(), seed)
-  level = river.level_at(1.6 * rng.float() - 0.3)
-  factor = rivers.draw_gross_factor(edit rng)
-  stray = river.gauging(99, level, river.flow(level) * factor)
-  rating = Rating.of(honest + [stray], river.zero, given_levels)
-  expect rating.curve.nodes == Rating.of(honest, river.zero, given_levels).curve.nodes
-  expect rating.set_aside.has(stray) and rating.breaks.size == river.changes.size
 }
