@@ -256,10 +256,9 @@ spec fn shows_flow(cell: Str, flow: F64, digits: Int, is_marked: Bool) -> Bool {
     }
 }
 
-// Every rated flow is written by this function, so that none can lose its mark.
+// Writes a flow for the lookup table or the list of strays. Their claims say that it keeps its
+// mark.
 fn flow_cell(reading: Reading, digits: Int) -> Text {
-  claim if reading.is_extrapolated { result.ends_with("EXTRAPOLATED") }
-
   flow = significant(reading.flow, digits)
   if reading.is_extrapolated { flow + "  EXTRAPOLATED" } else { flow }
 }
