@@ -1,4 +1,5 @@
 import random
+import ./gaugings
 import ./rating { Rating }
 import ./regression { Regression }
 import ./rivers { QuickRegression, River }
@@ -143,4 +144,17 @@ test "with a bad gauging at each end, a thin segment changes no flow beyond its 
   if without_low.thin.high > 0 and without_high.thin.low > 0 {
     expect rating.thin.low > 0 and rating.thin.high > 0
   }
+}
+
+// With both ends in the fit, a low gauging is just far enough off to be a stray.
+test "an end's stray gets another hearing if the other end turns out thin" {
+  file = """
+    -0.418,0.1459 -0.378,0.332 -0.355,0.4475 -0.333,0.5329 -0.187,1.812 -0.151,2.342 -0.067,4.094
+    -0.025,5.235 0.041,7.48 0.109,10.07 0.289,16.43 0.489,22.99 0.577,24.49 0.839,32.71 1.088,40.19
+    2.062,111 2.584,179.3 2.789,218.7 3.371,268.8
+    """.replace(" ", "\n")
+  all = gaugings.parse(file, river.zero)
+  rating = Rating.of(all, river.zero, [-0.25, 0.2, 1.4])
+  expect rating.set_aside == [all[18]] and rating.thin == Thin { low: 0, high: 3 }
+  expect_same_flows(rating, Rating.of(all[..15], river.zero, [-0.25, 0.2]), [-0.4, -0.3, -0.2, 1.0])
 }
