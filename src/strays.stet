@@ -42,8 +42,10 @@ pub fn split_off(gaugings: [Gauging], given_knots: [F64], tries_mistyped: Bool) 
 
   var used = copy gaugings, set_aside = List<Gauging>()
   loop {
-    // Setting a stray aside loses no gauging, and leaves the others in order.
+    // Setting a stray aside loses no gauging.
     invariant is_permutation(used + set_aside, gaugings)
+
+    // It leaves the others in order.
     invariant not are_ascending(gaugings) or are_ascending(used)
 
     points = points_of(used)
